@@ -1,4 +1,5 @@
 // What the user has typed in: three machines, and the services that run on them.
+import unicode
 import ./memory { Megabytes }
 
 pub const machine_count = 3
@@ -6,14 +7,64 @@ pub const machine_count = 3
 // A machine's position on the sheet.
 pub type Slot = Int where 0 <= it < machine_count
 
+// Copies never share a machine, so a fourth could never run.
+pub type Copies = Int where 1 <= it <= machine_count
+
 // Names go into the plan's file as they are, so they can't hold line breaks or terminal codes.
 pub type Name = Text
   where not it.is_blank() and it.char_list().all(char => not char.is_unsafe_to_print()),
     "must be a name, on one line"
 
+pub table Importance | rank: Int {
+  critical           | 1
+  high               | 2
+  normal             | 3
+  low                | 4
+}
+
+// How much a service wants a machine. The lowest rank is tried first.
+pub table Preference | rank: Int | mark: Str {
+  first              | 1         | "1"
+  second             | 2         | "2"
+  third              | 3         | "3"
+  unranked           | 4         | "·"
+  forbidden          | 5         | "x"
+}
+
 pub data Machine { name: Name, memory: Megabytes, hardware: List<Name> = [] }
 
-pub type Sheet { pub readonly machines: [Machine; machine_count] }
+pub data Service {
+  name: Name,
+  memory: Megabytes,  // for each copy
+  hardware: List<Name> = [],
+  importance: Importance = :normal,
+  copies: Copies = 1,
+  needs_majority: Bool = false,
+  preferences: [Preference; machine_count] = [:unranked, :unranked, :unranked],
+}
+
+pub fn is_same_name(a: Str, b: Str) -> Bool { unicode.name_key(a) == unicode.name_key(b) }
+
+pub fn Machine.has(self, device: Str) -> Bool {
+  @hardware.any(attached => is_same_name(attached, device))
+}
+
+// The services are kept in the order in which they start, which is also how the grid shows them.
+pub type Sheet {
+  pub readonly machines: [Machine; machine_count],
+  pub readonly services: List<Service> = [],
+}
+  claim every later in 0..@services.size {
+    every earlier in 0..later {
+      @services[earlier].importance.rank <= @services[later].importance.rank
+    }
+  }
+
+pub data NameTaken { name: Text }
+
+NameTaken is Shown {
+  fn text(self) -> Text { "the name {@name} is used twice" }
+}
 
 pub fn Sheet.new() -> Sheet {
   Sheet {
@@ -23,4 +74,57 @@ pub fn Sheet.new() -> Sheet {
       Machine { name: "three", memory: 8192 },
     ],
   }
+}
+
+// Services of the same importance keep the order that they're given in.
+pub fn Sheet.of(take machines: [Machine; machine_count], take services: List<Service>) -> Sheet {
+  refuse_repeats(machines.map(machine => machine.name[..]))
+  refuse_repeats(services.map(service => service.name[..]))
+  services.sort_by(service => service.importance.rank)
+  Sheet { machines, services }
+}
+
+fn refuse_repeats(names: [Str]) {
+  var seen = Set<Text>()
+  for name in names {
+    key = unicode.name_key(name)
+    if seen.has(key) { fail NameTaken { name } }
+    seen.add(key)
+  }
+}
+
+pub fn Sheet.with_machine(self, slot: Slot, take machine: Machine) -> Sheet {
+  var machines = @machines
+  machines[slot] = machine
+  Sheet.of(machines, @services)
+}
+
+pub fn Sheet.with_added(self, take service: Service) -> Sheet {
+  Sheet.of(@machines, @services + [service])
+}
+
+// The service moves to another row if its importance has changed.
+pub fn Sheet.with_service(self, row: Size, take service: Service) -> Sheet {
+  require row < @services.size
+
+  var services = @services
+  services[row] = service
+  Sheet.of(@machines, services)
+}
+
+pub fn Sheet.without(self, row: Size) -> Sheet {
+  require row < @services.size
+
+  var services = @services
+  _ = services.remove(row)
+  Sheet { machines: @machines, services }
+}
+
+// Returns none unless both rows hold services of the same importance.
+pub fn Sheet.with_swapped(self, row: Int, other: Int) -> Sheet? {
+  if (try @services.get(row)).importance != (try @services.get(other)).importance { return none }
+
+  var services = @services
+  services.swap(row, other)
+  Sheet { machines: @machines, services }
 }
