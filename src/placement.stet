@@ -1,0 +1,125 @@
+// Where one service's copies go when its turn comes, and whether that's enough to keep it up.
+import ./sheet { Machine, Service, Slot, machine_count }
+
+// Why a machine can't take a copy.
+pub type Obstacle =
+  | unplugged
+  | forbidden
+  | lacks(device: Text)
+  | no_room(free: Int)  // with the memory that was free at the service's turn
+
+// What one machine does for one service. There's no way to say that it runs two copies.
+pub type Spot =
+  | stays  // It was running a copy, and still is.
+  | starts
+  | lost   // It was running a copy when it was unplugged.
+  | spare  // It could take a copy, but the service has enough.
+  | blocked(Obstacle)
+
+pub fn Spot.is_running(self) -> Bool { self is :stays | :starts }
+
+pub data Placement { service: Service, spots: [Spot; machine_count] }
+
+// A service that's `reduced` is up, with fewer copies than it should have.
+pub type Health = whole | reduced | down
+
+pub fn Placement.running(self) -> Int { @spots.count(spot => spot.is_running()) }
+
+pub fn Placement.health(self) -> Health {
+  claim if @service.needs_majority {
+    (result is :down) == (2 * @running() <= @service.copies)
+  } else {
+    (result is :down) == (@running() == 0)
+  }
+
+  claim (result is :whole) == (@running() >= @service.copies)
+
+  running = @running()
+  if running < copies_needed(@service) { return :down }
+  if running < @service.copies { :reduced } else { :whole }
+}
+
+// The fewest copies with which the service is up.
+pub fn copies_needed(service: Service) -> Int {
+  if service.needs_majority { service.copies / 2 + 1 } else { 1 }
+}
+
+// A machine as a service finds it at its turn.
+pub data Site { machine: Machine, is_unplugged: Bool, had_copy: Bool, free: Int }
+
+spec fn suits(site: Site, service: Service, slot: Slot) -> Bool {
+  not site.is_unplugged
+    and service.preferences[slot] is not :forbidden
+    and every device in service.hardware { site.machine.has(device) }
+    and service.memory <= site.free
+}
+
+// Whether what a spot says about a machine is so.
+pub spec fn is_truthful(spot: Spot, site: Site, service: Service, slot: Slot) -> Bool {
+  match spot {
+    :stays => site.had_copy and not site.is_unplugged
+    :lost => site.had_copy and site.is_unplugged
+    :starts | :spare => not site.had_copy and suits(site, service, slot)
+    :blocked(why) => not site.had_copy and match why {
+      :unplugged => site.is_unplugged
+      :forbidden => service.preferences[slot] is :forbidden
+      :lacks(device) =>
+        service.hardware.any(needed => needed == device) and not site.machine.has(device)
+      :no_room(free) => free == site.free and free < service.memory
+    }
+  }
+}
+
+// Starts as many of the service's missing copies as there are machines that can take one.
+pub fn place(service: Service, sites: [Site; machine_count]) -> [Spot; machine_count] {
+  claim every slot in 0..machine_count { is_truthful(result[slot], sites[slot], service, slot) }
+
+  // It starts no copy too many, and passes over no machine while it's short of one.
+  claim if result.has(:starts) { result.count(spot => spot.is_running()) <= service.copies }
+  claim if result.has(:spare) { result.count(spot => spot.is_running()) >= service.copies }
+
+  // No machine is passed over for one that the user likes less.
+  claim every chosen in 0..machine_count {
+    every passed in 0..machine_count {
+      if result[chosen] is :starts and result[passed] is :spare {
+        service.preferences[chosen].rank <= service.preferences[passed].rank
+      }
+    }
+  }
+
+  found = [survey(service, sites[0], 0), survey(service, sites[1], 1), survey(service, sites[2], 2)]
+  missing = service.copies - found.count(spot => spot is :stays)
+  var spots = found
+  for slot in 0..machine_count {
+    better =
+      all_slots.count(other => found[other] is :spare and is_better(service, sites, other, slot))
+    if found[slot] is :spare and better < missing { spots[slot] = :starts }
+  }
+
+  spots
+}
+
+const all_slots: [Slot; machine_count] = [0, 1, 2]
+
+// What the machine does for the service if no copy is started.
+fn survey(service: Service, site: Site, slot: Slot) -> Spot {
+  claim is_truthful(result, site, service, slot) and result is not :starts
+
+  if site.had_copy {
+    return if site.is_unplugged { :lost } else { :stays }
+  }
+
+  if site.is_unplugged { return :blocked(:unplugged) }
+  if service.preferences[slot] is :forbidden { return :blocked(:forbidden) }
+  if service.hardware.first_where(device => not site.machine.has(device)) is some(device) {
+    return :blocked(:lacks(device))
+  }
+
+  if site.free < service.memory { :blocked(:no_room(site.free)) } else { :spare }
+}
+
+// The user's preference decides, then the most free memory, and then the order on the sheet.
+fn is_better(service: Service, sites: [Site; machine_count], slot: Slot, other: Slot) -> Bool {
+  (service.preferences[slot].rank, sites[other].free, slot)
+    < (service.preferences[other].rank, sites[slot].free, other)
+}
