@@ -1,5 +1,5 @@
 // Where one service's copies go when its turn comes, and whether that's enough to keep it up.
-import ./sheet { Machine, Service, Slot, machine_count }
+import ./sheet { Machine, Service, Slot, all_slots, machine_count }
 
 // Why a machine can't take a copy.
 pub type Obstacle =
@@ -98,8 +98,6 @@ pub fn place(service: Service, sites: [Site; machine_count]) -> [Spot; machine_c
 
   spots
 }
-
-const all_slots: [Slot; machine_count] = [0, 1, 2]
 
 // What the machine does for the service if no copy is started.
 fn survey(service: Service, site: Site, slot: Slot) -> Spot {

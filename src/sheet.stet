@@ -7,6 +7,8 @@ pub const machine_count = 3
 // A machine's position on the sheet.
 pub type Slot = Int where 0 <= it < machine_count
 
+pub const all_slots: [Slot; machine_count] = [0, 1, 2]
+
 // Copies never share a machine, so a fourth could never run.
 pub type Copies = Int where 1 <= it <= machine_count
 
@@ -32,6 +34,7 @@ pub table Preference | rank: Int | mark: Str {
 }
 
 pub data Machine { name: Name, memory: Megabytes, hardware: List<Name> = [] }
+pub type Machines = [Machine; machine_count]
 
 pub data Service {
   name: Name,
@@ -50,10 +53,7 @@ pub fn Machine.has(self, device: Str) -> Bool {
 }
 
 // The services are kept in the order in which they start, which is also how the grid shows them.
-pub type Sheet {
-  pub readonly machines: [Machine; machine_count],
-  pub readonly services: List<Service> = [],
-}
+pub type Sheet { pub readonly machines: Machines, pub readonly services: List<Service> = [] }
   claim every later in 0..@services.size {
     every earlier in 0..later {
       @services[earlier].importance.rank <= @services[later].importance.rank
@@ -77,7 +77,7 @@ pub fn Sheet.new() -> Sheet {
 }
 
 // Services of the same importance keep the order that they're given in.
-pub fn Sheet.of(take machines: [Machine; machine_count], take services: List<Service>) -> Sheet {
+pub fn Sheet.of(take machines: Machines, take services: List<Service>) -> Sheet {
   refuse_repeats(machines.map(machine => machine.name[..]))
   refuse_repeats(services.map(service => service.name[..]))
   services.sort_by(service => service.importance.rank)

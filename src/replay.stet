@@ -1,0 +1,182 @@
+// Starts the whole sheet on a normal day, and then replays the loss of each machine.
+import arrays
+import ./placement { Placement, Site, place }
+import ./sheet { Machines, Sheet, Slot, all_slots, machine_count }
+
+// The cluster once everything that can start has started. It has a placement for each of the
+// sheet's rows. `lost` is none on a normal day.
+pub type Scenario {
+  pub readonly machines: Machines,
+  pub readonly lost: Slot?,
+  pub readonly placements: List<Placement>,
+  pub readonly free: [Int; machine_count],
+}
+  // No machine is given more than its memory, and what's shown as free is the rest.
+  claim every slot in 0..machine_count {
+    used(@placements, slot) + @free[slot] == @machines[slot].memory and @free[slot] >= 0
+  }
+  claim every placed in @placements { is_allowed(placed, @machines) }
+  claim every placed in @placements { is_explained(placed, @machines, @lost) }
+
+pub data Forecast { normal: Scenario, outages: [Scenario; machine_count] }
+
+pub fn forecast(sheet: Sheet) -> Forecast {
+  claim result.normal.lost is none and result.normal.machines == sheet.machines
+  claim result.normal.placements.size == sheet.services.size
+  claim every row, service in sheet.services { result.normal.placements[row].service == service }
+  claim every row, placed in result.normal.placements {
+    every slot in 0..machine_count {
+      if placed.spots[slot] is :blocked(:no_room(free)) {
+        free == sheet.machines[slot].memory - used(result.normal.placements[..row], slot)
+      }
+    }
+  }
+
+  claim every slot in 0..machine_count {
+    result.outages[slot].lost == slot
+      and is_replay_of(result.outages[slot], sheet.machines, result.normal.placements)
+  }
+
+  machines = sheet.machines
+  idle = sheet.services.map(service => Placement { service, spots: [:spare, :spare, :spare] })
+  normal = replay(machines, idle, arrays.map(machines, machine => Int(machine.memory)), none)
+  outages = arrays.map(all_slots, slot => replay(machines, normal.placements, normal.free, slot))
+  Forecast { normal, outages }
+}
+
+pub fn Forecast.scenario(self, lost: Slot?) -> read Scenario {
+  if lost is some(slot) { @outages[slot] } else { @normal }
+}
+
+pub fn Scenario.down_count(self) -> Int { @placements.count(placed => placed.health() is :down) }
+
+// Unplugs a machine, if one is given, and lets each service in turn start the copies that it lacks.
+fn replay(
+  machines: Machines,
+  before: [Placement],
+  free_before: [Int; machine_count],
+  lost: Slot?,
+) -> Scenario {
+  proved require every placed in before { is_allowed(placed, machines) }
+  proved require every slot in 0..machine_count {
+    used(before, slot) + free_before[slot] == machines[slot].memory and free_before[slot] >= 0
+  }
+
+  claim result.lost == lost and is_replay_of(result, machines, before)
+
+  var placements = List<Placement>(), free = free_before
+  for row, previous in before {
+    invariant placements.size == row
+    invariant every slot in 0..machine_count {
+      used(placements, slot) + used(before[row..], slot) + free[slot] == machines[slot].memory
+        and free[slot] >= 0
+    }
+
+    invariant every placed in placements { is_allowed(placed, machines) }
+    invariant every placed in placements { is_explained(placed, machines, lost) }
+    invariant every done in 0..row { keeps_survivors(before[done], placements[done]) }
+    invariant every done in 0..row { had_its_turn(machines, before, placements, done) }
+
+    placements.push(take_turn(previous, machines, lost, edit free))
+  }
+
+  Scenario { machines, lost, placements, free }
+}
+
+fn take_turn(
+  previous: Placement,
+  machines: Machines,
+  lost: Slot?,
+  edit free: [Int; machine_count],
+) -> Placement {
+  proved require is_allowed(previous, machines)
+  claim is_allowed(result, machines)
+  claim is_explained(result, machines, lost)
+  claim keeps_survivors(previous, result)
+  claim every slot in 0..machine_count {
+    free[slot] + held(result, slot) == (old free)[slot] + held(previous, slot)
+      and (free[slot] >= 0 or (old free)[slot] < 0)
+      and if result.spots[slot] is :blocked(:no_room(offered)) { offered == (old free)[slot] }
+  }
+
+  service = previous.service
+  sites = arrays.map(all_slots, slot => Site {
+    machine: machines[slot],
+    is_unplugged: lost == slot,
+    had_copy: previous.spots[slot].is_running(),
+    free: free[slot],
+  })
+
+  spots = place(service, sites)
+  for slot in 0..machine_count {
+    if spots[slot] is :starts { free[slot] -= service.memory }
+    if spots[slot] is :lost { free[slot] += service.memory }
+  }
+
+  Placement { service, spots }
+}
+
+// The rest of this file defines the terms that the claims use.
+
+spec fn held(placed: Placement, slot: Slot) -> Int {
+  if placed.spots[slot] is :stays | :starts { placed.service.memory } else { 0 }
+}
+
+spec fn used(placements: [Placement], slot: Slot) -> Int {
+  placements.sum(placed => held(placed, slot))
+}
+
+// The service has no copy too many, and none on a machine that's marked x or lacks its hardware.
+spec fn is_allowed(placed: Placement, machines: Machines) -> Bool {
+  placed.running() <= placed.service.copies and every slot in 0..machine_count {
+    if placed.spots[slot] is :stays | :starts {
+      placed.service.preferences[slot] is not :forbidden
+        and every device in placed.service.hardware { machines[slot].has(device) }
+    }
+  }
+}
+
+// Nothing runs on the lost machine. A service that's short of a copy has a true reason for every
+// machine that doesn't run it.
+spec fn is_explained(placed: Placement, machines: Machines, lost: Slot?) -> Bool {
+  every slot in 0..machine_count {
+    match placed.spots[slot] {
+      :stays | :starts => lost != slot
+      :spare => placed.running() == placed.service.copies
+      :lost | :blocked(:unplugged) => lost == slot
+      :blocked(:forbidden) => placed.service.preferences[slot] is :forbidden
+      :blocked(:lacks(device)) =>
+        placed.service.hardware.any(needed => needed == device) and not machines[slot].has(device)
+      :blocked(:no_room(free)) => free < placed.service.memory
+    }
+  }
+}
+
+spec fn is_replay_of(after: Scenario, machines: Machines, before: [Placement]) -> Bool {
+  after.machines == machines
+    and after.placements.size == before.size
+    and (every row in 0..before.size { keeps_survivors(before[row], after.placements[row]) })
+    and every row in 0..before.size { had_its_turn(machines, before, after.placements, row) }
+}
+
+// The copies that were running stay where they were, unless their machine is lost.
+spec fn keeps_survivors(before: Placement, after: Placement) -> Bool {
+  after.service == before.service and every slot in 0..machine_count {
+    (after.spots[slot] is :stays | :lost) == (before.spots[slot] is :stays | :starts)
+  }
+}
+
+// A service that finds no room was offered all the memory but what the rows above it have now, and
+// what was running already. So no row below it was started in room that it needed.
+spec fn had_its_turn(
+  machines: Machines,
+  before: [Placement],
+  after: [Placement],
+  row: Int,
+) -> Bool {
+  every slot in 0..machine_count {
+    if after[row].spots[slot] is :blocked(:no_room(free)) {
+      free == machines[slot].memory - used(after[..row], slot) - used(before[row..], slot)
+    }
+  }
+}
