@@ -1,0 +1,87 @@
+// Puts what happens to a service into words. The screen and the saved plan both use these.
+import ./memory
+import ./placement { Placement, Spot, copies_needed }
+import ./replay { Scenario }
+import ./sheet { Slot, all_slots }
+
+// What a scenario does to a service, from worst to best.
+pub type Outcome = down | reduced | moves(to: Slot) | unaffected
+
+pub fn outcome(placed: Placement) -> Outcome {
+  claim (result is :down) == (placed.health() is :down)
+  claim (result is :reduced) == (placed.health() is :reduced)
+
+  match placed.health() {
+    :down => :down
+    :reduced => :reduced
+    :whole if placed.spots.has(:lost) and placed.spots.find(:starts) is some(slot) => :moves(slot)
+    :whole => :unaffected
+  }
+}
+
+pub fn title(scenario: Scenario) -> Text {
+  slot = scenario.lost else return "On a normal day"
+  "If {scenario.machines[slot].name} is lost"
+}
+
+// A sentence that begins with the service's name.
+pub fn summary(scenario: Scenario, placed: Placement) -> Text {
+  service = placed.service
+  hosts = names_where(scenario, placed, spot => spot.is_running())
+  share = "{placed.running()} of {service.copies} copies"
+  what = match outcome(placed) {
+    :down if placed.running() == 0 => "is down, with nowhere to run"
+    :down => "is down: it has {share}, on {hosts}, and a majority is {copies_needed(service)}"
+    :reduced if service.needs_majority => "keeps its majority with {share}, on {hosts}"
+    :reduced => "is up with {share}, on {hosts}"
+    :moves(slot) => "restarts on {scenario.machines[slot].name}, and {meanwhile(scenario, placed)}"
+    :unaffected if scenario.lost is none => "runs on {hosts}"
+    :unaffected => "stays on {hosts}"
+  }
+
+  "{service.name} {what}."
+}
+
+fn meanwhile(scenario: Scenario, placed: Placement) -> Text {
+  if placed.spots.count(spot => spot is :stays) >= copies_needed(placed.service) {
+    "stays up on {names_where(scenario, placed, spot => spot is :stays)} meanwhile"
+  } else if placed.spots.has(:stays) {
+    "has no majority until then"
+  } else {
+    "is down until then"
+  }
+}
+
+// If the service is short of copies, says for each machine why it doesn't take another.
+pub fn reasons(scenario: Scenario, placed: Placement) -> List<Text> {
+  claim result.size == if placed.running() < placed.service.copies { 3 } else { 0 }
+
+  if placed.health() is :whole { return [] }
+  all_slots.map(slot => reason(scenario, placed, slot))
+}
+
+fn reason(scenario: Scenario, placed: Placement, slot: Slot) -> Text {
+  machine = scenario.machines[slot]
+  needed = memory.text(placed.service.memory)
+  why = match placed.spots[slot] {
+    :stays | :starts => "already has a copy"
+    :lost | :blocked(:unplugged) => "is unplugged"
+    :blocked(:forbidden) => "is ruled out by an x"
+    :blocked(:lacks(device)) => "has no {device}"
+    :blocked(:no_room(_)) if machine.memory < placed.service.memory =>
+      "has only {memory.text(machine.memory)} in all, and it needs {needed}"
+    :blocked(:no_room(free)) => "has {memory.text(free)} free at its turn, and it needs {needed}"
+    :spare => panic("no machine is spare for a service that's short of copies")
+  }
+
+  "{machine.name} {why}"
+}
+
+// Lists machines, as in "nuc, pi and nas".
+fn names_where(scenario: Scenario, placed: Placement, wanted: fn(Spot) -> Bool) -> Text {
+  names = all_slots
+    .filter(slot => wanted(placed.spots[slot]))
+    .map(slot => scenario.machines[slot].name[..])
+  if names.size < 2 { return names.join("") }
+  "{names[..names.size - 1].join(", ")} and {names[names.size - 1]}"
+}
