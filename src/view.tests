@@ -1,7 +1,72 @@
-import ./sheet { Sheet }
+import extra/tui
+import ./household { household }
+import ./sheet { Service, Sheet }
 
-test "the screen lists the machines" {
-  var app = App.new(Sheet.new()), session = ui.Session.new((80, 24))
-  frame = session.render((edit provider) => with ui.View = edit provider { show(edit app) })
-  expect frame.text().contains("three 8G")
+const end = "\x1b[F"
+const page_down = "\x1b[6~"
+
+// The program on a screen with no terminal.
+type Desk { app: App, session: ui.Session }
+
+fn Desk.new(sheet: Sheet, size: (Int, Int) = (80, 24)) -> Desk {
+  Desk { app: App.new(sheet), session: ui.Session.new(size) }
+}
+
+fn Desk.frame(edit self, keys: Str) -> tui.Frame {
+  @session.send_keys(keys, uses_alt: false)
+  @session.render((edit provider) => with ui.View = edit provider { show(edit @app) })
+}
+
+// Returns the text on the screen after these keys.
+fn Desk.press(edit self, keys: Str) -> Text { @frame(keys).text() }
+
+// Returns the cell under the cursor after these keys.
+fn Desk.cell(edit self, keys: Str) -> Text { ui.highlighted_text(@frame(keys)).trim() }
+
+test "the grid fits in 80 columns" {
+  var desk = Desk(household())
+  expect desk.press("").lines()[..16].join("\n") == """
+    Failover sheet                                         │ Free if this is lost
+    Machine     Memory Hardware                            │ none  A nuc B pi  C nas
+    A nuc           8G gpu                                 │ 1.5G  off   1.5G  1.5G
+    B pi            2G zigbee                              │ 256M  256M  off   256M
+    C nas           4G disks                               │ 2G    0M    1.75G off
+                                                │ Prefers  │ If this is lost
+    Service     Memory Hardware Imp. Copies Maj │ A  B  C  │ none  A nuc B pi  C nas
+    dns           256M          crit 2      no  │ 2● 1● 3  │ ok    → nas → nas ok
+    etcd          512M          crit 3      yes │ ·● ·● ·● │ ok    2/3   2/3   2/3
+    lights          1G zigbee   high 1      no  │ ·  ·● ·  │ ok    ok    DOWN  ok
+    passwords     256M          high 1      no  │ 1● ·  2  │ ok    → nas ok    ok
+    database        1G          high 2      yes │ 1● x  2● │ ok    DOWN  ok    DOWN
+    backups       512M disks    norm 1      no  │ ·  ·  ·● │ ok    ok    ok    DOWN
+    photos        1.5G          norm 1      no  │ 1● ·  2  │ ok    → nas ok    ok
+    films           3G          low  1      no  │ 1● ·  ·  │ ok    DOWN  ok    ok
+    Down                                        │          │ 0     2     1     2
+    """
+}
+
+test "the cursor moves over machines, services and outages" {
+  var desk = Desk(household())
+  expect desk.cell("") == "A nuc" and desk.cell("jl") == "2G"
+  expect desk.cell("jjjjh") == "lights"
+  expect desk.cell("{end}h") == "DOWN"
+}
+
+test "an outage's column shows in the grid where the copies go" {
+  var desk = Desk(household())
+  expect desk.press("jjj").contains("│ 2● 1● 3  │")
+  expect desk.press("{end}hh").contains("│ 2○ 1● 3+ │")
+}
+
+test "a wide screen spells out names" {
+  var desk = Desk(household(), (120, 24))
+  expect desk.press("").contains("Importance Copies Majority │ A nuc B pi  C nas │")
+}
+
+test "a long sheet and a narrow screen scroll to the cursor" {
+  services = List.filled_by(40, row => Service { name: "service{row}", memory: 1 })
+  var desk = Desk(Sheet.of(household().machines, services), (50, 24))
+  expect desk.cell(page_down.repeat(5)) == "service39"
+  expect desk.press("").contains("to 40 of 40")
+  expect desk.cell(end) == "ok"
 }

@@ -1,0 +1,204 @@
+// Lays out the grid: the machines, the services below them, and the outages at the side.
+import unicode
+import extra/term_ui as ui
+import extra/tui { Run, Style }
+import ./cells { Cell }
+import ./cursor { Column, Cursor, Row, machine_columns, service_columns }
+import ./memory
+import ./replay { Forecast }
+import ./sheet { all_slots, machine_count }
+
+// The defaults fit in 80 columns.
+data Widths {
+  name: Int = 11,
+  memory: Int = 6,
+  hardware: Int = 8,
+  importance: Int = 4,
+  majority: Int = 3,
+  preference: Int = 2,
+  outcome: Int = 5,
+}
+
+// A longer name is cut short in the grid, so that it doesn't take all the spare room.
+const widest_name = 24
+
+// Two headings of two lines each, the machines and the totals.
+const fixed_rows = 2 + machine_count + 2 + 1
+
+const rule = " │ "
+
+fn Widths.of(self, column: Column) -> Int {
+  match column {
+    :name => @name
+    :memory => @memory
+    :hardware => @hardware
+    :importance => @importance
+    :copies => 6
+    :majority => @majority
+    :preference(_) => @preference
+    :outcome(_) => @outcome
+  }
+}
+
+table gap_before(column: Column) -> Str {
+  :name                            => ""
+  :preference(0) or :outcome(none) => rule
+  else                             => " "
+}
+
+// The screen column just past this one's cells.
+fn Widths.end_of(self, last: Column) -> Int {
+  count = (service_columns.find(last) else panic("services have every column")) + 1
+  service_columns[..count].sum(column => gap_before(column).char_count() + @of(column))
+}
+
+fn Widths.total(self) -> Int { @end_of(:outcome(2)) }
+
+fn widest(texts: [Text]) -> Int { texts.map(text => unicode.display_width(text)).max() else 0 }
+
+// Amounts always get the room that they need. The rest grow, one by one, while there's room.
+fn widths_for(forecast: Forecast, screen: Int) -> Widths {
+  machines = forecast.normal.machines
+  rows = forecast.normal.placements
+  var widths = Widths {}
+  amounts = machines.map(machine => memory.text(machine.memory))
+    + rows.map(row => memory.text(row.service.memory))
+  widths.memory = max(widths.memory, widest(amounts))
+  for column in machine_columns[3..] {
+    free = all_slots.map(slot => cells.of_machine(forecast, slot, column).text)
+    widths.outcome = max(widths.outcome, widest(free))
+  }
+
+  label = widest(machines.map(machine => "A {machine.name}"))
+  name = min(max(label, widest(rows.map(row => row.service.name))), widest_name)
+  widths.name += max(min(name - widths.name, screen - widths.total()), 0)
+  hardware = min(widest(rows.map(row => row.service.hardware.join(", "))), widest_name)
+  widths.hardware += max(min(hardware - widths.hardware, screen - widths.total()), 0)
+  widen(edit widths, Widths { ..widths, outcome: max(widths.outcome, label) }, screen)
+  widen(edit widths, Widths { ..widths, preference: label }, screen)
+  widen(edit widths, Widths { ..widths, importance: 10 }, screen)
+  widen(edit widths, Widths { ..widths, majority: 8 }, screen)
+  widths
+}
+
+fn widen(edit widths: Widths, wider: Widths, screen: Int) {
+  if wider.total() <= screen { widths = wider }
+}
+
+fn fitted(cell: Cell, column: Column, width: Int) -> Text {
+  text = if unicode.display_width(cell.text) > width and cell.brief is some(brief) {
+    brief
+  } else {
+    cell.text
+  }
+
+  unicode.fit(if column is :memory { unicode.pad_start(text, width) } else { text }, width)
+}
+
+// `row` is none for a heading or the totals.
+fn line(
+  widths: Widths,
+  columns: [Column],
+  row: Row?,
+  cursor: Cursor,
+  cell_at: fn(Column) -> Cell,
+) -> List<Run> {
+  var runs = List<Run>()
+  for column in columns {
+    var width = widths.of(column)
+    if column is :hardware and not columns.has(:importance) {
+      width += widths.end_of(:preference(2)) - widths.end_of(:hardware)
+    }
+
+    cell = cell_at(column)
+    style = Style { ..cell.style, reverse: row == cursor.row and column == cursor.cell() }
+    runs.push(Run { text: gap_before(column), style: Style { dim: true } })
+    runs.push(Run { text: fitted(cell, column, width), style })
+  }
+
+  runs
+}
+
+// A line above the columns' own headings, which names their groups.
+fn groups(widths: Widths, left: Run, middle: Str?, right: Str) -> List<Run> {
+  var text = ""
+  left_width = widths.end_of(if middle is none { :preference(2) } else { :majority })
+  if middle is some(title) { text = rule + unicode.fit(title, 3 * widths.preference + 2) }
+  [
+    Run { ..left, text: unicode.fit(left.text, left_width) },
+    Run { text: "{text}{rule}{right}", style: Style { dim: true } },
+  ]
+}
+
+// Keeps the cursor's row near the middle. Returns the first row shown, and the one after the last.
+fn visible_rows(cursor: Cursor, count: Int, room: Int) -> (Int, Int) {
+  at = if cursor.row is :service(index) { index } else { 0 }
+  first = max(min(at - room / 2, count - room), 0)
+  (first, min(first + room, count))
+}
+
+fn lines(
+  forecast: Forecast,
+  cursor: Cursor,
+  title: Run,
+  widths: Widths,
+  rows: Int,
+) -> List<List<Run>> {
+  machines = forecast.normal.machines
+  count = forecast.normal.placements.size
+  (first, end) = visible_rows(cursor, count, max(rows - fixed_rows, 1))
+
+  var out = List<List<Run>>()
+  out.push(groups(widths, title, none, "Free if this is lost"))
+  out.push(
+    line(widths, machine_columns, none, cursor, column => cells.header(machines, "Machine", column))
+  )
+  for slot in all_slots {
+    out.push(
+      line(
+        widths,
+        machine_columns,
+        :machine(slot),
+        cursor,
+        column => cells.of_machine(forecast, slot, column),
+      )
+    )
+  }
+
+  position = if end - first < count { "Rows {first + 1} to {end} of {count}" } else { "" }
+  out.push(
+    groups(widths, Run { text: position, style: Style { dim: true } }, "Prefers", "If this is lost")
+  )
+  out.push(
+    line(widths, service_columns, none, cursor, column => cells.header(machines, "Service", column))
+  )
+  if count == 0 {
+    out.push([Run { text: "No services yet. Press a to add one." }])
+  }
+
+  for row in first..end {
+    out.push(
+      line(
+        widths,
+        service_columns,
+        :service(row),
+        cursor,
+        column => cells.of_service(forecast, row, column, cursor.lost()),
+      )
+    )
+  }
+
+  out.push(line(widths, service_columns, none, cursor, column => cells.of_total(forecast, column)))
+  out
+}
+
+// On a screen that's too narrow, the grid scrolls sideways to keep the cursor in sight.
+pub fn show(forecast: Forecast, cursor: Cursor, title: Run) {
+  ui.with_size((columns, rows) => {
+    widths = widths_for(forecast, columns)
+    scrolled = max(widths.end_of(cursor.cell()) - columns, 0)
+    for runs in lines(forecast, cursor, title, widths, rows) {
+      ui.canvas(height: :fixed(1), (edit frame) => frame.put_row(-scrolled, 0, runs))
+    }
+  })
+}

@@ -1,0 +1,103 @@
+// The plan that the user saves: what to expect on a normal day and in each outage, as plain text.
+import unicode
+import ./explain { Outcome }
+import ./memory
+import ./replay { Scenario, forecast }
+import ./sheet { Name, Service, Sheet, all_slots }
+
+// Each outcome has a heading, and they come in this order.
+table Section | heading: Str {
+  down        | "Down"
+  reduced     | "Up, but short of copies"
+  moves       | "Restarts, in this order"
+  unaffected  | "Runs as usual"
+}
+
+table section_of(outcome: Outcome) -> Section {
+  :down       => :down
+  :reduced    => :reduced
+  :moves(_)   => :moves
+  :unaffected => :unaffected
+}
+
+pub fn text(sheet: Sheet) -> Text { lines(sheet).join("\n") + "\n" }
+
+pub fn lines(sheet: Sheet) -> List<Text> {
+  whole = forecast(sheet)
+  var out = heading("Outage plan", "=")
+  out.push(at_a_glance(whole.normal))
+  for outage in whole.outages { out.push(at_a_glance(outage)) }
+
+  out += scenario_lines(whole.normal)
+  for outage in whole.outages { out += scenario_lines(outage) }
+  out + sheet_lines(sheet)
+}
+
+fn heading(title: Str, rule: Str) -> List<Text> {
+  [title, rule.repeat(unicode.display_width(title))]
+}
+
+fn at_a_glance(scenario: Scenario) -> Text {
+  down = scenario.placements.filter(placed => placed.health() is :down)
+  if down.is_empty() { return "{explain.title(scenario)}: nothing is down." }
+  names = down.map(placed => placed.service.name[..]).join(", ")
+  "{explain.title(scenario)}: {down.size.with_noun("service is", "services are")} down ({names})."
+}
+
+fn scenario_lines(scenario: Scenario) -> List<Text> {
+  var out: List<Text> = [""]
+  out += heading(explain.title(scenario), "-")
+  for section in Section.all {
+    members = scenario.placements.filter(placed => section_of(explain.outcome(placed)) == section)
+    if not members.is_empty() { out.push("{section.heading}:") }
+    for placed in members {
+      out.push("  {explain.summary(scenario, placed)}")
+      for reason in explain.reasons(scenario, placed) { out.push("    - {reason}") }
+    }
+  }
+
+  out.push("Memory:")
+  for slot in all_slots {
+    if scenario.lost == slot { continue }
+    machine = scenario.machines[slot]
+    free = memory.text(scenario.free[slot])
+    out.push("  {machine.name} has {free} free of {memory.text(machine.memory)}.")
+  }
+
+  out
+}
+
+// With these, a printed plan shows what it took for granted.
+fn sheet_lines(sheet: Sheet) -> List<Text> {
+  var out: List<Text> = [""]
+  out += heading("The sheet that this plan is for", "-")
+  out.push("Machines:")
+  for machine in sheet.machines {
+    out.push("  {machine.name}: {memory.text(machine.memory)}{devices("has", machine.hardware)}")
+  }
+
+  if not sheet.services.is_empty() { out.push("Services, in the order that they start:") }
+  for service in sheet.services { out.push("  {service_line(sheet, service)}") }
+  out
+}
+
+fn service_line(sheet: Sheet, service: Service) -> Text {
+  var line = "{service.name}: {service.importance.name}, "
+  line.add("{service.copies.with_noun("copy", "copies")} of {memory.text(service.memory)}")
+  if service.needs_majority { line.add(", needs a majority") }
+  line.add(devices("needs", service.hardware))
+  for slot, preference in service.preferences {
+    name = sheet.machines[slot].name
+    match preference {
+      :first | :second | :third => line.add(", {name} {preference.name}")
+      :forbidden => line.add(", never on {name}")
+      :unranked => {}
+    }
+  }
+
+  line
+}
+
+fn devices(verb: Str, hardware: [Name]) -> Text {
+  if hardware.is_empty() { "" } else { ", {verb} {hardware.join(" and ")}" }
+}
