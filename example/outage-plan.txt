@@ -1,6 +1,6 @@
 Outage plan
 ===========
-On a normal day: nothing is down.
+On a normal day: Nothing is down.
 If nuc is lost: 2 services are down (database, films).
 If pi is lost: 1 service is down (lights).
 If nas is lost: 2 services are down (database, backups).

@@ -24,6 +24,18 @@ pub fn title(scenario: Scenario) -> Text {
   "If {scenario.machines[slot].name} is lost"
 }
 
+pub fn losses(scenario: Scenario) -> Text {
+  down = scenario.placements.filter(placed => placed.health() is :down)
+  if down.is_empty() { return "Nothing is down." }
+  names = down.map(placed => placed.service.name[..]).join(", ")
+  "{down.size.with_noun("service is", "services are")} down ({names})."
+}
+
+pub fn free_memory(scenario: Scenario, slot: Slot) -> Text {
+  machine = scenario.machines[slot]
+  "{machine.name} has {memory.text(scenario.free[slot])} free of {memory.text(machine.memory)}."
+}
+
 // A sentence that begins with the service's name.
 pub fn summary(scenario: Scenario, placed: Placement) -> Text {
   service = placed.service

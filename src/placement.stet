@@ -20,7 +20,8 @@ pub fn Spot.is_running(self) -> Bool { self is :stays | :starts }
 
 pub data Placement { service: Service, spots: [Spot; machine_count] }
 
-// A service that's `reduced` is up, with fewer copies than it should have.
+// A service that's `reduced` is up, with fewer copies than it should have. The cases go from
+// best to worst.
 pub type Health = whole | reduced | down
 
 pub fn Placement.running(self) -> Int { @spots.count(spot => spot.is_running()) }

@@ -38,10 +38,7 @@ fn heading(title: Str, rule: Str) -> List<Text> {
 }
 
 fn at_a_glance(scenario: Scenario) -> Text {
-  down = scenario.placements.filter(placed => placed.health() is :down)
-  if down.is_empty() { return "{explain.title(scenario)}: nothing is down." }
-  names = down.map(placed => placed.service.name[..]).join(", ")
-  "{explain.title(scenario)}: {down.size.with_noun("service is", "services are")} down ({names})."
+  "{explain.title(scenario)}: {explain.losses(scenario)}"
 }
 
 fn scenario_lines(scenario: Scenario) -> List<Text> {
@@ -58,10 +55,7 @@ fn scenario_lines(scenario: Scenario) -> List<Text> {
 
   out.push("Memory:")
   for slot in all_slots {
-    if scenario.lost == slot { continue }
-    machine = scenario.machines[slot]
-    free = memory.text(scenario.free[slot])
-    out.push("  {machine.name} has {free} free of {memory.text(machine.memory)}.")
+    if scenario.lost != slot { out.push("  {explain.free_memory(scenario, slot)}") }
   }
 
   out

@@ -7,7 +7,7 @@ test "the household's plan is the one in the example" {
 }
 
 test "a sheet with no services has a plan too" {
-  expect text(Sheet.new()).contains("If two is lost: nothing is down.")
+  expect text(Sheet.new()).contains("If two is lost: Nothing is down.")
 }
 
 test "every scenario tells of each service once, with three reasons if it's short of copies" (

@@ -2,20 +2,38 @@
 import extra/term_ui as ui
 import extra/tui { Run, Style }
 import ./app { App }
+import ./detail { Detail }
 import ./grid
 import ./replay
 
 const page_rows = 10
+
+// A summary and a reason for each machine take four rows. Long names may make them wrap.
+const detail_rows = 4
+const most_detail_rows = 8
 
 // This runs again after every key, so change the state only inside a handler. The forecast is
 // worked out afresh each time, so it can't be out of date.
 pub fn show(edit app: App) {
   forecast = replay.forecast(app.sheet)
   grid.show(forecast, app.cursor, Run { text: "Failover sheet", style: Style { bold: true } })
+  show_detail(detail.at(forecast, app.cursor))
   ui.key_help()
 
   movement_keys(edit app)
   if ui.is_pressed(:char('q'), help: "quit") { ui.quit() }
+}
+
+fn show_detail(about: Detail) {
+  ui.row(height: :fixed(1), () => {
+    ui.label("── {about.title} ", style: Style { bold: true }, width: :fit)
+    ui.canvas((edit frame) => frame.put(0, 0, "─".repeat(frame.columns), Style { dim: true }))
+  })
+
+  ui.column(height: :at_most(most_detail_rows), () => {
+    for line in about.lines { ui.text(line) }
+    for _ in about.lines.size..detail_rows { ui.label("") }
+  })
 }
 
 fn movement_keys(edit app: App) {

@@ -70,3 +70,29 @@ test "a long sheet and a narrow screen scroll to the cursor" {
   expect desk.press("").contains("to 40 of 40")
   expect desk.cell(end) == "ok"
 }
+
+test "the reasons for a stranded service are on the screen" {
+  var desk = Desk(household())
+  screen = desk.press("{page_down}{end}hh")
+  expect screen.contains("── If nuc is lost ─") and screen.contains("""
+    films is down, with nowhere to run.
+      - nuc is unplugged
+      - pi has only 2G in all, and it needs 3G
+      - nas has 0M free at its turn, and it needs 3G
+    """)
+  expect desk.press("l").contains("films stays on nuc.")
+}
+
+test "away from the outages' columns, a service's worst case is explained" {
+  var desk = Desk(household())
+  expect desk.press("jjj").contains("── On a normal day ─")
+  screen = desk.press("jj")
+  expect screen.contains("── If pi is lost ─") and screen.contains("nuc has no zigbee")
+}
+
+test "a machine says what it runs, or what goes down with it" {
+  var desk = Desk(household())
+  expect desk.press("j")
+    .contains("pi has 256M free of 2G.\nIt runs dns 256M, etcd 512M, lights 1G.")
+  expect desk.press("{end}h").contains("1 service is down (lights).")
+}
