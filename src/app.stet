@@ -1,8 +1,19 @@
 // The state of the interface, and what the user can do to it. It knows nothing about the screen.
-import ./cursor { Cursor, is_on_sheet }
-import ./sheet { Sheet }
+import ./cursor { Cursor, Row, is_on_sheet }
+import ./entry
+import ./sheet { Service, Sheet }
 
-pub type App { pub readonly sheet: Sheet, pub readonly cursor: Cursor = Cursor {} }
+// A message in place of the hint, until the next key.
+pub type Notice = info(Text) | problem(Text)
+
+data Version { sheet: Frozen<Sheet>, cursor: Cursor }
+
+pub type App {
+  pub readonly sheet: Sheet,
+  pub readonly cursor: Cursor = Cursor {},
+  pub notice: Notice? = none,
+  history: List<Version> = [],
+}
   claim is_on_sheet(@cursor.row, @sheet.services.size)
 
 pub fn App.new(take sheet: Sheet) -> App { App { sheet } }
@@ -10,3 +21,68 @@ pub fn App.new(take sheet: Sheet) -> App { App { sheet } }
 pub fn App.go_down(edit self, rows: i32) { @cursor = @cursor.down_by(rows, @sheet.services.size) }
 
 pub fn App.go_right(edit self, steps: i32) { @cursor = @cursor.right_by(steps) }
+
+// Every edit comes through here, so that each can be undone. If `row` is gone, the cursor goes to
+// the last one.
+fn App.change(edit self, take changed: Sheet, row: Row) {
+  if changed == @sheet { return }
+
+  @history.push(Version { sheet: Frozen.of(@sheet), cursor: @cursor })
+  @cursor = Cursor { ..@cursor, row }.down_by(0, changed.services.size)
+  @sheet = changed
+}
+
+pub fn App.undo(edit self) {
+  version = @history.pop() else {
+    @notice = :problem("There's nothing to undo.")
+    return
+  }
+
+  @sheet = version.sheet
+  @cursor = version.cursor.down_by(0, @sheet.services.size)
+}
+
+// The cursor follows the service, which its importance may have moved.
+fn App.change_service(edit self, row: Size, service: Service) {
+  changed = @sheet.with_service(row, service)
+  @change(changed, :service(changed.row_of(service.name)))
+}
+
+// For a change that leaves the name alone.
+fn App.set_cell(edit self, row: Size, service: Service) {
+  @change_service(row, service) catch _ { panic("a name that hasn't changed can't clash") }
+}
+
+// Returns false if the key means nothing in this cell.
+pub fn App.type_key(edit self, key: Char) -> Bool {
+  :service(row) = @cursor.row else return false
+  @set_cell(row, entry.with_key(@sheet.services[row], @cursor.cell(), key) else return false)
+  true
+}
+
+// What Enter and Space do.
+pub fn App.edit_cell(edit self) {
+  :service(row) = @cursor.row else return
+  @set_cell(row, entry.with_next(@sheet.services[row], @cursor.cell()) else return)
+}
+
+pub fn App.delete_service(edit self) {
+  :service(row) = @cursor.row else {
+    @notice = :problem("There are always three machines. Only a service can be deleted.")
+    return
+  }
+
+  @notice = :info("Deleted {@sheet.services[row].name}. Press u to undo.")
+  @change(@sheet.without(row), @cursor.row)
+}
+
+// Moves a service up or down among those of its importance, so that it starts earlier or later.
+pub fn App.shift_service(edit self, rows: i32) {
+  :service(row) = @cursor.row else return
+  changed = @sheet.with_swapped(row, row + rows) else {
+    @notice = :problem("A service only changes places with one of the same importance.")
+    return
+  }
+
+  @change(changed, :service(row + rows))
+}

@@ -93,6 +93,10 @@ fn refuse_repeats(names: [Str]) {
   }
 }
 
+pub fn Sheet.row_of(self, name: Str) -> Size {
+  @services.find_where(service => service.name == name) else panic("no service has that name")
+}
+
 pub fn Sheet.with_machine(self, slot: Slot, take machine: Machine) -> Sheet {
   var machines = @machines
   machines[slot] = machine

@@ -3,6 +3,7 @@ import extra/term_ui as ui
 import extra/tui { Run, Style }
 import ./app { App }
 import ./detail { Detail }
+import ./entry
 import ./grid
 import ./replay
 
@@ -18,9 +19,16 @@ pub fn show(edit app: App) {
   forecast = replay.forecast(app.sheet)
   grid.show(forecast, app.cursor, Run { text: "Failover sheet", style: Style { bold: true } })
   show_detail(detail.at(forecast, app.cursor))
+  status_line(app)
   ui.key_help()
 
+  ui.intercept_keys(_ => {
+    app.notice = none
+    false
+  })
+
   movement_keys(edit app)
+  editing_keys(edit app)
   if ui.is_pressed(:char('q'), help: "quit") { ui.quit() }
 }
 
@@ -34,6 +42,23 @@ fn show_detail(about: Detail) {
     for line in about.lines { ui.text(line) }
     for _ in about.lines.size..detail_rows { ui.label("") }
   })
+}
+
+fn status_line(app: App) {
+  match app.notice {
+    some(:info(message)) => ui.text(message, style: Style { color: :green })
+    some(:problem(message)) => ui.text(message, style: Style { color: :red, bold: true })
+    none => ui.label(entry.hint_for(app.cursor.cell()), style: Style { dim: true })
+  }
+}
+
+fn editing_keys(edit app: App) {
+  if ui.is_pressed(:enter) or ui.is_pressed(:char(' ')) { app.edit_cell() }
+  if ui.is_pressed(:char('d'), help: "delete") { app.delete_service() }
+  if ui.is_pressed(:char('u'), help: "undo") { app.undo() }
+  if ui.is_pressed(:char('[')) { app.shift_service(-1) }
+  if ui.is_pressed(:char(']')) { app.shift_service(1) }
+  ui.on_event(event => event is :key(:char(key), :plain) and app.type_key(key))
 }
 
 fn movement_keys(edit app: App) {

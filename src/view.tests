@@ -96,3 +96,55 @@ test "a machine says what it runs, or what goes down with it" {
     .contains("pi has 256M free of 2G.\nIt runs dns 256M, etcd 512M, lights 1G.")
   expect desk.press("{end}h").contains("1 service is down (lights).")
 }
+
+fn Desk.names(self) -> Text {
+  @app.sheet.services.map(service => service.name[..]).join(" ")
+}
+
+// Returns a service's line of the grid, with single spaces.
+fn Desk.row(edit self, name: Str) -> Text {
+  line =
+    @press("").lines().first_where(each => each.starts_with("{name} ")) else panic("it isn't shown")
+  line.words().list().join(" ")
+}
+
+test "a preference is typed with one key, and the outages follow at once" {
+  var desk = Desk(household())
+  _ = desk.press("{page_down}klllllllll")
+  expect desk.row("photos") == "photos 1.5G norm 1 no │ 1● · 2 │ ok → nas ok ok"
+  _ = desk.press("hx")
+  expect desk.row("photos") == "photos 1.5G norm 1 no │ 1● · x │ ok DOWN ok ok"
+  _ = desk.press("1hh0")
+  expect desk.row("photos") == "photos 1.5G norm 1 no │ · · 1● │ ok ok ok → nuc"
+}
+
+test "copies and a majority are typed, or stepped through" {
+  var desk = Desk(household())
+  expect desk.cell("jjjllll3") == "3" and desk.cell(" ") == "1" and desk.cell("\r") == "2"
+  expect desk.cell(each("0", "4", "x")) == "2"
+  expect desk.cell("ly") == "yes" and desk.cell("n") == "no" and desk.cell(" ") == "yes"
+  expect desk.cell("ll ") == "2●"
+}
+
+test "a service moves with its importance, and the cursor goes with it" {
+  var desk = Desk(household())
+  expect desk.cell("{page_down}lll1") == "crit" and desk.app.cursor.row == :service(2)
+  expect desk.names() == "dns etcd films lights passwords database backups photos"
+  expect desk.cell(" ") == "high"
+}
+
+test "brackets reorder services of the same importance" {
+  var desk = Desk(household())
+  expect desk.cell("jjj]") == "dns" and desk.names().starts_with("etcd dns lights")
+  expect desk.press("]").contains("same importance") and desk.names().starts_with("etcd dns lights")
+  expect not desk.press("[").contains("same importance") and desk.app.sheet == household()
+}
+
+test "services are deleted, and each edit is undone in turn" {
+  var desk = Desk(household())
+  expect desk.press("d").contains("always three machines")
+  expect desk.press("{page_down}lll1{page_down}d").contains("Deleted photos.")
+  expect desk.press("ddddddd").contains("No services yet") and desk.app.cursor.row == :machine(2)
+  expect desk.cell("uuuuuuuuu") == "low" and desk.app.sheet == household()
+  expect desk.press("u").contains("nothing to undo")
+}
