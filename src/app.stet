@@ -1,10 +1,16 @@
 // The state of the interface, and what the user can do to it. It knows nothing about the screen.
 import ./cursor { Cursor, Row, is_on_sheet }
-import ./entry
-import ./sheet { Service, Sheet }
+import ./entry { Field }
+import ./memory
+import ./sheet { Name, NameTaken, Service, Sheet }
 
 // A message in place of the hint, until the next key.
 pub type Notice = info(Text) | problem(Text)
+
+// A new service is asked for its name, and then for its memory.
+pub type Question = cell(Field) | new_name | new_memory(Name)
+
+pub data Prompt { question: Question, title: Text, typed: Text = "", problem: Text? = none }
 
 data Version { sheet: Frozen<Sheet>, cursor: Cursor }
 
@@ -12,6 +18,7 @@ pub type App {
   pub readonly sheet: Sheet,
   pub readonly cursor: Cursor = Cursor {},
   pub notice: Notice? = none,
+  pub prompt: Prompt? = none,
   history: List<Version> = [],
 }
   claim is_on_sheet(@cursor.row, @sheet.services.size)
@@ -55,6 +62,11 @@ fn App.set_cell(edit self, row: Size, service: Service) {
 
 // Returns false if the key means nothing in this cell.
 pub fn App.type_key(edit self, key: Char) -> Bool {
+  if @cursor.cell() is :memory and key.is_digit() {
+    @ask_for(:memory, "{key}")
+    return true
+  }
+
   :service(row) = @cursor.row else return false
   @set_cell(row, entry.with_key(@sheet.services[row], @cursor.cell(), key) else return false)
   true
@@ -62,8 +74,69 @@ pub fn App.type_key(edit self, key: Char) -> Bool {
 
 // What Enter and Space do.
 pub fn App.edit_cell(edit self) {
+  if entry.field_of(@cursor.cell()) is some(field) { return @ask_for(field, none) }
+
   :service(row) = @cursor.row else return
   @set_cell(row, entry.with_next(@sheet.services[row], @cursor.cell()) else return)
+}
+
+// The prompt starts with what's in the cell, unless the user has begun to type over it.
+fn App.ask_for(edit self, field: Field, begun: Text?) {
+  (name, amount, hardware) = match @cursor.row {
+    :machine(slot) =>
+      (@sheet.machines[slot].name, @sheet.machines[slot].memory, @sheet.machines[slot].hardware)
+    :service(row) =>
+      (@sheet.services[row].name, @sheet.services[row].memory, @sheet.services[row].hardware)
+  }
+
+  (title, current) = match field {
+    :name => ("New name for {name}", "{name}")
+    :memory => ("Memory for {name}, such as 512M or 1.5G", memory.text(amount))
+    :hardware => ("Hardware for {name}, with commas between", hardware.join(", "))
+  }
+
+  @prompt = Prompt { question: :cell(field), title, typed: begun else current }
+}
+
+pub fn App.add_service(edit self) {
+  @prompt = Prompt { question: :new_name, title: "Name of the new service" }
+}
+
+// If the answer is refused, the prompt stays open and says why.
+pub fn App.submit(edit self) {
+  asked = @prompt.take() else return
+  @answer(asked.question, asked.typed) catch e {
+    problem = match e {
+      entry.Problem(why) => "{why.message}"
+      NameTaken(_) => "That name is taken."
+    }
+
+    @prompt = Prompt { ..asked, problem }
+  }
+}
+
+fn App.answer(edit self, question: Question, typed: Str) {
+  match question {
+    :cell(field) => match @cursor.row {
+      :machine(slot) => {
+        machine = entry.machine_with(@sheet.machines[slot], field, typed)
+        @change(@sheet.with_machine(slot, machine), @cursor.row)
+      }
+      :service(row) => @change_service(row, entry.service_with(@sheet.services[row], field, typed))
+    }
+    :new_name => {
+      name = entry.parse_name(typed)
+      if @sheet.has_service(name) { fail NameTaken { name } }
+      @prompt = Prompt {
+        question: :new_memory(name),
+        title: "Memory for {name}, such as 512M or 1.5G",
+      }
+    }
+    :new_memory(name) => {
+      changed = @sheet.with_added(entry.new_service(name, typed))
+      @change(changed, :service(changed.row_of(name)))
+    }
+  }
 }
 
 pub fn App.delete_service(edit self) {

@@ -1,6 +1,10 @@
 // What can be typed into each column.
+import unicode
 import ./cursor { Column }
-import ./sheet { Copies, Importance, Preference, Service, machine_count }
+import ./memory { Megabytes, Rounding }
+import ./sheet {
+  Copies, Importance, Machine, Name, Preference, Service, is_same_name, machine_count,
+}
 
 pub table hint_for(column: Column) -> Str {
   :name          => "Enter renames it."
@@ -66,4 +70,63 @@ table next_preference(preference: Preference) -> Preference {
   :second    => :third
   :third     => :forbidden
   :forbidden => :unranked
+}
+
+// The cells that take a line of text. Machines and services both have them.
+pub type Field = name | memory | hardware
+
+pub table field_of(column: Column) -> Field? {
+  :name     => :name
+  :memory   => :memory
+  :hardware => :hardware
+  else      => none
+}
+
+pub table Problem | message: Str {
+  blank_name      | "Type a name."
+  unprintable     | "A name can't have control characters in it."
+  bad_amount      | "Type an amount of 1M or more, such as 512M or 1.5G."
+}
+
+pub fn parse_name(typed: Str) -> Name {
+  trimmed = unicode.trim(typed)
+  if trimmed.is_empty() { fail Problem.blank_name }
+  Name.of(trimmed) else fail Problem.unprintable
+}
+
+fn parse_hardware(typed: Str) -> List<Name> {
+  var devices = List<Name>()
+  for part in typed.split(',') {
+    if unicode.trim(part).is_empty() { continue }
+    device = parse_name(part)
+    if not devices.any(listed => is_same_name(listed, device)) { devices.push(device) }
+  }
+
+  devices
+}
+
+fn parse_memory(typed: Str, rounding: Rounding) -> Megabytes {
+  memory.parse(typed, rounding) else fail Problem.bad_amount
+}
+
+// What a service needs is rounded up, and what a machine has is rounded down, so that rounding
+// never makes something fit.
+pub fn service_with(take service: Service, field: Field, typed: Str) -> Service {
+  match field {
+    :name => Service { ..service, name: parse_name(typed) }
+    :memory => Service { ..service, memory: parse_memory(typed, :up) }
+    :hardware => Service { ..service, hardware: parse_hardware(typed) }
+  }
+}
+
+pub fn machine_with(take machine: Machine, field: Field, typed: Str) -> Machine {
+  match field {
+    :name => Machine { ..machine, name: parse_name(typed) }
+    :memory => Machine { ..machine, memory: parse_memory(typed, :down) }
+    :hardware => Machine { ..machine, hardware: parse_hardware(typed) }
+  }
+}
+
+pub fn new_service(name: Name, typed_memory: Str) -> Service {
+  Service { name, memory: parse_memory(typed_memory, :up) }
 }

@@ -93,6 +93,10 @@ fn refuse_repeats(names: [Str]) {
   }
 }
 
+pub fn Sheet.has_service(self, name: Str) -> Bool {
+  @services.any(service => is_same_name(service.name, name))
+}
+
 pub fn Sheet.row_of(self, name: Str) -> Size {
   @services.find_where(service => service.name == name) else panic("no service has that name")
 }

@@ -30,6 +30,21 @@ pub fn show(edit app: App) {
   movement_keys(edit app)
   editing_keys(edit app)
   if ui.is_pressed(:char('q'), help: "quit") { ui.quit() }
+  prompt_dialog(edit app)
+}
+
+fn prompt_dialog(edit app: App) {
+  edit prompt = app.prompt else return
+  var is_submitted = false, is_canceled = false
+  ui.dialog("prompt {prompt.title}", prompt.title, width: :fixed(60), () => {
+    is_submitted = ui.text_input("answer", edit prompt.typed)
+    if prompt.problem is some(problem) { ui.text(problem, style: Style { color: :red }) }
+    ui.label("Enter accepts, Esc cancels, Ctrl-U clears", style: Style { dim: true })
+    is_canceled = ui.is_pressed(:escape)
+  })
+
+  if is_submitted { app.submit() }
+  if is_canceled { app.prompt = none }
 }
 
 fn show_detail(about: Detail) {
@@ -54,6 +69,7 @@ fn status_line(app: App) {
 
 fn editing_keys(edit app: App) {
   if ui.is_pressed(:enter) or ui.is_pressed(:char(' ')) { app.edit_cell() }
+  if ui.is_pressed(:char('a'), help: "add") { app.add_service() }
   if ui.is_pressed(:char('d'), help: "delete") { app.delete_service() }
   if ui.is_pressed(:char('u'), help: "undo") { app.undo() }
   if ui.is_pressed(:char('[')) { app.shift_service(-1) }

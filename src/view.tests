@@ -148,3 +148,71 @@ test "services are deleted, and each edit is undone in turn" {
   expect desk.cell("uuuuuuuuu") == "low" and desk.app.sheet == household()
   expect desk.press("u").contains("nothing to undo")
 }
+
+const clear = "\x15"
+
+test "a service is added by its name and its memory" {
+  var desk = Desk(Sheet.new())
+  expect desk.press("a quad9 dns \r").contains("Memory for quad9 dns")
+  expect desk.cell("1.5g\r") == "quad9 dns"
+  expect desk.app.sheet.services == [Service { name: "quad9 dns", memory: 1536 }]
+  expect desk.press("u").contains("No services yet")
+}
+
+test "a bad answer is refused with a reason, and Esc leaves the sheet alone" {
+  var desk = Desk(household())
+  expect desk.press("a\r").contains("Type a name.")
+  expect desk.press("DNS\r").contains("That name is taken.")
+  expect desk.press("2\rlots\r").contains("Type an amount of 1M or more")
+  expect not desk.press("\x1b").contains("Esc cancels")
+  expect desk.press("\r{clear}pi\r").contains("That name is taken.")
+  expect desk.cell("\x1b") == "A nuc" and desk.app.sheet == household()
+}
+
+test "names, memory and hardware are edited in place" {
+  var desk = Desk(household())
+  expect desk.cell("\r2\r") == "A nuc2" and desk.cell("l16G\r") == "16G"
+  expect desk.cell("l\r, Zigbee,, GPU \r") == "gpu, Zigbee"
+  expect desk.app.sheet.machines[0].hardware == ["gpu", "Zigbee"]
+  expect desk.cell("jjjjj\r{clear}\r") == "" and desk.app.sheet.services[2].hardware == []
+}
+
+test "rounding never makes a service fit" {
+  var desk = Desk(Sheet.new())
+  _ = desk.press("l1.2G\raweb\r1.2G\r")
+  expect desk.app.sheet.machines[0].memory == 1228 and desk.app.sheet.services[0].memory == 1229
+}
+
+table Stroke | keys: Str {
+  up         | "k"
+  down       | "j"
+  last       | "\x1b[6~"
+  left       | "h"
+  right      | "l"
+  far_right  | "lllll"
+  enter      | "\r"
+  escape     | "\x1b"
+  one        | "1"
+  three      | "3"
+  cross      | "x"
+  yes        | "y"
+  add        | "a"
+  add_whole  | "a名前\r3G\r"
+  delete     | "d"
+  undo       | "u"
+  earlier    | "["
+  later      | "]"
+}
+
+test "whatever is typed on a screen of any size, undo gets back to the start" (
+  strokes: List<Stroke>,
+  columns: u8,
+  rows: u8,
+) {
+  set_time_limit(120s)
+  var desk = Desk(household(), (Int(columns) % 130, Int(rows) % 40))
+  for stroke in strokes { _ = desk.frame(stroke.keys) }
+  _ = desk.frame("\x1b")
+  for _ in 0..2 * strokes.size { desk.app.undo() }
+  expect desk.app.sheet == household()
+}
