@@ -12,11 +12,14 @@ pub type Question = cell(Field) | new_name | new_memory(Name)
 
 pub data Prompt { question: Question, title: Text, typed: Text = "", problem: Text? = none }
 
+pub type Page = grid | plan | help
+
 data Version { sheet: Frozen<Sheet>, cursor: Cursor }
 
 pub type App {
   pub readonly sheet: Sheet,
   pub readonly cursor: Cursor = Cursor {},
+  pub page: Page = :grid,
   pub notice: Notice? = none,
   pub prompt: Prompt? = none,
   history: List<Version> = [],

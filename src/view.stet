@@ -5,6 +5,7 @@ import ./app { App }
 import ./detail { Detail }
 import ./entry
 import ./grid
+import ./plan
 import ./replay
 
 const page_rows = 10
@@ -13,24 +14,48 @@ const page_rows = 10
 const detail_rows = 4
 const most_detail_rows = 8
 
-// This runs again after every key, so change the state only inside a handler. The forecast is
-// worked out afresh each time, so it can't be out of date.
-pub fn show(edit app: App) {
-  forecast = replay.forecast(app.sheet)
-  grid.show(forecast, app.cursor, Run { text: "Failover sheet", style: Style { bold: true } })
-  show_detail(detail.at(forecast, app.cursor))
-  status_line(app)
-  ui.key_help()
+const help: [u8] = embed "help.txt"
 
+// This runs again after every key, so change the state only inside a handler. Forecasts are worked
+// out afresh each time, so they can't be out of date.
+pub fn show(edit app: App) {
   ui.intercept_keys(_ => {
     app.notice = none
     false
   })
 
-  movement_keys(edit app)
-  editing_keys(edit app)
+  match app.page {
+    :grid => grid_page(edit app)
+    :plan => text_page(edit app, "Plan", plan.lines(app.sheet))
+    :help => text_page(edit app, "Help", help.utf8_lossy().lines().map(line => "{line}"))
+  }
+
+  status_line(app)
+  ui.key_help()
   if ui.is_pressed(:char('q'), help: "quit") { ui.quit() }
   prompt_dialog(edit app)
+}
+
+fn grid_page(edit app: App) {
+  forecast = replay.forecast(app.sheet)
+  grid.show(forecast, app.cursor, Run { text: "Failover sheet", style: Style { bold: true } })
+  show_detail(detail.at(forecast, app.cursor))
+
+  movement_keys(edit app)
+  editing_keys(edit app)
+  if ui.is_pressed(:char('p'), help: "plan") { app.page = :plan }
+  if ui.is_pressed(:char('?'), help: "help") { app.page = :help }
+}
+
+fn text_page(edit app: App, name: Str, lines: [Text]) {
+  ui.scroll_list(name, lines.size, index => ui.text(lines[index]))
+  if ui.is_pressed(:char('k')) { ui.scroll_by(name, -1) }
+  if ui.is_pressed(:char('j')) { ui.scroll_by(name, 1) }
+  if ui.is_pressed(:escape, help: "back")
+      or ui.is_pressed(:char('p'))
+      or ui.is_pressed(:char('?')) {
+    app.page = :grid
+  }
 }
 
 fn prompt_dialog(edit app: App) {
@@ -63,6 +88,7 @@ fn status_line(app: App) {
   match app.notice {
     some(:info(message)) => ui.text(message, style: Style { color: :green })
     some(:problem(message)) => ui.text(message, style: Style { color: :red, bold: true })
+    none if app.page is not :grid => ui.separator()
     none => ui.label(entry.hint_for(app.cursor.cell()), style: Style { dim: true })
   }
 }

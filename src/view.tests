@@ -201,6 +201,7 @@ table Stroke | keys: Str {
   delete     | "d"
   undo       | "u"
   earlier    | "["
+  plan       | "p"
   later      | "]"
 }
 
@@ -215,4 +216,18 @@ test "whatever is typed on a screen of any size, undo gets back to the start" (
   _ = desk.frame("\x1b")
   for _ in 0..2 * strokes.size { desk.app.undo() }
   expect desk.app.sheet == household()
+}
+
+test "the plan is read on the screen, where keys don't edit the sheet" {
+  var desk = Desk(household())
+  expect desk.press("jjjp").contains("If pi is lost: 1 service is down (lights).")
+  expect desk.press("d{end}").contains("films: low, 1 copy of 3G")
+  expect desk.cell("\x1b") == "dns" and desk.app.sheet == household()
+}
+
+test "all of the help fits on the screen" {
+  var desk = Desk(household())
+  screen = desk.press("?")
+  for line in help.utf8_lossy().lines() { expect screen.contains(line) }
+  expect desk.cell("?") == "A nuc"
 }

@@ -1,0 +1,20 @@
+Moving
+  Arrows or h j k l   Move. So do Home, End, Page Up and Page Down.
+
+Editing
+  Enter or Space      Edit a name, memory or hardware, or step another cell.
+  1 2 3  x  0         Under Prefers: its choice of machine, never, or no view.
+  a  d                Add a service, or delete one.
+  [  ]                Start it earlier or later among those as important.
+  u                   Undo.
+
+Reading the side columns
+  ok                  It runs all its copies, and nothing moves.
+  → B                 Its lost copy restarts on machine B.
+  2/3                 It's up, with two of its three copies.
+  DOWN                It has no copy, or no majority. The reasons are below.
+  ●  ○  +             In the grid: a copy that runs, is lost, or is restarted.
+
+The plan
+  p                   Read what to expect in each outage.
+  q                   Quit.
