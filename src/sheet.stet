@@ -1,4 +1,5 @@
 // What the user has typed in: three machines, and the services that run on them.
+import json { Json }
 import unicode
 import ./memory { Megabytes }
 
@@ -45,6 +46,9 @@ pub data Service {
   needs_majority: Bool = false,
   preferences: [Preference; machine_count] = [:unranked, :unranked, :unranked],
 }
+
+pub Machine is Json { memory as "memory_mb" }
+pub Service is Json { memory as "memory_mb" }
 
 pub fn is_same_name(a: Str, b: Str) -> Bool { unicode.name_key(a) == unicode.name_key(b) }
 

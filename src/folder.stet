@@ -1,0 +1,81 @@
+// The folder that holds a sheet and its plan.
+import io
+import json { Json }
+import ./plan
+import ./sheet { Machines, NameTaken, Service, Sheet }
+
+pub const sheet_file = "failover-sheet.json"
+pub const plan_file = "outage-plan.txt"
+
+const lock_wait = 5s
+
+data SavedSheet { machines: Machines, services: List<Service> }
+
+SavedSheet is Json { is_saved = true }
+
+pub type Folder {
+  pub readonly path: Path,
+  // The sheet's file as this run last read or wrote it, or none if it was missing.
+  seen: Frozen<List<u8>?>,
+  pub readonly saved: Frozen<Sheet>,
+  // Whether the plan's file is the plan for `saved`.
+  pub readonly has_plan: Bool,
+}
+
+pub data Damaged { file: Text, why: Text }
+
+// Someone else has changed the sheet's file since this run read it.
+pub data ChangedElsewhere {}
+
+fn encode(sheet: Sheet) -> Text {
+  json.pretty(json.encode(SavedSheet { machines: sheet.machines, services: sheet.services })) + "\n"
+}
+
+fn decode(file: Str, contents: [u8]) -> Sheet {
+  {
+    SavedSheet { machines, services } = json.decode_saved<SavedSheet>(contents)
+    Sheet.of(machines, services)
+  } catch e {
+    why = match e {
+      json.Error(problem) => "{problem}"
+      NameTaken(taken) => "{taken}"
+    }
+
+    fail Damaged { file, why }
+  }
+}
+
+fn read_if_there(path: Path) -> List<u8>? {
+  io.read(path) catch io.Error { reason: :missing, .. } { none }
+}
+
+// A folder that's missing, or has no sheet, starts a new one. Nothing is written until a save.
+pub fn Folder.open(path: Path) -> Folder {
+  seen = read_if_there("{path}/{sheet_file}")
+  saved = if seen is some(contents) { decode(sheet_file, contents) } else { Sheet.new() }
+  has_plan =
+    read_if_there("{path}/{plan_file}") is some(written) and written == plan.text(saved).bytes
+  Folder { path, seen: Frozen.of(seen), saved: Frozen.of(saved), has_plan }
+}
+
+pub fn Folder.holds(self, sheet: Sheet) -> Bool {
+  saved: read Sheet = @saved
+  sheet == saved
+}
+
+// Each file is replaced whole. The sheet goes first, since the plan can be made again from it.
+pub fn Folder.save(edit self, sheet: Sheet, overwrites: Bool = false) {
+  io.make_folders(@path)
+  _lock = io.lock("{@path}/", wait: lock_wait)  // Another run mustn't come between the two files.
+  now = read_if_there("{@path}/{sheet_file}")
+  if not overwrites and now is not none and Frozen.of(now) != @seen { fail ChangedElsewhere {} }
+
+  contents = encode(sheet).into_bytes()
+  io.save("{@path}/{sheet_file}", contents)
+  @seen = Frozen.of(some(contents))
+  @saved = Frozen.of(sheet)
+  @has_plan = false
+
+  io.save("{@path}/{plan_file}", plan.text(sheet))
+  @has_plan = true
+}

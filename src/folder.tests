@@ -1,0 +1,121 @@
+import system { FakeDisk }
+import tasks
+import ./household { household }
+
+with Fs, Disk, FileInfo, FileControl = FakeDisk.new()
+
+const example_sheet: [u8] = embed "../example/failover-sheet.json"
+
+fn saved_household() -> Folder {
+  var folder = Folder.open("home")
+  folder.save(household())
+  folder
+}
+
+test "the example is the household's sheet" {
+  expect decode(sheet_file, example_sheet) == household()
+}
+
+test "a new folder has a new sheet, and isn't made until it's saved" {
+  expect Folder.open("home").holds(Sheet.new()) and not io.exists("home")
+
+  _ = saved_household()
+  reopened = Folder.open("home")
+  expect reopened.holds(household()) and reopened.has_plan
+  expect io.read_text("home/outage-plan.txt") == plan.text(household())
+}
+
+test "any sheet reads back as it was saved" (machines: Machines, services: List<Service>) {
+  sheet = Sheet.of(machines, services) catch NameTaken(_) { return }
+  expect decode(sheet_file, encode(sheet)) == sheet
+}
+
+test "a sheet that's been edited into something impossible is refused" {
+  (from, to) = each(
+    (`"copies": 3`, `"copies": 4`),
+    (`"memory_mb": 256`, `"memory_mb": 0`),
+    (`"etcd"`, `"DNS"`),
+    (`"etcd"`, `"et\ncd"`),
+    (`"copies"`, `"copys"`),
+    (`"high"`, `"urgent"`),
+    ("]", ""),
+  )
+  expect decode(sheet_file, encode(household()).replace(from, to)) fails Damaged { .. }
+}
+
+test "a save doesn't overwrite someone else's, unless it's told to" {
+  var mine = Folder.open("home")
+  _ = saved_household()
+  expect mine.save(Sheet.new()) fails ChangedElsewhere {}
+  expect Folder.open("home").holds(household())
+
+  mine.save(Sheet.new(), overwrites: true)
+  expect Folder.open("home").holds(Sheet.new())
+}
+
+type Ending = saved | refused | disk_failed
+
+// Two runs that opened the same sheet each delete another row, and save at the same time.
+fn race(opened: Folder) -> List<Ending> {
+  rows: List<Size> = [0, 1]
+  tasks.map(rows, row => {
+    var folder = copy opened
+    folder.save(household().without(row)) catch e {
+      return if e is ChangedElsewhere(_) { Ending.refused } else { Ending.disk_failed }
+    }
+
+    Ending.saved
+  })
+}
+
+test "of two runs that save at once, one wins and the other is refused" {
+  endings = race(saved_household())
+  expect endings == [:saved, :refused] or endings == [:refused, :saved]
+}
+
+test "whatever the disk does to two saves at once, the sheet is whole, and no save is lost" {
+  opened = saved_household()
+  endings = simulate(() => race(opened))
+  reopened = Folder.open("home")
+  expect endings != [:saved, :saved]
+  if endings.find(:saved) is some(winner) {
+    expect reopened.has_plan and reopened.holds(household().without(winner))
+  } else {
+    expect endings.has(:disk_failed)
+    expect [household(), household().without(0), household().without(1)].any(
+      sheet => reopened.holds(sheet)
+    )
+  }
+}
+
+test "a full disk leaves the old files, and the save can be tried again" {
+  var folder = saved_household()
+  room = Fs.free_bytes
+  Fs.free_bytes = 0
+  expect folder.save(Sheet.new()) fails io.Error { reason: :full, .. }
+  expect folder.holds(household()) and Folder.open("home").holds(household())
+
+  Fs.free_bytes = room
+  folder.save(Sheet.new())
+  expect Folder.open("home").has_plan
+}
+
+test "a power cut leaves the old sheet or the new one, and a plan that's behind is noticed" {
+  var folder = saved_household()
+  changed = household().without(0)
+  Disk.power_loss_after = each(0..16)
+  is_saved = {
+    folder.save(changed)
+    true
+  } catch io.Error(_) {
+    false
+  }
+
+  Disk.restart(each(0..10))
+
+  reopened = Folder.open("home")
+  expect reopened.holds(changed) or (not is_saved and reopened.holds(household()))
+  written = io.read_text("home/outage-plan.txt")
+  expect written == plan.text(changed) or (not is_saved and written == plan.text(household()))
+  expect reopened.has_plan == (written == plan.text(reopened.saved))
+}
