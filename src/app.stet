@@ -14,6 +14,9 @@ pub data Prompt { question: Question, title: Text, typed: Text = "", problem: Te
 
 pub type Page = grid | plan | help
 
+// A yes-or-no question about the user's files.
+pub type Confirmation = quit_unsaved | overwrite
+
 data Version { sheet: Frozen<Sheet>, cursor: Cursor }
 
 pub type App {
@@ -22,6 +25,7 @@ pub type App {
   pub page: Page = :grid,
   pub notice: Notice? = none,
   pub prompt: Prompt? = none,
+  pub confirming: Confirmation? = none,
   history: List<Version> = [],
 }
   claim is_on_sheet(@cursor.row, @sheet.services.size)

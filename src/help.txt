@@ -17,4 +17,5 @@ Reading the side columns
 
 The plan
   p                   Read what to expect in each outage.
+  s                   Save the sheet, and write the plan beside it.
   q                   Quit.

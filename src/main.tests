@@ -1,9 +1,10 @@
 // These tests run the real main on a fake terminal. Time is simulated, so waiting takes no time.
 import sockets { FakeSignals }
-import system { FakeEnv, FakeLog, FakeStdin, FakeStdout }
+import system { FakeDisk, FakeEnv, FakeLog, FakeStdin, FakeStdout }
 import unix { FakeTerminal }
 
-with Env = FakeEnv.new(),
+with Env = FakeEnv { vars: Map(), arguments: ["home"] },
+  Fs, Disk, FileInfo, FileControl = FakeDisk.new(),
   Log = FakeLog.new(),
   Signals = FakeSignals.new(),
   Stdin = FakeStdin { input: [], stays_open: true },
@@ -34,4 +35,20 @@ test "the terminal is put back after SIGTERM" {
 test "it says so if there's no terminal" {
   Terminal.attached = false
   expect main() == 1 and Log.lines.any(line => line.contains("can't use the terminal"))
+}
+
+test "a sheet is typed in and saved, and is there the next time" {
+  run_as_written()
+  Stdin.after(1s, "awiki\r512\rsq")
+  expect main() == 0 and io.read_text("home/outage-plan.txt").contains("wiki restarts on two")
+
+  Stdin.after(1s, "jjjllll3qy")
+  expect main() == 0 and io.read_text("home/outage-plan.txt").contains("wiki is up with 2 of 3")
+}
+
+test "a damaged sheet is reported, and left alone" {
+  Fs.files["home/failover-sheet.json"] = copy `{"machines":[]}`.bytes
+  Stdin.after(1s, "sq")
+  expect main() == 1 and Fs.files["home/failover-sheet.json"] == `{"machines":[]}`
+  expect Log.lines == [`failover: failover-sheet.json: "machines": has the wrong number of items`]
 }

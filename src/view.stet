@@ -1,9 +1,11 @@
 // What the screen shows, and what each key does.
+import io
 import extra/term_ui as ui
 import extra/tui { Run, Style }
 import ./app { App }
 import ./detail { Detail }
 import ./entry
+import ./folder { ChangedElsewhere, Folder, plan_file, sheet_file }
 import ./grid
 import ./plan
 import ./replay
@@ -18,27 +20,86 @@ const help: [u8] = embed "help.txt"
 
 // This runs again after every key, so change the state only inside a handler. Forecasts are worked
 // out afresh each time, so they can't be out of date.
-pub fn show(edit app: App) {
+pub fn show(edit app: App, edit folder: Folder) {
   ui.intercept_keys(_ => {
     app.notice = none
     false
   })
 
   match app.page {
-    :grid => grid_page(edit app)
+    :grid => grid_page(edit app, title(app, folder))
     :plan => text_page(edit app, "Plan", plan.lines(app.sheet))
     :help => text_page(edit app, "Help", help.utf8_lossy().lines().map(line => "{line}"))
   }
 
   status_line(app)
   ui.key_help()
-  if ui.is_pressed(:char('q'), help: "quit") { ui.quit() }
+  if ui.is_pressed(:char('s'), help: "save") { _ = save(edit app, edit folder) }
+  if ui.is_pressed(:char('q'), help: "quit") {
+    if folder.holds(app.sheet) { ui.quit() } else { app.confirming = :quit_unsaved }
+  }
+
   prompt_dialog(edit app)
+  match app.confirming {
+    some(:quit_unsaved) => quit_dialog(edit app, edit folder)
+    some(:overwrite) => overwrite_dialog(edit app, edit folder)
+    none => {}
+  }
 }
 
-fn grid_page(edit app: App) {
+fn title(app: App, folder: Folder) -> Run {
+  if folder.holds(app.sheet) and folder.has_plan {
+    return Run { text: "Failover sheet (saved)", style: Style { bold: true } }
+  }
+
+  unsaved = if folder.holds(app.sheet) { "plan" } else { "changes" }
+  Run { text: "Failover sheet ({unsaved} not saved)", style: Style { bold: true, color: :yellow } }
+}
+
+// Returns whether both files were written, and tells the user either way.
+fn save(edit app: App, edit folder: Folder, overwrites: Bool = false) -> Bool {
+  app.confirming = none
+  folder.save(app.sheet, overwrites) catch e {
+    match e {
+      ChangedElsewhere(_) => app.confirming = :overwrite
+      io.Error(problem) => app.notice = :problem("Not saved: {problem}")
+    }
+
+    return false
+  }
+
+  app.notice = :info("Saved {sheet_file} and {plan_file} in {folder.path.display()}.")
+  true
+}
+
+fn quit_dialog(edit app: App, edit folder: Folder) {
+  ui.dialog("quit", "Save your changes first?", () => {
+    if ui.is_pressed(:char('y'), help: "save and quit") and save(edit app, edit folder) {
+      ui.quit()
+    }
+
+    if ui.is_pressed(:char('n'), help: "discard") { ui.quit() }
+    if ui.is_pressed(:escape, help: "stay") { app.confirming = none }
+    ui.key_help()
+  })
+}
+
+// It doesn't take y, which may have been pressed twice for the dialog before it.
+fn overwrite_dialog(edit app: App, edit folder: Folder) {
+  ui.dialog("overwrite", "Not saved", () => {
+    ui.text("Something else has changed {sheet_file} since you opened it.")
+    if ui.is_pressed(:char('o'), help: "overwrite it") {
+      _ = save(edit app, edit folder, overwrites: true)
+    }
+
+    if ui.is_pressed(:escape, help: "leave it") { app.confirming = none }
+    ui.key_help()
+  })
+}
+
+fn grid_page(edit app: App, heading: Run) {
   forecast = replay.forecast(app.sheet)
-  grid.show(forecast, app.cursor, Run { text: "Failover sheet", style: Style { bold: true } })
+  grid.show(forecast, app.cursor, heading)
   show_detail(detail.at(forecast, app.cursor))
 
   movement_keys(edit app)

@@ -1,20 +1,23 @@
+import system { FakeDisk }
 import extra/tui
 import ./household { household }
 import ./sheet { Service, Sheet }
+
+with Fs, Disk, FileInfo, FileControl = FakeDisk.new()
 
 const end = "\x1b[F"
 const page_down = "\x1b[6~"
 
 // The program on a screen with no terminal.
-type Desk { app: App, session: ui.Session }
+type Desk { app: App, folder: Folder, session: ui.Session }
 
 fn Desk.new(sheet: Sheet, size: (Int, Int) = (80, 24)) -> Desk {
-  Desk { app: App.new(sheet), session: ui.Session.new(size) }
+  Desk { app: App.new(sheet), folder: Folder.open("home"), session: ui.Session.new(size) }
 }
 
 fn Desk.frame(edit self, keys: Str) -> tui.Frame {
   @session.send_keys(keys, uses_alt: false)
-  @session.render((edit provider) => with ui.View = edit provider { show(edit @app) })
+  @session.render((edit provider) => with ui.View = edit provider { show(edit @app, edit @folder) })
 }
 
 // Returns the text on the screen after these keys.
@@ -26,7 +29,7 @@ fn Desk.cell(edit self, keys: Str) -> Text { ui.highlighted_text(@frame(keys)).t
 test "the grid fits in 80 columns" {
   var desk = Desk(household())
   expect desk.press("").lines()[..16].join("\n") == """
-    Failover sheet                                         │ Free if this is lost
+    Failover sheet (changes not saved)                     │ Free if this is lost
     Machine     Memory Hardware                            │ none  A nuc B pi  C nas
     A nuc           8G gpu                                 │ 1.5G  off   1.5G  1.5G
     B pi            2G zigbee                              │ 256M  256M  off   256M
@@ -230,4 +233,38 @@ test "all of the help fits on the screen" {
   screen = desk.press("?")
   for line in help.utf8_lossy().lines() { expect screen.contains(line) }
   expect desk.cell("?") == "A nuc"
+}
+
+test "s saves the plan that's on the screen, and the title says what isn't saved" {
+  var desk = Desk(Sheet.new(), (100, 70))
+  expect desk.press("").contains("(plan not saved)")
+  expect desk.press("aweb\r9G\r").contains("(changes not saved)")
+  screen = desk.press("s")
+  expect screen.contains("(saved)") and screen.contains("and outage-plan.txt in home.")
+  expect desk.press("p").starts_with(io.read_text("home/outage-plan.txt"))
+  expect not desk.press("q").contains("Save your changes") and desk.session.has_quit()
+}
+
+test "quitting with changes asks first" {
+  var desk = Desk(household())
+  expect desk.press("q").contains("Save your changes first?")
+  expect not desk.press("\x1b").contains("Save your changes") and not desk.session.has_quit()
+
+  answer = each("y", "n")
+  _ = desk.press("q{answer}")
+  expect desk.session.has_quit() and Folder.open("home").holds(household()) == (answer == "y")
+}
+
+test "a save that fails says so, and doesn't quit" {
+  var desk = Desk(household())
+  Fs.free_bytes = 0
+  expect desk.press(each("s", "qy")).contains("Not saved: ") and not desk.session.has_quit()
+}
+
+test "a sheet that was saved from another window is overwritten only on request" {
+  var first = Desk(household()), second = Desk(Sheet.new())
+  _ = first.press("s")
+  expect second.press("syy").contains("Something else has changed")
+  expect Folder.open("home").holds(household())
+  expect second.press("o").contains("(saved)") and Folder.open("home").holds(Sheet.new())
 }
