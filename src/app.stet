@@ -46,6 +46,14 @@ fn App.change(edit self, take changed: Sheet, row: Row) {
   @sheet = changed
 }
 
+// Puts back an interrupted run's changes, as one edit.
+pub fn App.recover(edit self, take draft: Sheet) {
+  if draft == @sheet { return }
+
+  @change(draft, @cursor.row)
+  @notice = :info("Your unsaved changes are back. Press s to save them, or u to drop them.")
+}
+
 pub fn App.undo(edit self) {
   version = @history.pop() else {
     @notice = :problem("There's nothing to undo.")

@@ -1,4 +1,5 @@
 // The folder that holds a sheet and its plan.
+import file_changes { Snapshot }
 import io
 import json { Json }
 import ./plan
@@ -6,6 +7,7 @@ import ./sheet { Machines, NameTaken, Service, Sheet }
 
 pub const sheet_file = "failover-sheet.json"
 pub const plan_file = "outage-plan.txt"
+pub const draft_file = "unsaved-sheet.json"
 
 const lock_wait = 5s
 
@@ -20,6 +22,8 @@ pub type Folder {
   pub readonly saved: Frozen<Sheet>,
   // Whether the plan's file is the plan for `saved`.
   pub readonly has_plan: Bool,
+  // The changes that an interrupted run left, as this run found them.
+  draft: Frozen<List<u8>>?,
 }
 
 pub data Damaged { file: Text, why: Text }
@@ -27,7 +31,7 @@ pub data Damaged { file: Text, why: Text }
 // Someone else has changed the sheet's file since this run read it.
 pub data ChangedElsewhere {}
 
-fn encode(sheet: Sheet) -> Text {
+pub fn encode(sheet: Sheet) -> Text {
   json.pretty(json.encode(SavedSheet { machines: sheet.machines, services: sheet.services })) + "\n"
 }
 
@@ -55,7 +59,8 @@ pub fn Folder.open(path: Path) -> Folder {
   saved = if seen is some(contents) { decode(sheet_file, contents) } else { Sheet.new() }
   has_plan =
     read_if_there("{path}/{plan_file}") is some(written) and written == plan.text(saved).bytes
-  Folder { path, seen: Frozen.of(seen), saved: Frozen.of(saved), has_plan }
+  draft = read_if_there("{path}/{draft_file}").map(contents => Frozen.of(contents))
+  Folder { path, seen: Frozen.of(seen), saved: Frozen.of(saved), has_plan, draft }
 }
 
 pub fn Folder.holds(self, sheet: Sheet) -> Bool {
@@ -78,4 +83,29 @@ pub fn Folder.save(edit self, sheet: Sheet, overwrites: Bool = false) {
 
   io.save("{@path}/{plan_file}", plan.text(sheet))
   @has_plan = true
+  @discard_draft()
+}
+
+pub fn Folder.recovered(self) -> Sheet? { decode(draft_file, try @draft) }
+
+// Keeps changes that the user had no chance to save or discard. It fails rather than replace a
+// draft that another run has left meanwhile.
+pub fn Folder.keep_draft(self, sheet: Sheet) {
+  io.make_folders(@path)
+  found = if @draft is some(contents) and io.exists("{@path}/{draft_file}") {
+    Snapshot { bytes: contents }
+  } else {
+    Snapshot { bytes: none }
+  }
+
+  found.replace_if_unchanged("{@path}/{draft_file}", encode(sheet))
+}
+
+// Removes the draft that this run recovered, but not one that another run has left since.
+pub fn Folder.discard_draft(edit self) {
+  contents = @draft else return
+  Snapshot { bytes: contents }.remove_if_unchanged(
+    "{@path}/{draft_file}"
+  ) catch io.Error { reason: :changed, .. } {}
+  @draft = none
 }

@@ -119,3 +119,24 @@ test "a power cut leaves the old sheet or the new one, and a plan that's behind 
   expect written == plan.text(changed) or (not is_saved and written == plan.text(household()))
   expect reopened.has_plan == (written == plan.text(reopened.saved))
 }
+
+test "a run neither replaces nor removes a draft that another has left" {
+  Folder.open("home").keep_draft(Sheet.new())
+  var late = Folder.open("home")
+  Folder.open("home").keep_draft(household())
+
+  expect late.keep_draft(household().without(0)) fails io.Error { reason: :changed, .. }
+  late.discard_draft()
+  expect Folder.open("home").recovered() == household()
+}
+
+test "two runs may both have recovered a draft" {
+  Folder.open("home").keep_draft(Sheet.new())
+  var first = Folder.open("home"), second = Folder.open("home")
+  first.discard_draft()
+  second.keep_draft(household())
+  expect Folder.open("home").recovered() == household()
+
+  io.remove("home/unsaved-sheet.json")
+  expect second.discard_draft() succeeds
+}

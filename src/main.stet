@@ -8,7 +8,7 @@ import system
 import terminal
 import extra/term_ui as ui
 import ./app { App }
-import ./folder { Damaged, Folder }
+import ./folder { Damaged, Folder, encode }
 import ./view
 
 // Shows what moves, what fits and what stays down when one of three machines is lost.
@@ -38,19 +38,40 @@ fn run_on_screen(edit state: State) -> ui.Ending {
   ending
 }
 
+fn open(path: Path) -> State {
+  folder = Folder.open(path)
+  var app = App.new(folder.saved)
+  if folder.recovered() is some(draft) { app.recover(draft) }
+  State { app, folder }
+}
+
+// A user who quit has already been asked about any changes. One who was interrupted hasn't.
+fn close(edit state: State, ending: ui.Ending) {
+  if ending is :quit or state.folder.holds(state.app.sheet) { return state.folder.discard_draft() }
+
+  state.folder.keep_draft(state.app.sheet) catch e {
+    Console.print(encode(state.app.sheet))
+    io.print_error("failover: your unsaved changes couldn't be kept, so they're printed above")
+    fail e
+  }
+
+  io.print_error("failover: your unsaved changes will be back when you open this folder again")
+}
+
 fn main() -> u8 {
   options = cli.read<Options>("failover") catch e { return cli.report(e) }
-  folder = Folder.open(options.folder.path()) catch e {
+  var state = open(options.folder.path()) catch e {
     return match e {
       Damaged(damage) => io.report(1, "failover: {damage.file}: {system.unquoted_line(damage.why)}")
       io.Error(problem) => io.report(1, "failover: {problem}")
     }
   }
 
-  var state = State { app: App.new(folder.saved), folder }
   ending = run_on_screen(edit state) catch e {
     return io.report(1, "failover: can't use the terminal: {e}")
   }
+
+  close(edit state, ending) catch e { return io.report(1, "failover: {e}") }
 
   match ending {
     :quit => 0

@@ -52,3 +52,24 @@ test "a damaged sheet is reported, and left alone" {
   expect main() == 1 and Fs.files["home/failover-sheet.json"] == `{"machines":[]}`
   expect Log.lines == [`failover: failover-sheet.json: "machines": has the wrong number of items`]
 }
+
+test "changes outlast Ctrl-C and a closed window, until they're saved or discarded" {
+  run_as_written()
+  Stdin.after(1s, "awiki\r512\r")
+  if each(true, false) { Stdin.after(2s, "\x03") } else { Signals.after(2s, :hup) }
+  _ = main()
+  expect not io.exists("home/failover-sheet.json")
+
+  (keys, is_kept) = each(("sq", true), ("qn", false), ("uq", false))
+  Stdin.after(1s, keys)
+  expect main() == 0 and Stdout.out.contains("are back")
+  expect not io.exists("home/unsaved-sheet.json")
+  expect open("home").app.sheet.has_service("wiki") == is_kept
+}
+
+test "changes that can't be kept are printed" {
+  run_as_written()
+  Fs.free_bytes = 0
+  Stdin.after(1s, "awiki\r512\r\x03")
+  expect main() == 1 and Stdout.out.contains(`"name": "wiki"`)
+}
