@@ -1,7 +1,7 @@
 // Lays out the grid: the machines, the services below them, and the outages at the side.
 import unicode
 import extra/term_ui as ui
-import extra/tui { Run, Style }
+import extra/tui { Frame, Run, Style }
 import ./cells { Cell }
 import ./cursor { Column, Cursor, Row, machine_columns, service_columns }
 import ./memory
@@ -192,13 +192,23 @@ fn lines(
   out
 }
 
-// On a screen that's too narrow, the grid scrolls sideways to keep the cursor in sight.
+// On a screen that's too small, the headings scroll away upward and the columns slide under the
+// names, to keep the cursor in sight.
 pub fn show(forecast: Forecast, cursor: Cursor, title: Run) {
   ui.with_size((columns, rows) => {
     widths = widths_for(forecast, columns)
-    scrolled = max(widths.end_of(cursor.cell()) - columns, 0)
-    for runs in lines(forecast, cursor, title, widths, rows) {
-      ui.canvas(height: :fixed(1), (edit frame) => frame.put_row(-scrolled, 0, runs))
-    }
+    drawn = lines(forecast, cursor, title, widths, rows)
+    cursor_line = drawn.find_where(runs => runs.any(run => run.style.reverse))
+      else panic("the cursor's row is always laid out")
+    top = max(cursor_line + 1 - rows, 0)
+    left = widths.name + max(widths.end_of(cursor.cell()) - columns, 0)
+    ui.row(height: :fill, () => {
+      ui.canvas(width: :fixed(widths.name), (edit frame) => draw(edit frame, drawn, 0, top))
+      ui.canvas((edit frame) => draw(edit frame, drawn, left, top))
+    })
   })
+}
+
+fn draw(edit frame: Frame, drawn: [List<Run>], left: Int, top: Int) {
+  for row, runs in drawn { frame.put_row(-left, row - top, runs) }
 }

@@ -14,7 +14,6 @@ const page_rows = 10
 
 // A summary and a reason for each machine take four rows. Long names may make them wrap.
 const detail_rows = 4
-const most_detail_rows = 8
 
 const help: [u8] = embed "help.txt"
 
@@ -99,8 +98,10 @@ fn overwrite_dialog(edit app: App, edit folder: Folder) {
 
 fn grid_page(edit app: App, heading: Run) {
   forecast = replay.forecast(app.sheet)
-  grid.show(forecast, app.cursor, heading)
-  show_detail(detail.at(forecast, app.cursor))
+  ui.with_size((_, rows) => {
+    grid.show(forecast, app.cursor, heading)
+    show_detail(detail.at(forecast, app.cursor), rows / 3)
+  })
 
   movement_keys(edit app)
   editing_keys(edit app)
@@ -133,13 +134,13 @@ fn prompt_dialog(edit app: App) {
   if is_canceled { app.prompt = none }
 }
 
-fn show_detail(about: Detail) {
+fn show_detail(about: Detail, most_rows: Size) {
   ui.row(height: :fixed(1), () => {
     ui.label("── {about.title} ", style: Style { bold: true }, width: :fit)
     ui.canvas((edit frame) => frame.put(0, 0, "─".repeat(frame.columns), Style { dim: true }))
   })
 
-  ui.column(height: :at_most(most_detail_rows), () => {
+  ui.column(height: :at_most(most_rows), () => {
     for line in about.lines { ui.text(line) }
     for _ in about.lines.size..detail_rows { ui.label("") }
   })

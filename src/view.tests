@@ -268,3 +268,9 @@ test "a sheet that was saved from another window is overwritten only on request"
   expect Folder.open("home").holds(household())
   expect second.press("o").contains("(saved)") and Folder.open("home").holds(Sheet.new())
 }
+
+test "a small screen keeps the cursor's row and its name in sight" {
+  var desk = Desk(household(), (60, each(8..17)))
+  expect desk.cell("jjjjjjj{end}") == "DOWN"
+  expect desk.row("database").ends_with("│ ok DOWN ok DOWN")
+}
