@@ -55,10 +55,11 @@ pub fn summary(scenario: Scenario, placed: Placement) -> Text {
 }
 
 fn meanwhile(scenario: Scenario, placed: Placement) -> Text {
+  survivors = names_where(scenario, placed, spot => spot is :stays)
   if placed.spots.count(spot => spot is :stays) >= copies_needed(placed.service) {
-    "stays up on {names_where(scenario, placed, spot => spot is :stays)} meanwhile"
+    "stays up on {survivors} meanwhile"
   } else if placed.spots.has(:stays) {
-    "has no majority until then"
+    "its copy on {survivors} has no majority until then"
   } else {
     "is down until then"
   }

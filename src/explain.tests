@@ -20,7 +20,8 @@ test "a service that moves says whether there's a gap" {
   expect told(household(), "passwords", 0) == "passwords restarts on nas, and is down until then."
 
   pair = Sheet.new().with_added(Service { name: "db", memory: 1, copies: 2, needs_majority: true })
-  expect told(pair, "db", 0) == "db restarts on three, and has no majority until then."
+  expect told(pair, "db", 0)
+    == "db restarts on three, and its copy on two has no majority until then."
 }
 
 test "a stranded service has a reason for each machine" {
