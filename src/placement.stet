@@ -1,5 +1,5 @@
 // Where one service's copies go when its turn comes, and whether that's enough to keep it up.
-import ./sheet { Machine, Service, Slot, all_slots, machine_count }
+import ./sheet { Machine, Service, Slot, all_slots, machine_count, per_machine }
 
 // Why a machine can't take a copy.
 pub type Obstacle =
@@ -24,7 +24,11 @@ pub data Placement { service: Service, spots: [Spot; machine_count] }
 // best to worst.
 pub type Health = whole | reduced | down
 
-pub fn Placement.running(self) -> Int { @spots.count(spot => spot.is_running()) }
+pub fn Placement.running(self) -> Int {
+  claim result == @spots.count(spot => spot is :stays | :starts)
+
+  @spots.count(spot => spot.is_running())
+}
 
 pub fn Placement.health(self) -> Health {
   claim if @service.needs_majority {
@@ -88,7 +92,7 @@ pub fn place(service: Service, sites: [Site; machine_count]) -> [Spot; machine_c
     }
   }
 
-  found = [survey(service, sites[0], 0), survey(service, sites[1], 1), survey(service, sites[2], 2)]
+  found = per_machine(slot => survey(service, sites[slot], slot))
   missing = service.copies - found.count(spot => spot is :stays)
   var spots = found
   for slot in 0..machine_count {

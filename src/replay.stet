@@ -1,7 +1,6 @@
 // Starts the whole sheet on a normal day, and then replays the loss of each machine.
-import arrays
 import ./placement { Placement, Site, place }
-import ./sheet { Machines, Sheet, Slot, all_slots, machine_count }
+import ./sheet { Machines, Sheet, Slot, machine_count, per_machine }
 
 // The cluster once everything that can start has started. It has a placement for each of the
 // sheet's rows. `lost` is none on a normal day.
@@ -39,8 +38,8 @@ pub fn forecast(sheet: Sheet) -> Forecast {
 
   machines = sheet.machines
   idle = sheet.services.map(service => Placement { service, spots: [:spare, :spare, :spare] })
-  normal = replay(machines, idle, arrays.map(machines, machine => Int(machine.memory)), none)
-  outages = arrays.map(all_slots, slot => replay(machines, normal.placements, normal.free, slot))
+  normal = replay(machines, idle, per_machine(slot => Int(machines[slot].memory)), none)
+  outages = per_machine(slot => replay(machines, normal.placements, normal.free, slot))
   Forecast { normal, outages }
 }
 
@@ -100,7 +99,7 @@ fn take_turn(
   }
 
   service = previous.service
-  sites = arrays.map(all_slots, slot => Site {
+  sites = per_machine(slot => Site {
     machine: machines[slot],
     is_unplugged: lost == slot,
     had_copy: previous.spots[slot].is_running(),

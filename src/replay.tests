@@ -1,7 +1,7 @@
-import ./sheet { Copies, Importance, Machine, Preference, Service }
+import ./sheet { Copies, Importance, Machine, Preference, Service, all_slots }
 
 fn cluster(memories: [Int; 3], take services: List<Service>) -> Sheet {
-  machines = arrays.map(all_slots, slot => Machine { name: "m{slot}", memory: memories[slot] })
+  machines = per_machine(slot => Machine { name: "m{slot}", memory: memories[slot] })
   Sheet.of(machines, services)
 }
 
@@ -53,7 +53,7 @@ test "a pair that needs a majority is down unless its lost copy restarts" {
 
 test "the largest amounts don't overflow" {
   huge = Int.max_value()
-  machines = arrays.map(all_slots, slot => Machine { name: "m{slot}", memory: huge })
+  machines = per_machine(slot => Machine { name: "m{slot}", memory: huge })
   services: List<Service> = [
     Service { name: "a", memory: huge, copies: 2 },
     Service { name: "b", memory: huge },
@@ -126,7 +126,7 @@ fn model_start(
 
 fn drawn_sheet(machines: [DrawnMachine; 3], services: [DrawnService]) -> Sheet {
   Sheet.of(
-    arrays.map(all_slots, slot => Machine {
+    per_machine(slot => Machine {
       name: "m{slot}",
       memory: 3 * machines[slot].memory,
       hardware: machines[slot].hardware.map(device => device.name.upper_ascii()),
@@ -157,8 +157,7 @@ test "every scenario matches the model" (
     expected = if lost is none { normal } else { model_start(machines, services, lost, normal) }
     scenario = actual.scenario(lost)
     expect scenario.lost == lost and scenario.placements.size == services.size
-    expect scenario.free
-      == arrays.map(all_slots, slot => model_free(machines, services, expected, slot))
+    expect scenario.free == per_machine(slot => model_free(machines, services, expected, slot))
     for found in scenario.placements {
       index = found.service.name.to_int() else panic("services are named by their index")
       for slot in all_slots {

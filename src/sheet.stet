@@ -10,6 +10,10 @@ pub type Slot = Int where 0 <= it < machine_count
 
 pub const all_slots: [Slot; machine_count] = [0, 1, 2]
 
+pub inline fn per_machine<T>(value_for: fn(Slot) -> T) -> [T; machine_count] {
+  [value_for(0), value_for(1), value_for(2)]
+}
+
 // Copies never share a machine, so a fourth could never run.
 pub type Copies = Int where 1 <= it <= machine_count
 
