@@ -15,3 +15,16 @@ SPEC.md is silent on these. Each has the answer that the program gives today.
 4. Whenever a service is short of copies, I'm told for each machine why it can't take one, and the reason is true.
 5. An outage moves only what was on the lost machine, and nothing is restarted in room that a more important service needed.
 6. The plan that I save is the one that I saw, and saving never damages my sheet.
+
+## Other rules
+- There are four levels of importance: critical, high, normal and low. The grid keeps its rows in that order, and services start from the top down, on a normal day too.
+- A service has one to three copies, and its memory is what each copy needs.
+- A copy goes to the best-ranked machine that can take it, and a machine with no preference comes after the ranked ones. A tie goes to the most free memory, and then to the first machine. Each service takes its pick in turn, so another arrangement might fit more.
+- Each outage starts from the normal day, and only one machine is lost at a time.
+- A machine's reason is the first that applies of: it's unplugged, it already has a copy, it's marked x, it lacks hardware, and it has too little memory. The free memory that a reason quotes is what was free at that service's turn.
+- A bare amount is in megabytes, and 1G is 1024M. Part of a megabyte is rounded up for a service and down for a machine. All of a machine's memory is open to services, so leave out what its system uses.
+- Names are compared without regard to case. Two services can't share one, and nor can two machines. A service needs all the hardware that it lists.
+- Away from the side columns, the lines below the grid explain the service's worst case.
+- A new sheet has three machines of 8G and no services. A damaged file is reported and left alone, and the program exits with 1.
+- A save asks before it overwrites a sheet that something else has changed. It always replaces the plan. The title says so if the plan's file doesn't match the sheet, as after a power cut between the two.
+- After Ctrl-C or a signal, unsaved changes go to unsaved-sheet.json, and come back at the next start as one edit that can be undone. If they can't be written there, they're printed.

@@ -3,7 +3,7 @@ Moving
 
 Editing
   Enter or Space      Edit a name, memory or hardware, or step another cell.
-  1 2 3  x  0         Under Prefers: its choice of machine, never, or no view.
+  1 2 3  x  0         Under Prefers: its choice of machine, never, or unranked.
   a  d                Add a service, or delete one.
   [  ]                Start it earlier or later among those as important.
   u                   Undo.
