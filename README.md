@@ -45,7 +45,7 @@ Move to a side column to replay that outage in the grid: ● is a copy that runs
 | `p`, `?` | Read the plan, or the help |
 | `s`, `q` | Save, quit |
 
-Saving writes failover-sheet.json and a plan to print, [outage-plan.txt](example/outage-plan.txt). The program can't touch anything outside that folder.
+Saving writes failover-sheet.json and a plan to print, [outage-plan.txt](example/outage-plan.txt). The program reads and writes no file outside that folder.
 
 ## What's proved
 For every sheet, on a normal day and in each of the three outages:
