@@ -1,5 +1,5 @@
 // Where one service's copies go when its turn comes, and whether that's enough to keep it up.
-import ./sheet { Machine, Service, Slot, all_slots, machine_count, per_machine }
+import ./sheet { Machine, Service, Slot, all_slots, is_attached, machine_count, per_machine }
 
 // Why a machine can't take a copy.
 pub type Obstacle =
@@ -55,7 +55,7 @@ pub data Site { machine: Machine, is_unplugged: Bool, had_copy: Bool, free: Int 
 spec fn suits(site: Site, service: Service, slot: Slot) -> Bool {
   not site.is_unplugged
     and service.preferences[slot] is not :forbidden
-    and every device in service.hardware { site.machine.has(device) }
+    and every device in service.hardware { is_attached(site.machine, device) }
     and service.memory <= site.free
 }
 
@@ -69,7 +69,7 @@ pub spec fn is_truthful(spot: Spot, site: Site, service: Service, slot: Slot) ->
       :unplugged => site.is_unplugged
       :forbidden => service.preferences[slot] is :forbidden
       :lacks(device) =>
-        service.hardware.any(needed => needed == device) and not site.machine.has(device)
+        service.hardware.any(needed => needed == device) and not is_attached(site.machine, device)
       :no_room(free) => free == site.free and free < service.memory
     }
   }
@@ -80,8 +80,13 @@ pub fn place(service: Service, sites: [Site; machine_count]) -> [Spot; machine_c
   claim every slot in 0..machine_count { is_truthful(result[slot], sites[slot], service, slot) }
 
   // It starts no copy too many, and passes over no machine while it's short of one.
-  claim if result.has(:starts) { result.count(spot => spot.is_running()) <= service.copies }
-  claim if result.has(:spare) { result.count(spot => spot.is_running()) >= service.copies }
+  claim if result.has(:starts) {
+    result.count(spot => spot is :stays | :starts) <= service.copies
+  }
+
+  claim if result.has(:spare) {
+    result.count(spot => spot is :stays | :starts) >= service.copies
+  }
 
   // No machine is passed over for one that the user likes less.
   claim every chosen in 0..machine_count {

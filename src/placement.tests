@@ -1,4 +1,4 @@
-import ./sheet { Copies }
+import ./sheet { Copies, Name }
 
 fn site(free: Int) -> Site {
   Site {
@@ -7,6 +7,10 @@ fn site(free: Int) -> Site {
     had_copy: false,
     free,
   }
+}
+
+fn site_with(hardware: [Name]) -> Site {
+  Site { ..site(900), machine: Machine { name: "box", memory: 1000, hardware } }
 }
 
 const web = Service { name: "web", memory: 100 }
@@ -60,4 +64,10 @@ test "half isn't a majority" {
 
 test "one copy is enough for a service that needs no majority" {
   expect health_by_running(3, false) == [:down, :reduced, :reduced, :whole]
+}
+
+test "a service needs all of its hardware on one machine, and is told the first piece that's missing" {
+  cctv = Service { ..web, hardware: ["gpu", "zigbee"] }
+  expect place(cctv, [site_with(["gpu"]), site_with([]), site_with(["Zigbee", "ssd", "GPU"])])
+    == [:blocked(:lacks("zigbee")), :blocked(:lacks("gpu")), :starts]
 }

@@ -1,6 +1,6 @@
 // Starts the whole sheet on a normal day, and then replays the loss of each machine.
 import ./placement { Placement, Site, place }
-import ./sheet { Machines, Sheet, Slot, machine_count, per_machine }
+import ./sheet { Machines, Sheet, Slot, is_attached, machine_count, per_machine }
 
 // The cluster once everything that can start has started. It has a placement for each of the
 // sheet's rows. `lost` is none on a normal day.
@@ -130,7 +130,7 @@ spec fn is_allowed(placed: Placement, machines: Machines) -> Bool {
   placed.running() <= placed.service.copies and every slot in 0..machine_count {
     if placed.spots[slot] is :stays | :starts {
       placed.service.preferences[slot] is not :forbidden
-        and every device in placed.service.hardware { machines[slot].has(device) }
+        and every device in placed.service.hardware { is_attached(machines[slot], device) }
     }
   }
 }
@@ -144,8 +144,8 @@ spec fn is_explained(placed: Placement, machines: Machines, lost: Slot?) -> Bool
       :spare => placed.running() == placed.service.copies
       :lost | :blocked(:unplugged) => lost == slot
       :blocked(:forbidden) => placed.service.preferences[slot] is :forbidden
-      :blocked(:lacks(device)) =>
-        placed.service.hardware.any(needed => needed == device) and not machines[slot].has(device)
+      :blocked(:lacks(device)) => placed.service.hardware.any(needed => needed == device)
+        and not is_attached(machines[slot], device)
       :blocked(:no_room(free)) => free < placed.service.memory
     }
   }

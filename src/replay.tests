@@ -64,13 +64,21 @@ test "the largest amounts don't overflow" {
 
 // The generated sheets use small amounts and few devices, so that services compete.
 type Amount = Int where 1 <= it <= 6
-type Device = disk | radio
+
+// One name begins another, and each is spelled in two ways.
+table Device | on_machine: Str | on_service: Str {
+  disk       | "DISK"          | "disk"
+  disks      | "disks"         | "Disks"
+  camera     | "CAMÉRA"        | "came\u{301}ra"
+}
+
+type Needs = List<Device> where it.size <= 3
 
 data DrawnMachine { memory: Amount, hardware: List<Device> }
 
 data DrawnService {
   memory: Amount,
-  hardware: Device?,
+  hardware: Needs,
   importance: Importance,
   copies: Copies,
   needs_majority: Bool,
@@ -105,11 +113,7 @@ fn model_start(
         usable = all_slots.filter(
           slot => lost != slot
             and service.preferences[slot] != :forbidden
-            and (if service.hardware is some(device) {
-              machines[slot].hardware.has(device)
-            } else {
-              true
-            })
+            and service.hardware.all(device => machines[slot].hardware.has(device))
             and not running.has(Running { service: index, slot })
             and model_free(machines, services, running, slot) >= service.memory
         )
@@ -129,14 +133,14 @@ fn drawn_sheet(machines: [DrawnMachine; 3], services: [DrawnService]) -> Sheet {
     per_machine(slot => Machine {
       name: "m{slot}",
       memory: 3 * machines[slot].memory,
-      hardware: machines[slot].hardware.map(device => device.name.upper_ascii()),
+      hardware: machines[slot].hardware.map(device => device.on_machine),
     }),
     List.filled_by(services.size, index => {
       drawn = services[index]
       Service {
         name: "{index}",
         memory: drawn.memory,
-        hardware: if drawn.hardware is some(device) { [device.name] } else { [] },
+        hardware: drawn.hardware.map(device => device.on_service),
         importance: drawn.importance,
         copies: drawn.copies,
         needs_majority: drawn.needs_majority,

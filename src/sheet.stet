@@ -56,7 +56,14 @@ pub Service is Json { memory as "memory_mb" }
 
 pub fn is_same_name(a: Str, b: Str) -> Bool { unicode.name_key(a) == unicode.name_key(b) }
 
+// The claims use this in place of `Machine.has`, so that a slip there can't change them too.
+pub spec fn is_attached(machine: Machine, device: Str) -> Bool {
+  any attached in machine.hardware { unicode.name_key(attached) == unicode.name_key(device) }
+}
+
 pub fn Machine.has(self, device: Str) -> Bool {
+  claim result == is_attached(self, device)
+
   @hardware.any(attached => is_same_name(attached, device))
 }
 
