@@ -74,6 +74,13 @@ pub type Sheet { pub readonly machines: Machines, pub readonly services: List<Se
       @services[earlier].importance.rank <= @services[later].importance.rank
     }
   }
+  claim has_distinct_names(@machines, @services)
+
+// No two machines share a name, and nor do two services.
+pub spec fn has_distinct_names(machines: Machines, services: [Service]) -> Bool {
+  machines.all_distinct(machine => unicode.name_key(machine.name))
+    and services.all_distinct(service => unicode.name_key(service.name))
+}
 
 pub data NameTaken { name: Text }
 
@@ -82,17 +89,18 @@ NameTaken is Shown {
 }
 
 pub fn Sheet.new() -> Sheet {
-  Sheet {
-    machines: [
-      Machine { name: "one", memory: 8192 },
-      Machine { name: "two", memory: 8192 },
-      Machine { name: "three", memory: 8192 },
-    ],
-  }
+  machines = [
+    Machine { name: "one", memory: 8192 },
+    Machine { name: "two", memory: 8192 },
+    Machine { name: "three", memory: 8192 },
+  ]
+  Sheet.of(machines, []) catch _ { panic("a new sheet's machines have different names") }
 }
 
 // Services of the same importance keep the order that they're given in.
 pub fn Sheet.of(take machines: Machines, take services: List<Service>) -> Sheet {
+  claim succeeds == has_distinct_names(machines, old services)
+
   refuse_repeats(machines.map(machine => machine.name[..]))
   refuse_repeats(services.map(service => service.name[..]))
   services.sort_by(service => service.importance.rank)
@@ -100,8 +108,15 @@ pub fn Sheet.of(take machines: Machines, take services: List<Service>) -> Sheet 
 }
 
 fn refuse_repeats(names: [Str]) {
+  claim succeeds == names.all_distinct(name => unicode.name_key(name))
+
   var seen = Set<Text>()
-  for name in names {
+  for at, name in names {
+    invariant names[..at].all_distinct(earlier => unicode.name_key(earlier))
+    invariant every known: Text {
+      seen.has(known) == any earlier in 0..at { unicode.name_key(names[earlier]) == known }
+    }
+
     key = unicode.name_key(name)
     if seen.has(key) { fail NameTaken { name } }
     seen.add(key)
@@ -109,10 +124,16 @@ fn refuse_repeats(names: [Str]) {
 }
 
 pub fn Sheet.has_service(self, name: Str) -> Bool {
+  claim result
+    == any service in @services { unicode.name_key(service.name) == unicode.name_key(name) }
+
   @services.any(service => is_same_name(service.name, name))
 }
 
 pub fn Sheet.row_of(self, name: Str) -> Size {
+  claim result < @services.size
+  claim every row, service in @services { (service.name == name) == (row == result) }
+
   @services.find_where(service => service.name == name) else panic("no service has that name")
 }
 
