@@ -1,4 +1,6 @@
 // What the user has typed in: three machines, and the services that run on them.
+part proofs/sheet
+
 import json { Json }
 import unicode
 import ./memory { Megabytes }
@@ -77,9 +79,18 @@ pub type Sheet { pub readonly machines: Machines, pub readonly services: List<Se
   claim has_distinct_names(@machines, @services)
 
 // No two machines share a name, and nor do two services.
-pub spec fn has_distinct_names(machines: Machines, services: [Service]) -> Bool {
+pub spec fn has_distinct_names(machines: [Machine], services: [Service]) -> Bool {
   machines.all_distinct(machine => unicode.name_key(machine.name))
     and services.all_distinct(service => unicode.name_key(service.name))
+}
+
+spec fn outranks(service: Service, other: Service) -> Bool {
+  service.importance.rank < other.importance.rank
+}
+
+// `rows` has the service, and apart from that just the others, unchanged and in the same order.
+pub spec fn is_put_among(rows: [Service], service: Service, others: [Service]) -> Bool {
+  any row in 0..rows.size { rows[row] == service and rows.without(row) == others }
 }
 
 pub data NameTaken { name: Text }
@@ -100,6 +111,9 @@ pub fn Sheet.new() -> Sheet {
 // Services of the same importance keep the order that they're given in.
 pub fn Sheet.of(take machines: Machines, take services: List<Service>) -> Sheet {
   claim succeeds == has_distinct_names(machines, old services)
+  claim if succeeds {
+    result.machines == machines and keeps_ties(result.services, old services, outranks)
+  }
 
   refuse_repeats(machines.map(machine => machine.name[..]))
   refuse_repeats(services.map(service => service.name[..]))
@@ -137,27 +151,56 @@ pub fn Sheet.row_of(self, name: Str) -> Size {
   @services.find_where(service => service.name == name) else panic("no service has that name")
 }
 
+// Each edit claims when it's refused, and that the rest of the sheet is as it was.
+
 pub fn Sheet.with_machine(self, slot: Slot, take machine: Machine) -> Sheet {
+  claim succeeds == has_distinct_names(@machines.with_item_at(slot, machine), @services)
+  claim if succeeds {
+    result.machines == @machines.with_item_at(slot, machine) and result.services == @services
+  }
+
   var machines = @machines
   machines[slot] = machine
   Sheet.of(machines, @services)
 }
 
 pub fn Sheet.with_added(self, take service: Service) -> Sheet {
-  Sheet.of(@machines, @services + [service])
+  claim succeeds == has_distinct_names(@machines, @services + [service])
+  claim if succeeds {
+    result.machines == @machines and is_put_among(result.services, service, @services)
+  }
+
+  spec unsorted = @services + [service]
+  prove unsorted.without(@services.size) == @services
+  changed = Sheet.of(@machines, @services + [service])
+  proof sort_moves_one_row(changed.services, unsorted, @services.size)
+  changed
 }
 
 // The service moves to another row if its importance has changed.
 pub fn Sheet.with_service(self, row: Size, take service: Service) -> Sheet {
   require row < @services.size
+  claim succeeds == has_distinct_names(@machines, @services.with_item_at(row, service))
+  claim if succeeds {
+    result.machines == @machines and is_put_among(result.services, service, @services.without(row))
+  }
+
+  claim if succeeds and service.importance == @services[row].importance {
+    result.services == @services.with_item_at(row, service)
+  }
 
   var services = @services
   services[row] = service
-  Sheet.of(@machines, services)
+  spec unsorted = services
+  prove unsorted.without(row) == @services.without(row)
+  changed = Sheet.of(@machines, services)
+  proof sort_moves_one_row(changed.services, unsorted, row)
+  changed
 }
 
 pub fn Sheet.without(self, row: Size) -> Sheet {
   require row < @services.size
+  claim result.machines == @machines and result.services == @services.without(row)
 
   var services = @services
   _ = services.remove(row)
@@ -166,6 +209,14 @@ pub fn Sheet.without(self, row: Size) -> Sheet {
 
 // Returns none unless both rows hold services of the same importance.
 pub fn Sheet.with_swapped(self, row: Int, other: Int) -> Sheet? {
+  claim (result is not none)
+    == (0 <= row < @services.size
+      and 0 <= other < @services.size
+      and @services[row].importance == @services[other].importance)
+  claim if result is some(changed) {
+    changed.machines == @machines and changed.services == @services.swapped(row, other)
+  }
+
   if (try @services.get(row)).importance != (try @services.get(other)).importance { return none }
 
   var services = @services
