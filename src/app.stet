@@ -2,7 +2,7 @@
 import ./cursor { Cursor, Row, is_on_sheet }
 import ./entry { Field }
 import ./memory
-import ./sheet { Name, NameTaken, Service, Sheet }
+import ./sheet { Name, NameTaken, Service, Sheet, is_put_among }
 
 // A message in place of the hint, until the next key.
 pub type Notice = info(Text) | problem(Text)
@@ -29,6 +29,34 @@ pub type App {
   history: List<Version> = [],
 }
   claim is_on_sheet(@cursor.row, @sheet.services.size)
+  // No command harms a service that the cursor isn't on, including commands that are added later.
+  claim every pub method except [undo, recover] {
+    keeps_others(old @sheet.services, old @cursor.row, @sheet.services)
+  }
+  // Each change to the sheet can be undone, in one step.
+  claim every pub method except [undo] {
+    if @sheet == old @sheet {
+      @history == old @history
+    } else {
+      is_remembered(old @sheet, old @history, @history)
+    }
+  }
+
+// The services are as they were, unless one was added, or the one in `row` was changed or deleted.
+spec fn keeps_others(before: [Service], row: Row, after: [Service]) -> Bool {
+  after == before
+    or (any added in after { is_put_among(after, added, before) })
+    or (row is :service(at)
+      and at < before.size
+      and (after == before.without(at)
+        or any changed in after { is_put_among(after, changed, before.without(at)) }))
+}
+
+spec fn is_remembered(sheet: Sheet, before: [Version], after: [Version]) -> Bool {
+  after.size == before.size + 1
+    and after[..before.size] == before
+    and after[before.size].sheet == sheet
+}
 
 pub fn App.new(take sheet: Sheet) -> App { App { sheet } }
 
@@ -55,6 +83,12 @@ pub fn App.recover(edit self, take draft: Sheet) {
 }
 
 pub fn App.undo(edit self) {
+  claim if (old @history).last() is some(version) {
+    @sheet == version.sheet and @history == (old @history)[..(old @history).size - 1]
+  } else {
+    @sheet == old @sheet and @history.is_empty()
+  }
+
   version = @history.pop() else {
     @notice = :problem("There's nothing to undo.")
     return
@@ -166,6 +200,8 @@ pub fn App.delete_service(edit self) {
 
 // Moves a service up or down among those of its importance, so that it starts earlier or later.
 pub fn App.shift_service(edit self, rows: i32) {
+  proved require rows == -1 or rows == 1
+
   :service(row) = @cursor.row else return
   changed = @sheet.with_swapped(row, row + rows) else {
     @notice = :problem("A service only changes places with one of the same importance.")

@@ -17,8 +17,23 @@ pub table hint_for(column: Column) -> Str {
   :outcome(_)    => "In the grid, ● is a copy that runs, ○ one that's lost and + one restarted."
 }
 
+// Every cell of the service's row is as it was, apart from the one in `column`.
+spec fn keeps_other_cells(before: Service, column: Column, after: Service) -> Bool {
+  (column is :name or after.name == before.name)
+    and (column is :memory or after.memory == before.memory)
+    and (column is :hardware or after.hardware == before.hardware)
+    and (column is :importance or after.importance == before.importance)
+    and (column is :copies or after.copies == before.copies)
+    and (column is :majority or after.needs_majority == before.needs_majority)
+    and every slot in 0..machine_count {
+      column == :preference(slot) or after.preferences[slot] == before.preferences[slot]
+    }
+}
+
 // Sets a cell that takes one key. Returns none if the key means nothing in that column.
 pub fn with_key(service: Service, column: Column, key: Char) -> Service? {
+  claim if result is some(changed) { keeps_other_cells(service, column, changed) }
+
   match column {
     :importance => Service { ..service, importance: try importance_for(key) }
     :copies => Service { ..service, copies: try Copies.of(try key.to_digit(10)) }
@@ -51,6 +66,10 @@ table preference_for(key: Char) -> Preference? {
 
 // Steps a cell that takes one key to its next value. Returns none for the other columns.
 pub fn with_next(service: Service, column: Column) -> Service? {
+  claim if result is some(changed) {
+    changed != service and keeps_other_cells(service, column, changed)
+  }
+
   var changed = service
   match column {
     :importance =>
@@ -112,6 +131,10 @@ fn parse_memory(typed: Str, rounding: Rounding) -> Megabytes {
 // What a service needs is rounded up, and what a machine has is rounded down, so that rounding
 // never makes something fit.
 pub fn service_with(take service: Service, field: Field, typed: Str) -> Service {
+  claim every column: Column {
+    if succeeds and field_of(column) == field { keeps_other_cells(service, column, result) }
+  }
+
   match field {
     :name => Service { ..service, name: parse_name(typed) }
     :memory => Service { ..service, memory: parse_memory(typed, :up) }
@@ -120,6 +143,12 @@ pub fn service_with(take service: Service, field: Field, typed: Str) -> Service 
 }
 
 pub fn machine_with(take machine: Machine, field: Field, typed: Str) -> Machine {
+  claim if succeeds {
+    (field is :name or result.name == machine.name)
+      and (field is :memory or result.memory == machine.memory)
+      and (field is :hardware or result.hardware == machine.hardware)
+  }
+
   match field {
     :name => Machine { ..machine, name: parse_name(typed) }
     :memory => Machine { ..machine, memory: parse_memory(typed, :down) }
