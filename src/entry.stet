@@ -1,7 +1,7 @@
 // What can be typed into each column.
 import unicode
 import ./cursor { Column }
-import ./memory { Megabytes, Rounding }
+import ./memory { Megabytes, Rounding, is_rounded_down, is_rounded_up }
 import ./sheet {
   Copies, Importance, Machine, Name, Preference, Service, is_same_name, machine_count,
 }
@@ -131,6 +131,7 @@ fn parse_memory(typed: Str, rounding: Rounding) -> Megabytes {
 // What a service needs is rounded up, and what a machine has is rounded down, so that rounding
 // never makes something fit.
 pub fn service_with(take service: Service, field: Field, typed: Str) -> Service {
+  claim if succeeds and field is :memory { is_rounded_up(result.memory, typed) }
   claim every column: Column {
     if succeeds and field_of(column) == field { keeps_other_cells(service, column, result) }
   }
@@ -143,6 +144,7 @@ pub fn service_with(take service: Service, field: Field, typed: Str) -> Service 
 }
 
 pub fn machine_with(take machine: Machine, field: Field, typed: Str) -> Machine {
+  claim if succeeds and field is :memory { is_rounded_down(result.memory, typed) }
   claim if succeeds {
     (field is :name or result.name == machine.name)
       and (field is :memory or result.memory == machine.memory)
@@ -157,5 +159,9 @@ pub fn machine_with(take machine: Machine, field: Field, typed: Str) -> Machine 
 }
 
 pub fn new_service(name: Name, typed_memory: Str) -> Service {
+  claim if succeeds {
+    result.name == name and is_rounded_up(result.memory, typed_memory)
+  }
+
   Service { name, memory: parse_memory(typed_memory, :up) }
 }

@@ -8,6 +8,45 @@ test "part of a megabyte is rounded the way that's asked" {
   expect parse("1.2G", :down) == 1228
 }
 
+table Unit | spelling: Str | megabytes: Int {
+  bare     | ""            | 1
+  m        | "M"           | 1
+  mb       | " mb"         | 1
+  mib      | "MiB"         | 1
+  g        | "g"           | 1024
+  gb       | " GB "        | 1024
+  gib      | "GiB"         | 1024
+}
+
+type Thousandths = Int where 0 <= it < 1000
+
+// The claims on rounding take `read_amount`'s word for what was typed, so this checks that word.
+test "any amount is read exactly, and then rounded" (
+  whole: u32,
+  fraction: Thousandths,
+  unit: Unit,
+) {
+  in_full = "{whole}.{fraction.zero_pad(3)}"
+  digits = each(in_full, "{whole}.{fraction.zero_pad(3)}0", shortest(in_full))
+  exact = (Int(whole) * 1000 + fraction) * unit.megabytes
+  expect parse("{digits}{unit.spelling}", :up) == Megabytes.of((exact + 999) / 1000)
+  expect parse("{digits}{unit.spelling}", :down) == Megabytes.of(exact / 1000)
+}
+
+fn shortest(digits: Str) -> Text {
+  var short = digits
+  while short.ends_with("0") { short = short.trim_suffix("0") }
+  short.trim_suffix(".")
+}
+
+test "digits that can't be kept are refused, and never dropped" {
+  expect parse(each("1.0001", "512.0005M", "1.0001G"), each(Rounding.all)) is none
+}
+
+test "part of a megabyte is something for a service, and nothing for a machine" {
+  expect parse("0.001", :up) == 1 and parse("0.999", :down) is none
+}
+
 test "what isn't a positive amount is refused" {
   typed =
     each("", "G", "0", "-1", "-0.5", "lots", "g2", "2T", "2GG", "1,5G", "é", "99999999999999999999")

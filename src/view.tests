@@ -184,6 +184,11 @@ test "rounding never makes a service fit" {
   var desk = Desk(Sheet.new())
   _ = desk.press("l1.2G\raweb\r1.2G\r")
   expect desk.app.sheet.machines[0].memory == 1228 and desk.app.sheet.services[0].memory == 1229
+
+  // The same amount, typed over a service's cell and for every machine.
+  expect desk.cell("1\r1.2G\r") == "1229M"
+  expect desk.press("k1.2G\rk1.2G\rjj").contains("one has only 1228M in all, and it needs 1229M")
+  expect desk.row("web").ends_with("│ DOWN DOWN DOWN DOWN")
 }
 
 table Stroke | keys: Str {
