@@ -78,6 +78,9 @@ pub spec fn is_truthful(spot: Spot, site: Site, service: Service, slot: Slot) ->
 // Starts as many of the service's missing copies as there are machines that can take one.
 pub fn place(service: Service, sites: [Site; machine_count]) -> [Spot; machine_count] {
   claim every slot in 0..machine_count { is_truthful(result[slot], sites[slot], service, slot) }
+  claim every slot in 0..machine_count {
+    if sites[slot].is_unplugged { result[slot] is :lost | :blocked(:unplugged) }
+  }
 
   // It starts no copy too many, and passes over no machine while it's short of one.
   claim if result.has(:starts) {

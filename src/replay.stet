@@ -1,4 +1,6 @@
 // Starts the whole sheet on a normal day, and then replays the loss of each machine.
+part proofs/replay
+
 import ./placement { Placement, Site, place }
 import ./sheet { Machines, Sheet, Slot, is_attached, machine_count, per_machine }
 
@@ -16,6 +18,8 @@ pub type Scenario {
   }
   claim every placed in @placements { is_allowed(placed, @machines) }
   claim every placed in @placements { is_explained(placed, @machines, @lost) }
+  // A service that's told there's no room wouldn't fit in what's free at the end, either.
+  claim every placed in @placements { finds_no_more_room(placed, @free) }
 
 pub data Forecast { normal: Scenario, outages: [Scenario; machine_count] }
 
@@ -36,10 +40,19 @@ pub fn forecast(sheet: Sheet) -> Forecast {
       and is_replay_of(result.outages[slot], sheet.machines, result.normal.placements)
   }
 
+  // An outage starts a copy only in place of one that was on the lost machine.
+  claim every outage in result.outages {
+    every placed in outage.placements { restarts_only_what_it_lost(placed) }
+  }
+
   machines = sheet.machines
   idle = sheet.services.map(service => Placement { service, spots: [:spare, :spare, :spare] })
   normal = replay(machines, idle, per_machine(slot => Int(machines[slot].memory)), none)
+  proof starts_from_nothing(normal, idle)
   outages = per_machine(slot => replay(machines, normal.placements, normal.free, slot))
+  proof only_replaces(normal, outages[0])
+  proof only_replaces(normal, outages[1])
+  proof only_replaces(normal, outages[2])
   Forecast { normal, outages }
 }
 
@@ -62,6 +75,7 @@ fn replay(
   }
 
   claim result.lost == lost and is_replay_of(result, machines, before)
+  claim every placed in result.placements { starts_within(placed, free_before) }
 
   var placements = List<Placement>(), free = free_before
   for row, previous in before {
@@ -75,6 +89,9 @@ fn replay(
     invariant every placed in placements { is_explained(placed, machines, lost) }
     invariant every done in 0..row { keeps_survivors(before[done], placements[done]) }
     invariant every done in 0..row { had_its_turn(machines, before, placements, done) }
+    invariant every slot in 0..machine_count { lost == slot or free[slot] <= free_before[slot] }
+    invariant every placed in placements { starts_within(placed, free_before) }
+    invariant every placed in placements { finds_no_more_room(placed, free) }
 
     placements.push(take_turn(previous, machines, lost, edit free))
   }
@@ -92,6 +109,7 @@ fn take_turn(
   claim is_allowed(result, machines)
   claim is_explained(result, machines, lost)
   claim keeps_survivors(previous, result)
+  claim starts_within(result, old free)
   claim every slot in 0..machine_count {
     free[slot] + held(result, slot) == (old free)[slot] + held(previous, slot)
       and (free[slot] >= 0 or (old free)[slot] < 0)
@@ -146,9 +164,25 @@ spec fn is_explained(placed: Placement, machines: Machines, lost: Slot?) -> Bool
       :blocked(:forbidden) => placed.service.preferences[slot] is :forbidden
       :blocked(:lacks(device)) => placed.service.hardware.any(needed => needed == device)
         and not is_attached(machines[slot], device)
-      :blocked(:no_room(free)) => free < placed.service.memory
+      :blocked(:no_room(free)) => lost != slot and free < placed.service.memory
     }
   }
+}
+
+spec fn finds_no_more_room(placed: Placement, free: [Int; machine_count]) -> Bool {
+  every slot in 0..machine_count {
+    if placed.spots[slot] is :blocked(:no_room(_)) { free[slot] < placed.service.memory }
+  }
+}
+
+spec fn starts_within(placed: Placement, free: [Int; machine_count]) -> Bool {
+  every slot in 0..machine_count {
+    if placed.spots[slot] is :starts { placed.service.memory <= free[slot] }
+  }
+}
+
+spec fn restarts_only_what_it_lost(placed: Placement) -> Bool {
+  placed.spots.count(spot => spot is :starts) <= placed.spots.count(spot => spot is :lost)
 }
 
 spec fn is_replay_of(after: Scenario, machines: Machines, before: [Placement]) -> Bool {
