@@ -3,8 +3,9 @@ import extra/tui { Style }
 import ./cursor { Column }
 import ./explain
 import ./memory
-import ./replay { Forecast }
-import ./sheet { Importance, Machines, Slot }
+import ./placement { Placement, is_down }
+import ./replay { Forecast, Scenario }
+import ./sheet { Importance, Machines, Slot, machine_count }
 
 // `brief` is shown if the column is too narrow for `text`.
 pub data Cell { text: Text, brief: Text? = none, style: Style = Style {} }
@@ -36,6 +37,14 @@ pub fn header(machines: Machines, first: Str, column: Column) -> Cell {
 }
 
 pub fn of_machine(forecast: Forecast, slot: Slot, column: Column) -> Cell {
+  claim if column is :outcome(lost) {
+    if lost == slot {
+      result.text == "off"
+    } else {
+      result.text == memory.text(forecast.scenario(lost).free[slot])
+    }
+  }
+
   machine = forecast.normal.machines[slot]
   match column {
     :name => Cell { text: "{letters[slot]} {machine.name}" }
@@ -49,6 +58,11 @@ pub fn of_machine(forecast: Forecast, slot: Slot, column: Column) -> Cell {
 
 // The preference columns also show where the copies run once `viewed` is lost.
 pub fn of_service(forecast: Forecast, row: Size, column: Column, viewed: Slot?) -> Cell {
+  claim if column is :outcome(lost) { tells_outcome(result, forecast.scenario(lost), row) }
+  claim if column is :preference(slot) {
+    marks_copy(result, forecast.scenario(viewed).placements[row], slot, viewed is not none)
+  }
+
   placed = forecast.scenario(viewed).placements[row]
   service = placed.service
   match column {
@@ -98,6 +112,10 @@ fn of_outcome(forecast: Forecast, row: Size, lost: Slot?) -> Cell {
 }
 
 pub fn of_total(forecast: Forecast, column: Column) -> Cell {
+  claim if column is :outcome(lost) {
+    result.text == "{forecast.scenario(lost).placements.count(placed => is_down(placed))}"
+  }
+
   match column {
     :name => Cell { text: "Down", style: Style { bold: true } }
     :outcome(lost) => {
@@ -105,5 +123,35 @@ pub fn of_total(forecast: Forecast, column: Column) -> Cell {
       Cell { text: "{count}", style: if count == 0 { good } else { alarm } }
     }
     else => Cell { text: "" }
+  }
+}
+
+// The rest of this file is the help page's key to the grid, for the claims.
+
+spec fn tells_outcome(cell: Cell, scenario: Scenario, row: Size) -> Bool {
+  placed = scenario.placements[row]
+  running = placed.spots.count(spot => spot is :stays | :starts)
+  if is_down(placed) {
+    cell.text == "DOWN" and cell.brief is none
+  } else if running < placed.service.copies {
+    cell.text == "{running}/{placed.service.copies}" and cell.brief is none
+  } else if placed.spots.has(:lost) and placed.spots.has(:starts) {
+    any slot in 0..machine_count {
+      placed.spots[slot] is :starts
+        and cell.text == "→ {scenario.machines[slot].name}"
+        and cell.brief == "→ {["A", "B", "C"][slot]}"
+    }
+  } else {
+    cell.text == "ok" and cell.brief is none
+  }
+}
+
+spec fn marks_copy(cell: Cell, placed: Placement, slot: Slot, is_outage: Bool) -> Bool {
+  choice = placed.service.preferences[slot].mark
+  cell.brief is none and match placed.spots[slot] {
+    :starts if is_outage => cell.text == "{choice}+"
+    :stays | :starts => cell.text == "{choice}●"
+    :lost => cell.text == "{choice}○"
+    :spare | :blocked(_) => cell.text == choice
   }
 }

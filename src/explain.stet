@@ -2,7 +2,7 @@
 import ./memory
 import ./placement { Placement, Spot, copies_needed }
 import ./replay { Scenario }
-import ./sheet { Slot, all_slots }
+import ./sheet { Slot, all_slots, is_attached, machine_count }
 
 // What a scenario does to a service, from worst to best.
 pub type Outcome = down | reduced | moves(to: Slot) | unaffected
@@ -10,6 +10,8 @@ pub type Outcome = down | reduced | moves(to: Slot) | unaffected
 pub fn outcome(placed: Placement) -> Outcome {
   claim (result is :down) == (placed.health() is :down)
   claim (result is :reduced) == (placed.health() is :reduced)
+  claim if result is :moves(slot) { placed.spots[slot] is :starts and placed.spots.has(:lost) }
+  claim if result is :unaffected { not (placed.spots.has(:lost) and placed.spots.has(:starts)) }
 
   match placed.health() {
     :down => :down
@@ -67,13 +69,19 @@ fn meanwhile(scenario: Scenario, placed: Placement) -> Text {
 
 // If the service is short of copies, says for each machine why it doesn't take another.
 pub fn reasons(scenario: Scenario, placed: Placement) -> List<Text> {
+  proved require scenario.placements.has(placed)
   claim result.size == if placed.running() < placed.service.copies { 3 } else { 0 }
+  claim every slot in 0..result.size { is_true_reason(result[slot], scenario, placed, slot) }
 
   if placed.health() is :whole { return [] }
   all_slots.map(slot => reason(scenario, placed, slot))
 }
 
 fn reason(scenario: Scenario, placed: Placement, slot: Slot) -> Text {
+  proved require scenario.placements.has(placed) and placed.running() < placed.service.copies
+  claim is_true_reason(result, scenario, placed, slot)
+  claim never panics
+
   machine = scenario.machines[slot]
   needed = memory.text(placed.service.memory)
   why = match placed.spots[slot] {
@@ -88,6 +96,25 @@ fn reason(scenario: Scenario, placed: Placement, slot: Slot) -> Text {
   }
 
   "{machine.name} {why}"
+}
+
+// Each thing that may be said of a machine, beside the fact that makes it true.
+spec fn is_true_reason(said: Text, scenario: Scenario, placed: Placement, slot: Slot) -> Bool {
+  name = scenario.machines[slot].name
+  total = scenario.machines[slot].memory
+  service = placed.service
+  needs = memory.text(service.memory)
+  (said == "{name} already has a copy" and placed.spots[slot] is :stays | :starts)
+    or (said == "{name} is unplugged" and scenario.lost == slot)
+    or (said == "{name} is ruled out by an x" and service.preferences[slot] is :forbidden)
+    or (any device in service.hardware {
+      said == "{name} has no {device}" and not is_attached(scenario.machines[slot], device)
+    })
+    or (said == "{name} has only {memory.text(total)} in all, and it needs {needs}"
+      and total < service.memory)
+    or (placed.spots[slot] is :blocked(:no_room(free))
+      and said == "{name} has {memory.text(free)} free at its turn, and it needs {needs}"
+      and free < service.memory)
 }
 
 // Lists machines, as in "nuc, pi and nas".

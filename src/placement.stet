@@ -44,6 +44,12 @@ pub fn Placement.health(self) -> Health {
   if running < @service.copies { :reduced } else { :whole }
 }
 
+// The spec's rule, for the claims about what the user is shown.
+pub spec fn is_down(placed: Placement) -> Bool {
+  running = placed.spots.count(spot => spot is :stays | :starts)
+  running == 0 or (placed.service.needs_majority and 2 * running <= placed.service.copies)
+}
+
 // The fewest copies with which the service is up.
 pub fn copies_needed(service: Service) -> Int {
   if service.needs_majority { service.copies / 2 + 1 } else { 1 }

@@ -1,7 +1,7 @@
 // Starts the whole sheet on a normal day, and then replays the loss of each machine.
 part proofs/replay
 
-import ./placement { Placement, Site, place }
+import ./placement { Placement, Site, is_down, place }
 import ./sheet { Machines, Sheet, Slot, is_attached, machine_count, per_machine }
 
 // The cluster once everything that can start has started. It has a placement for each of the
@@ -57,10 +57,16 @@ pub fn forecast(sheet: Sheet) -> Forecast {
 }
 
 pub fn Forecast.scenario(self, lost: Slot?) -> read Scenario {
+  claim if lost is some(slot) { result == @outages[slot] } else { result == @normal }
+
   if lost is some(slot) { @outages[slot] } else { @normal }
 }
 
-pub fn Scenario.down_count(self) -> Int { @placements.count(placed => placed.health() is :down) }
+pub fn Scenario.down_count(self) -> Int {
+  claim result == @placements.count(placed => is_down(placed))
+
+  @placements.count(placed => placed.health() is :down)
+}
 
 // Unplugs a machine, if one is given, and lets each service in turn start the copies that it lacks.
 fn replay(
