@@ -1,4 +1,5 @@
-import ./sheet { Copies, Importance, Machine, Preference, Service, all_slots }
+import ./model { Drawn, Running, losses, service_name }
+import ./sheet { Machine, Preference, Service, all_slots }
 
 fn cluster(memories: [Int; 3], take services: List<Service>) -> Sheet {
   machines = per_machine(slot => Machine { name: "m{slot}", memory: memories[slot] })
@@ -62,116 +63,21 @@ test "the largest amounts don't overflow" {
     == [0, 0, 1]
 }
 
-// The generated sheets use small amounts and few devices, so that services compete.
-type Amount = Int where 1 <= it <= 6
-
-// One name begins another, and each is spelled in two ways.
-table Device | on_machine: Str | on_service: Str {
-  disk       | "DISK"          | "disk"
-  disks      | "disks"         | "Disks"
-  camera     | "CAMÉRA"        | "came\u{301}ra"
-}
-
-type Needs = List<Device> where it.size <= 3
-
-data DrawnMachine { memory: Amount, hardware: List<Device> }
-
-data DrawnService {
-  memory: Amount,
-  hardware: Needs,
-  importance: Importance,
-  copies: Copies,
-  needs_majority: Bool,
-  preferences: [Preference; 3],
-}
-
-// A model, written from the spec's words. It starts one copy at a time, and only keeps a list of
-// which service runs where.
-data Running { service: Int, slot: Slot }
-
-fn model_free(
-  machines: [DrawnMachine],
-  services: [DrawnService],
-  running: [Running],
-  slot: Slot,
-) -> Int {
-  3 * machines[slot].memory
-    - running.filter(one => one.slot == slot).sum(one => services[one.service].memory)
-}
-
-fn model_start(
-  machines: [DrawnMachine],
-  services: [DrawnService],
-  lost: Slot?,
-  before: [Running],
-) -> List<Running> {
-  var running = before.filter(one => lost != one.slot)
-  for importance in [Importance.critical, :high, :normal, :low] {
-    for index, service in services {
-      if service.importance != importance { continue }
-      while running.count(one => one.service == index) < service.copies {
-        usable = all_slots.filter(
-          slot => lost != slot
-            and service.preferences[slot] != :forbidden
-            and service.hardware.all(device => machines[slot].hardware.has(device))
-            and not running.has(Running { service: index, slot })
-            and model_free(machines, services, running, slot) >= service.memory
-        )
-        best = usable.min_by(
-          slot => (Int(service.preferences[slot]), -model_free(machines, services, running, slot))
-        ) else break
-        running.push(Running { service: index, slot: best })
-      }
-    }
-  }
-
-  running
-}
-
-fn drawn_sheet(machines: [DrawnMachine; 3], services: [DrawnService]) -> Sheet {
-  Sheet.of(
-    per_machine(slot => Machine {
-      name: "m{slot}",
-      memory: 3 * machines[slot].memory,
-      hardware: machines[slot].hardware.map(device => device.on_machine),
-    }),
-    List.filled_by(services.size, index => {
-      drawn = services[index]
-      Service {
-        name: "{index}",
-        memory: drawn.memory,
-        hardware: drawn.hardware.map(device => device.on_service),
-        importance: drawn.importance,
-        copies: drawn.copies,
-        needs_majority: drawn.needs_majority,
-        preferences: drawn.preferences,
-      }
-    }),
-  )
-}
-
-test "every scenario matches the model" (
-  machines: [DrawnMachine; 3],
-  services: List<DrawnService>,
-) {
-  actual = forecast(drawn_sheet(machines, services))
-  normal = model_start(machines, services, none, [])
-  losses: List<Slot?> = [none, 0, 1, 2]
+test "every scenario matches the model" (drawn: Drawn) {
+  actual = forecast(drawn.sheet())
   for lost in losses {
-    expected = if lost is none { normal } else { model_start(machines, services, lost, normal) }
+    expected = drawn.running(lost)
     scenario = actual.scenario(lost)
-    expect scenario.lost == lost and scenario.placements.size == services.size
-    expect scenario.free == per_machine(slot => model_free(machines, services, expected, slot))
-    for found in scenario.placements {
-      index = found.service.name.to_int() else panic("services are named by their index")
+    expect scenario.lost == lost and scenario.placements.size == drawn.services.size
+    expect scenario.free == per_machine(slot => drawn.free(expected, slot))
+    for row, index in drawn.order() {
+      found = scenario.placements[row]
+      expect found.service.name == service_name(index)
       for slot in all_slots {
         expect found.spots[slot].is_running() == expected.has(Running { service: index, slot })
       }
 
-      alive = expected.count(one => one.service == index)
-      half_or_fewer = F64(alive) <= F64(services[index].copies) / 2.0
-      expect (found.health() is :down)
-        == (alive == 0 or (services[index].needs_majority and half_or_fewer))
+      expect (found.health() is :down) == drawn.is_down(expected, index)
     }
   }
 }
