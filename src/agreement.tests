@@ -1,5 +1,6 @@
 // Reads the screen and the saved plan as a user would, on drawn sheets, and holds both to the
 // model. So they agree with each other, and what they say is true.
+import io
 import system { FakeDisk }
 import extra/term_ui as ui
 import ./app { App }
@@ -154,4 +155,186 @@ test "so are those of a long sheet" {
   }
 
   check_side_columns(Drawn { unit: :eighth, machines, services: List.filled(150, service) }, 80)
+}
+
+fn Truth.title(self) -> Text {
+  if @lost is some(slot) { "If {machine_names[slot]} is lost" } else { "On a normal day" }
+}
+
+fn Truth.losses(self) -> Text {
+  names = @down().map(index => service_name(index))
+  match names.size {
+    0 => "Nothing is down."
+    1 => "1 service is down ({names[0]})."
+    else => "{names.size} services are down ({names.join(", ")})."
+  }
+}
+
+fn Truth.section(self, index: Int) -> Text {
+  if @is_down(index) { return "Down:" }
+  if @is_short(index) { return "Up, but short of copies:" }
+  if @restarts_on(index) is none { "Runs as usual:" } else { "Restarts, in this order:" }
+}
+
+fn listed(slots: [Slot]) -> Text {
+  match slots.map(slot => machine_names[slot][..]) {
+    [one, two, three] => "{one}, {two} and {three}"
+    names => names.join(" and ")
+  }
+}
+
+fn Truth.sentence(self, index: Int) -> Text {
+  service = @drawn.services[index]
+  hosts = @hosts(index)
+  share = "{hosts.size} of {service.copies} copies, on {listed(hosts)}"
+  if hosts.is_empty() { return "is down, with nowhere to run" }
+  if @is_down(index) { return "is down: it has {share}, and a majority is 2" }
+  if @is_short(index) {
+    return if service.needs_majority {
+      "keeps its majority with {share}"
+    } else {
+      "is up with {share}"
+    }
+  }
+
+  slot = @restarts_on(index)
+    else return "{if @lost is none { "runs" } else { "stays" }} on {listed(hosts)}"
+  restarts = "restarts on {machine_names[slot]}, and"
+  survivors = hosts.filter(host => host != slot)
+  if survivors.is_empty() { return "{restarts} is down until then" }
+  if @drawn.is_down(@normal.filter(one => @lost != one.slot), index) {
+    "{restarts} its copy on {listed(survivors)} has no majority until then"
+  } else {
+    "{restarts} stays up on {listed(survivors)} meanwhile"
+  }
+}
+
+// At a service's turn, only the survivors and the rows above it have taken memory.
+fn Truth.free_at_turn(self, index: Int, slot: Slot) -> Int {
+  order = @drawn.order()
+  above = order[..order.find(index) else panic("every service has a turn")]
+  earlier =
+    @running.filter(one => above.has(one.service) or (@lost is not none and @normal.has(one)))
+  @drawn.free(earlier, slot)
+}
+
+// Puts each amount in a line into megabytes, as in "has 1536 free".
+fn in_megabytes(line: Str) -> Text {
+  line.split(' ')
+    .map(word => {
+      amount = word.trim_suffix(".").trim_suffix(",")
+      is_amount = amount.size > 1
+        and amount[0].is_digit()
+        and (amount.ends_with("M") or amount.ends_with("G"))
+      if is_amount { "{megabytes(amount)}{word[amount.size..]}" } else { "{word}" }
+    })
+    .join(" ")
+}
+
+// The first reason that applies, in the order that NOTES.md gives.
+fn Truth.reason(self, index: Int, slot: Slot) -> Text {
+  service = @drawn.services[index]
+  if @lost == slot { return "is unplugged" }
+  if @hosts(index).has(slot) { return "already has a copy" }
+  if service.preferences[slot] == :forbidden { return "is ruled out by an x" }
+  for device in service.hardware {
+    if not @drawn.machines[slot].hardware.has(device) { return "has no {device.on_service}" }
+  }
+
+  needs = @drawn.need(index)
+  expect @free_at_turn(index, slot) < needs
+  if @drawn.capacity(slot) < needs {
+    "has only {@drawn.capacity(slot)} in all, and it needs {needs}"
+  } else {
+    "has {@free_at_turn(index, slot)} free at its turn, and it needs {needs}"
+  }
+}
+
+// What the screen says of a service below the grid. The plan indents the same lines.
+fn Truth.story(self, index: Int) -> List<Text> {
+  var lines: List<Text> = ["{service_name(index)} {@sentence(index)}."]
+  if @is_short(index) {
+    for slot in all_slots {
+      lines.push("  - {machine_names[slot]} {@reason(index, slot)}")
+    }
+  }
+
+  lines
+}
+
+fn Truth.free_memory(self, slot: Slot) -> Text {
+  "{machine_names[slot]} has {@drawn.free(@running, slot)} free of {@drawn.capacity(slot)}."
+}
+
+fn Truth.plan_part(self) -> List<Text> {
+  var lines: List<Text> = [@title(), "-".repeat(@title().size)]
+  for section in [
+    "Down:",
+    "Up, but short of copies:",
+    "Restarts, in this order:",
+    "Runs as usual:",
+  ] {
+    members = @drawn.order().filter(index => @section(index) == section)
+    if not members.is_empty() { lines.push(section) }
+    for index in members { lines += @story(index).map(line => "  {line}") }
+  }
+
+  lines.push("Memory:")
+  for slot in all_slots {
+    if @lost != slot { lines.push("  {@free_memory(slot)}") }
+  }
+
+  lines
+}
+
+test "the saved plan's first lines, sentences and reasons are the model's" (drawn: Household) {
+  set_time_limit(120s)
+  var desk = Desk(drawn, 80)
+  _ = desk.press("s")
+  parts = io.read_text("home/outage-plan.txt")
+    .split_text("\n\n")
+    .map(part => part.lines().map(line => in_megabytes(line)))
+  expect parts.size == 6 and parts[0].size == 6
+  for at, lost in losses {
+    truth = Truth(drawn, lost)
+    expect parts[0][2 + at] == "{truth.title()}: {truth.losses()}"
+    expect parts[1 + at] == truth.plan_part()
+  }
+}
+
+// Returns the title of the lines below the grid, and then those lines. The last two are help.
+fn below_grid(screen: [Text]) -> List<Text> {
+  top = screen.find_where(line => line.starts_with("── ")) else panic("it has no title")
+  var lines: List<Text> = [screen[top].replace("─", "").trim()]
+  lines + screen[top + 1..screen.size - 2]
+    .filter(line => not line.is_blank())
+    .map(line => in_megabytes(line))
+}
+
+fn Truth.machine_story(self, slot: Slot) -> List<Text> {
+  if @lost == slot { return [@losses()] }
+  guests = @drawn.order()
+    .filter(index => @hosts(index).has(slot))
+    .map(index => "{service_name(index)} {@drawn.need(index)}")
+  var lines: List<Text> = [@free_memory(slot)]
+  if not guests.is_empty() { lines.push("It runs {guests.join(", ")}.") }
+  lines
+}
+
+test "the lines below the grid are the model's, for every row of a side column" (
+  drawn: Household,
+  lost: Slot?,
+) {
+  set_time_limit(120s)
+  truth = Truth(drawn, lost)
+  var desk = Desk(drawn, 200)  // No line wraps.
+  var screen =
+    desk.press(first_side_column + "l".repeat(losses.find(lost) else panic("it's listed")))
+  stories = all_slots.map(slot => truth.machine_story(slot))
+    + drawn.order().map(index => truth.story(index))
+  for story in stories {
+    shown = below_grid(screen)
+    expect shown[0] == truth.title() and shown[1..] == story
+    screen = desk.press("j")
+  }
 }
