@@ -1,3 +1,4 @@
+import sim { FaultKind }
 import system { FakeDisk }
 import tasks
 import ./household { household }
@@ -73,9 +74,10 @@ test "of two runs that save at once, one wins and the other is refused" {
   expect endings == [:saved, :refused] or endings == [:refused, :saved]
 }
 
-test "whatever the disk does to two saves at once, the sheet is whole, and no save is lost" {
+// The sheet is whole, and no save is lost.
+fn check_race_under(faults: [FaultKind]) {
   opened = saved_household()
-  endings = simulate(() => race(opened))
+  endings = simulate(only: faults, () => race(opened))
   reopened = Folder.open("home")
   expect endings != [:saved, :saved]
   if endings.find(:saved) is some(winner) {
@@ -86,6 +88,27 @@ test "whatever the disk does to two saves at once, the sheet is whole, and no sa
       sheet => reopened.holds(sheet)
     )
   }
+}
+
+// The other kinds need a network or a scene. Power cuts have a test of their own below.
+const disk_faults: List<FaultKind> = [
+  :lost_request,
+  :lost_reply,
+  :late_request,
+  :slow,
+  :outage,
+  :error,
+  :cut_short,
+]
+
+// A simulation's runs are limited, but with one kind at a time they reach every single fault.
+test "two saves at once survive each single fault of the disk" {
+  set_time_limit(120s)
+  check_race_under([each(disk_faults)])
+}
+
+test "two saves at once survive faults of several kinds together" {
+  check_race_under(FaultKind.all)
 }
 
 test "a full disk leaves the old files, and the save can be tried again" {
