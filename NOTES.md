@@ -27,4 +27,5 @@ SPEC.md is silent on these. Each has the answer that the program gives today.
 - Away from the side columns, the lines below the grid explain the service's worst case.
 - A new sheet has three machines of 8G and no services. A damaged file is reported and left alone, and the program exits with 1.
 - A save asks before it overwrites a sheet that something else has changed. It always replaces the plan. The title says so if the plan's file doesn't match the sheet, as after a power cut between the two.
+- A save that fails may still have replaced the sheet. Unless the file is found as it was, the sheet counts as unsaved, even after an undo, until a save works.
 - After Ctrl-C or a signal, unsaved changes go to unsaved-sheet.json, and come back at the next start as one edit that can be undone. If they can't be written there, they're printed.

@@ -19,6 +19,8 @@ pub type Folder {
   pub readonly path: Path,
   // The sheet's file as this run last read or wrote it, or none if it was missing.
   seen: Frozen<List<u8>?>,
+  // What this run may have written there since, in saves that failed.
+  unconfirmed: List<Frozen<List<u8>?>> = [],
   pub readonly saved: Frozen<Sheet>,
   // Whether the plan's file is the plan for `saved`.
   pub readonly has_plan: Bool,
@@ -65,7 +67,7 @@ pub fn Folder.open(path: Path) -> Folder {
 
 pub fn Folder.holds(self, sheet: Sheet) -> Bool {
   saved: read Sheet = @saved
-  sheet == saved
+  @unconfirmed.is_empty() and sheet == saved
 }
 
 // Each file is replaced whole. The sheet goes first, since the plan can be made again from it.
@@ -73,17 +75,34 @@ pub fn Folder.save(edit self, sheet: Sheet, overwrites: Bool = false) {
   io.make_folders(@path)
   _lock = io.lock("{@path}/", wait: lock_wait)  // Another run mustn't come between the two files.
   now = read_if_there("{@path}/{sheet_file}")
-  if not overwrites and now is not none and Frozen.of(now) != @seen { fail ChangedElsewhere {} }
+  if not overwrites and @is_foreign(now) { fail ChangedElsewhere {} }
 
   contents = encode(sheet).into_bytes()
-  io.save("{@path}/{sheet_file}", contents)
+  io.save("{@path}/{sheet_file}", contents) catch e {
+    if @may_have_replaced(now, e) { @unconfirmed.push(Frozen.of(some(contents))) }
+    fail e
+  }
+
   @seen = Frozen.of(some(contents))
+  @unconfirmed.clear()
   @saved = Frozen.of(sheet)
   @has_plan = false
 
   io.save("{@path}/{plan_file}", plan.text(sheet))
   @has_plan = true
   @discard_draft()
+}
+
+// Whether something else wrote what the sheet's file holds now.
+fn Folder.is_foreign(self, now: List<u8>?) -> Bool {
+  now is not none and Frozen.of(now) != @seen and not @unconfirmed.has(Frozen.of(now))
+}
+
+// A write can fail after it has replaced the file, and one that timed out may do so yet.
+fn Folder.may_have_replaced(self, before: List<u8>?, failure: io.Error) -> Bool {
+  if failure.reason is :busy | :canceled { return true }
+  after = read_if_there("{@path}/{sheet_file}") catch _ { return true }
+  after != before
 }
 
 pub fn Folder.recovered(self) -> Sheet? { decode(draft_file, try @draft) }

@@ -111,6 +111,57 @@ test "two saves at once survive faults of several kinds together" {
   check_race_under(FaultKind.all)
 }
 
+// Returns whether the save worked.
+fn tries_to_save(edit folder: Folder, sheet: Sheet) -> Bool {
+  folder.save(sheet) catch io.Error(_) { return false }
+  true
+}
+
+test "whatever fails in a save, the run doesn't take the wrong sheet or plan for saved" {
+  set_time_limit(120s)
+  var folder = saved_household()
+  changed = household().without(0)
+  is_saved = simulate(only: [each(disk_faults)], () => tries_to_save(edit folder, changed))
+  reopened = Folder.open("home")
+  expect reopened.holds(changed) or (not is_saved and reopened.holds(household()))
+
+  // The user may undo the edit. If the run holds that sheet, it lets them quit without asking.
+  for sheet in [changed, household()] {
+    if folder.holds(sheet) {
+      expect reopened.holds(sheet) and (reopened.has_plan or not folder.has_plan)
+    }
+  }
+}
+
+test "whatever fails in a save, the next one works, and blames nobody else" {
+  set_time_limit(120s)
+  var folder = saved_household()
+  _ = simulate(only: [each(disk_faults)], () => tries_to_save(edit folder, household().without(0)))
+  next = household().without(1)
+  expect folder.save(next) succeeds
+  expect folder.holds(next) and Folder.open("home").holds(next) and Folder.open("home").has_plan
+}
+
+test "a save that fails after replacing the sheet leaves it in doubt, until the next save" {
+  var folder = saved_household()
+  changed = household().without(0)
+  is_saved = simulate(
+    replay: "error(Disk.close, 2, failed(other))",
+    () => tries_to_save(edit folder, changed),
+  )
+  expect not is_saved and Folder.open("home").holds(changed)
+  expect not folder.holds(household()) and not folder.holds(changed)
+
+  if each(true, false) {
+    folder.save(household())
+    expect folder.holds(household()) and Folder.open("home").holds(household())
+  } else {
+    var other = Folder.open("home")
+    other.save(Sheet.new())
+    expect folder.save(changed) fails ChangedElsewhere {}
+  }
+}
+
 test "a full disk leaves the old files, and the save can be tried again" {
   var folder = saved_household()
   room = Fs.free_bytes
