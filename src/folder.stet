@@ -9,6 +9,10 @@ pub const sheet_file = "failover-sheet.json"
 pub const plan_file = "outage-plan.txt"
 pub const draft_file = "unsaved-sheet.json"
 
+fn sheet_path(folder: Path) -> Path { "{folder}/{sheet_file}" }
+
+fn plan_path(folder: Path) -> Path { "{folder}/{plan_file}" }
+
 const lock_wait = 5s
 
 data SavedSheet { machines: Machines, services: List<Service> }
@@ -57,10 +61,9 @@ fn read_if_there(path: Path) -> List<u8>? {
 
 // A folder that's missing, or has no sheet, starts a new one. Nothing is written until a save.
 pub fn Folder.open(path: Path) -> Folder {
-  seen = read_if_there("{path}/{sheet_file}")
+  seen = read_if_there(sheet_path(path))
   saved = if seen is some(contents) { decode(sheet_file, contents) } else { Sheet.new() }
-  has_plan =
-    read_if_there("{path}/{plan_file}") is some(written) and written == plan.text(saved).bytes
+  has_plan = read_if_there(plan_path(path)) is some(written) and written == plan.text(saved).bytes
   draft = read_if_there("{path}/{draft_file}").map(contents => Frozen.of(contents))
   Folder { path, seen: Frozen.of(seen), saved: Frozen.of(saved), has_plan, draft }
 }
@@ -72,13 +75,24 @@ pub fn Folder.holds(self, sheet: Sheet) -> Bool {
 
 // Each file is replaced whole. The sheet goes first, since the plan can be made again from it.
 pub fn Folder.save(edit self, sheet: Sheet, overwrites: Bool = false) {
+  claim before io.save(path, written, _) {
+    (path == sheet_path(old @path) and written == encode(sheet).bytes)
+      or (path == plan_path(old @path) and written == plan.text(sheet).bytes)
+  }
+
+  claim if succeeds {
+    io.save.calls.size == 2 and io.save never failed and @holds(sheet) and @has_plan
+  }
+
+  claim if fails ChangedElsewhere(_) { io.save never called }
+
   io.make_folders(@path)
   _lock = io.lock("{@path}/", wait: lock_wait)  // Another run mustn't come between the two files.
-  now = read_if_there("{@path}/{sheet_file}")
+  now = read_if_there(sheet_path(@path))
   if not overwrites and @is_foreign(now) { fail ChangedElsewhere {} }
 
   contents = encode(sheet).into_bytes()
-  io.save("{@path}/{sheet_file}", contents) catch e {
+  io.save(sheet_path(@path), contents) catch e {
     if @may_have_replaced(now, e) { @unconfirmed.push(Frozen.of(some(contents))) }
     fail e
   }
@@ -88,7 +102,7 @@ pub fn Folder.save(edit self, sheet: Sheet, overwrites: Bool = false) {
   @saved = Frozen.of(sheet)
   @has_plan = false
 
-  io.save("{@path}/{plan_file}", plan.text(sheet))
+  io.save(plan_path(@path), plan.text(sheet))
   @has_plan = true
   @discard_draft()
 }
@@ -101,7 +115,7 @@ fn Folder.is_foreign(self, now: List<u8>?) -> Bool {
 // A write can fail after it has replaced the file, and one that timed out may do so yet.
 fn Folder.may_have_replaced(self, before: List<u8>?, failure: io.Error) -> Bool {
   if failure.reason is :busy | :canceled { return true }
-  after = read_if_there("{@path}/{sheet_file}") catch _ { return true }
+  after = read_if_there(sheet_path(@path)) catch _ { return true }
   after != before
 }
 

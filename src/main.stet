@@ -11,6 +11,9 @@ import ./app { App }
 import ./folder { Damaged, Folder, encode }
 import ./view
 
+// Nothing else writes or removes a file.
+claim never uses files except [files.read, Folder.save, Folder.keep_draft, Folder.discard_draft]
+
 // Shows what moves, what fits and what stays down when one of three machines is lost.
 data Options {
   folder: cli.File,  // holds the sheet and the plan, and is made at the first save

@@ -250,6 +250,20 @@ test "s saves the plan that's on the screen, and the title says what isn't saved
   expect not desk.press("q").contains("Save your changes") and desk.session.has_quit()
 }
 
+type Strokes = List<Stroke> where it.size <= 20
+
+test "whatever is typed, s saves the plan that p shows, and the sheet comes back the same" (
+  strokes: Strokes,
+) {
+  set_time_limit(120s)
+  var desk = Desk(household(), (200, 400))
+  for stroke in strokes { _ = desk.frame(stroke.keys) }
+  _ = desk.frame("\x1b")
+  expect desk.press("s").contains("(saved)")
+  expect desk.press("p").starts_with(io.read_text("home/outage-plan.txt"))
+  expect Folder.open("home").holds(desk.app.sheet) and Folder.open("home").has_plan
+}
+
 test "quitting with changes asks first" {
   var desk = Desk(household())
   expect desk.press("q").contains("Save your changes first?")
