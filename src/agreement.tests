@@ -338,3 +338,19 @@ test "the lines below the grid are the model's, for every row of a side column" 
     screen = desk.press("j")
   }
 }
+
+fn Truth.harm(self, index: Int) -> Int {
+  if @is_down(index) { 2 } else if @is_short(index) { 1 } else { 0 }
+}
+
+test "away from the side columns, each service's first worst case is explained" (drawn: Household) {
+  set_time_limit(120s)
+  truths = losses.map(lost => Truth(drawn, lost))
+  var desk = Desk(drawn, 200)
+  _ = desk.press("jj")
+  for index in drawn.order() {
+    worst = truths.min_by(truth => -truth.harm(index)) else panic("there are four")
+    shown = below_grid(desk.press("j"))
+    expect shown[0] == worst.title() and shown[1..] == worst.story(index)
+  }
+}
