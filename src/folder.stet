@@ -81,7 +81,12 @@ pub fn Folder.save(edit self, sheet: Sheet, overwrites: Bool = false) {
   }
 
   claim if succeeds {
-    io.save.calls.size == 2 and io.save never failed and @holds(sheet) and @has_plan
+    (any io.save(path, _, _) returned _ { path == sheet_path(old @path) })
+      and (any io.save(path, _, _) returned _ { path == plan_path(old @path) })
+      and io.save.calls.size == 2
+      and io.save never failed
+      and @holds(sheet)
+      and @has_plan
   }
 
   claim if fails ChangedElsewhere(_) { io.save never called }
