@@ -171,7 +171,6 @@ pub fn Sheet.with_added(self, take service: Service) -> Sheet {
   }
 
   spec unsorted = @services + [service]
-  prove unsorted.without(@services.size) == @services
   changed = Sheet.of(@machines, @services + [service])
   proof sort_moves_one_row(changed.services, unsorted, @services.size)
   changed
@@ -192,7 +191,6 @@ pub fn Sheet.with_service(self, row: Size, take service: Service) -> Sheet {
   var services = @services
   services[row] = service
   spec unsorted = services
-  prove unsorted.without(row) == @services.without(row)
   changed = Sheet.of(@machines, services)
   proof sort_moves_one_row(changed.services, unsorted, row)
   changed

@@ -41,12 +41,5 @@ proof fn starts_from_nothing(normal: Scenario, idle: [Placement]) {
 
   prove every row in 0..idle.size {
     every slot in 0..machine_count { used(idle[row..], slot) == 0 }
-  } by {
-    uses_nothing(idle[row..], slot)
   }
-}
-
-proof fn uses_nothing(idle: [Placement], slot: Slot) {
-  require every placed in idle { placed.spots[slot] is :spare }
-  claim used(idle, slot) == 0
 }

@@ -44,5 +44,4 @@ proof fn pair_keeps_order(after: [Service], before: [Service], row: Int, earlier
   claim position(before, after[earlier]) < position(before, after[later])
 
   tied_items_kept_order(after, before, earlier, later, outranks)
-  prove before.has(after[earlier]) and before.has(after[later])
 }
