@@ -48,18 +48,40 @@ Move to a side column to replay that outage in the grid: ● is a copy that runs
 Saving writes failover-sheet.json and a plan to print, [outage-plan.txt](example/outage-plan.txt). The program reads and writes no file outside that folder.
 
 ## What's proved
-For every sheet, on a normal day and in each of the three outages:
+**The forecast.** For every sheet, on a normal day and in each of the three outages:
 - No machine is given more than its memory, and the amount that's worked out as free is exactly the rest.
-- Two copies of a service never share a machine, since the types can't express that. No service has more copies than it asked for, and none runs on a machine that's unplugged, is marked x or lacks its hardware.
+- Two copies of a service never share a machine, since the types can't express that. No service has more copies than it asked for, and none runs on a machine that's unplugged, is marked x or lacks any of its hardware.
 - A service that needs a majority is down exactly when it has half or fewer of its copies. Any other is down exactly when it has none.
-- A service that's short of copies has a true reason for every machine that doesn't run it.
-- An outage leaves the surviving copies where they were.
+- A service that's short of copies has a true reason for every machine that doesn't run it. One that's refused for room wouldn't fit in what's free at the end, either.
+- An outage leaves the surviving copies where they were, and starts a copy only in place of one that it took away.
 - The rows are in order of importance, and no service is refused for room that a lower row was started in. A lower row's copy that was already running does keep its room.
 
+No machine is passed over for one that you ranked lower. How ties are broken is only tested.
+
+**What you're told.**
+- The text of each side column's cells (DOWN, 2/3, → nas, ok, the free memory and the Down total) and the marks ● ○ + say what the forecast says.
+- Each reason's words are true of the machine, the hardware and the amounts that they name. An amount is never rounded to be shown.
+
+These proofs end at the text of one cell or one reason. Putting it in the right place on the screen or in the plan is only tested.
+
+**Editing.**
+- No two services share a name, and nor do two machines. A name is refused as taken only if it is.
+- A command adds one service, or changes or deletes the one under the cursor, or leaves the services alone. The rest stay unchanged and in order. Undo and the recovery of unsaved changes are the exceptions, since they put back a whole sheet.
+- Each change to the sheet is remembered, and undo puts back the sheet from just before it.
+- Setting one cell of a service or a machine leaves its other cells alone.
+- Rounding never makes a service fit: its memory is rounded up to the next megabyte, and a machine's is rounded down. Reading the digits and the unit is only tested.
+
+That each key runs the right command, on the right cell, is only tested.
+
+**Saving.** A save writes only the sheet that it was given and that sheet's plan, each to its own file, and succeeds only if both writes did. One that's refused because the sheet changed elsewhere writes neither. Apart from keeping and discarding unsaved changes, nothing else writes or removes a file. What a failing disk leaves behind is only tested.
+
+The proofs cover calls that return, so they don't rule out a panic. They trust the Unicode library to say when two names are the same.
+
 ## What's only tested
-- Which of several possible machines a copy goes to. Whole forecasts are compared with a separate, plain model on generated sheets.
-- Whether two names for a piece of hardware match, and reading amounts such as 1.5G.
-- The wording of the reasons, the screen, the keys and the plan's text, up to 10,000 services.
-- Saving, with a full disk, a power cut and two runs at once.
+- On drawn sheets of up to 12 services, the screen and the saved plan are read back and compared with a separate, plain model. That covers the side columns, marks and totals, the lines below the grid, and the plan's first lines, sentences and reasons, so the two agree. Whole forecasts are compared with that model on longer sheets too.
+- Reading amounts such as 1.5G, on drawn amounts.
+- The keys, the layout on small screens, and the copy of the sheet that ends the plan. The built program is run on 10,000 services.
+- That a sheet reads back as it was saved, and that `s` saves the plan that `p` shows.
+- Saving, with a full disk, a power cut, and each single fault of the simulated disk, for one save and for two at once. Faults in combination are only sampled, by a test that `stet test --thorough` lists as partly tested. `stet test --for 5m` tries more of them.
 
 Names, amounts and numbers of copies are checked at run time, as they're typed or read. [NOTES.md](NOTES.md) has the choices that the brief left open.
