@@ -256,9 +256,10 @@ test "whatever is typed, s saves the plan that p shows, and the sheet comes back
   strokes: Strokes,
 ) {
   set_time_limit(120s)
-  var desk = Desk(household(), (200, 400))
+  var desk = Desk(household())
   for stroke in strokes { _ = desk.frame(stroke.keys) }
   _ = desk.frame("\x1b")
+  desk.session = ui.Session.new((200, 400))  // The whole plan fits, but this is slow to draw.
   expect desk.press("s").contains("(saved)")
   expect desk.press("p").starts_with(io.read_text("home/outage-plan.txt"))
   expect Folder.open("home").holds(desk.app.sheet) and Folder.open("home").has_plan
