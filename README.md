@@ -56,7 +56,7 @@ Saving writes failover-sheet.json and a plan to print, [outage-plan.txt](example
 - An outage leaves the surviving copies where they were, and starts a copy only in place of one that it took away.
 - The rows are in order of importance, and no service is refused for room that a lower row was started in. A lower row's copy that was already running does keep its room.
 
-No machine is passed over for one that you ranked lower. How ties are broken is only tested.
+The step that places one service never passes over a machine for one that you ranked lower. That the whole forecast follows your ranking, and how ties are broken, is only tested.
 
 **What you're told.**
 - The text of each side column's cells (DOWN, 2/3, → nas, ok, the free memory and the Down total) and the marks ● ○ + say what the forecast says.
@@ -82,6 +82,6 @@ The proofs cover calls that return, so they don't rule out a panic. They trust t
 - Reading amounts such as 1.5G, on drawn amounts.
 - The keys, the layout on small screens, and the copy of the sheet that ends the plan. The built program is run on 10,000 services.
 - That a sheet reads back as it was saved, and that `s` saves the plan that `p` shows.
-- Saving, with a full disk, a power cut, and each single fault of the simulated disk, for one save and for two at once. Faults in combination are only sampled, by a test that `stet test --thorough` lists as partly tested. `stet test --for 5m` tries more of them.
+- Saving, with a full disk, a power cut, and each single fault of the simulated disk, for one save and for two at once. Faults in combination are only sampled, by a test that `stet test --thorough` lists as partly tested. `stet test src/folder.tests --for 5m` tries more of them.
 
 Names, amounts and numbers of copies are checked at run time, as they're typed or read. [NOTES.md](NOTES.md) has the choices that the brief left open.
