@@ -294,3 +294,16 @@ test "a small screen keeps the cursor's row and its name in sight" {
   expect desk.cell("jjjjjjj{end}") == "DOWN"
   expect desk.row("database").ends_with("│ ok DOWN ok DOWN")
 }
+
+test "a narrow screen doesn't cut an amount or the title into something else" {
+  var desk = Desk(household(), (76, 24))
+  expect desk.row("dns").starts_with("dns 256M ")
+  _ = desk.press(end)
+  expect not desk.row("dns").starts_with("dns 56M ")
+
+  desk = Desk(household(), (63, 24))
+  expect desk.press(end).starts_with("Failover sheet (changes not ")
+
+  desk = Desk(household(), (66, 24))
+  expect desk.press("").lines()[3].ends_with("│ 256M  25…")
+}
