@@ -3,6 +3,7 @@
 import io
 import system { FakeDisk }
 import extra/term_ui as ui
+import extra/tui
 import ./app { App }
 import ./folder { Folder }
 import ./model { Drawn, DrawnMachine, DrawnService, Running, losses, machine_names, service_name }
@@ -54,14 +55,19 @@ fn Desk.new(drawn: Drawn, columns: Int) -> Desk {
   Desk { app: App.new(drawn.sheet()), folder: Folder.open("home"), session }
 }
 
-fn Desk.press(edit self, keys: Str) -> List<Text> {
+fn Desk.frame(edit self, keys: Str) -> tui.Frame {
   @session.send_keys(keys, uses_alt: false)
-  frame = @session.render((edit provider) => with ui.View = edit provider {
+  @session.render((edit provider) => with ui.View = edit provider {
     view.show(edit @app, edit @folder)
   })
-
-  frame.text().lines().map(line => "{line}")
 }
+
+fn Desk.press(edit self, keys: Str) -> List<Text> {
+  @frame(keys).text().lines().map(line => "{line}")
+}
+
+// What the cell under the cursor says.
+fn Desk.cell(edit self) -> Text { ui.highlighted_text(@frame("")).trim() }
 
 const first_side_column = "\x1b[Fhhh"
 const first_machine_line = 2
@@ -353,4 +359,41 @@ test "away from the side columns, each service's first worst case is explained" 
     shown = below_grid(desk.press("j"))
     expect shown[0] == worst.title() and shown[1..] == worst.story(index)
   }
+}
+
+type NarrowWidth = Int where 20 <= it < 80
+type ColumnNumber = Int where 0 <= it < 13
+
+// Whether each word of `part` is a word of `whole`, in order, or is marked as the start of one.
+fn is_excerpt(part: Str, whole: Str) -> Bool {
+  words = whole.words().list()
+  var next = 0
+  for word in part.words() {
+    found = words[next..].find_where(
+      original => original == word
+        or (word.strip_suffix("…") is some(start) and original.starts_with(start))
+    )
+    next += (found else return false) + 1
+  }
+
+  true
+}
+
+// The tests above hold the grid of 80 columns to the model.
+test "a narrower screen leaves out parts of the grid, and changes none" (
+  drawn: Household,
+  columns: NarrowWidth,
+  column: ColumnNumber,
+  is_on_service: Bool,
+) {
+  set_time_limit(120s)
+  keys = (if is_on_service { "jjj" } else { "" }) + "l".repeat(column)
+  var wide = Desk(drawn, 80), narrow = Desk(drawn, columns)
+  whole = wide.press(keys)
+  part = narrow.press(keys)
+  for line in 0..=first_service_line + drawn.services.size {
+    expect is_excerpt(part[line], whole[line])
+  }
+
+  if wide.app.cursor.cell() != :hardware { expect narrow.cell() == wide.cell() }
 }
