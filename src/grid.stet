@@ -17,6 +17,8 @@ data Widths {
   majority: Int = 3,
   preference: Int = 2,
   outcome: Int = 5,
+  // The columns that have slid under the names, on a screen that's too narrow for them all.
+  hidden: List<Column> = [],
 }
 
 // A longer name is cut short in the grid, so that it doesn't take all the spare room.
@@ -46,11 +48,19 @@ table gap_before(column: Column) -> Str {
   else                             => " "
 }
 
-// The screen column just past this one's cells.
-fn Widths.end_of(self, last: Column) -> Int {
-  count = (service_columns.find(last) else panic("services have every column")) + 1
-  service_columns[..count].sum(column => gap_before(column).char_count() + @of(column))
+// The room that a column takes, with the gap before it.
+fn Widths.span_of(self, column: Column) -> Int {
+  if @hidden.has(column) { 0 } else { gap_before(column).char_count() + @of(column) }
 }
+
+// The screen column where the gap before this one's cells begins.
+fn Widths.start_of(self, column: Column) -> Int {
+  count = service_columns.find(column) else panic("services have every column")
+  service_columns[..count].sum(earlier => @span_of(earlier))
+}
+
+// The screen column just past this one's cells.
+fn Widths.end_of(self, column: Column) -> Int { @start_of(column) + @span_of(column) }
 
 fn Widths.total(self) -> Int { @end_of(:outcome(2)) }
 
@@ -85,6 +95,15 @@ fn widen(edit widths: Widths, wider: Widths, screen: Int) {
   if wider.total() <= screen { widths = wider }
 }
 
+// Hides whole columns, from the left, until the cursor's is in sight. Part of a cell could be read
+// as another number.
+fn Widths.slide_to(edit self, cursor: Column, screen: Int) {
+  for column in service_columns[1..] {
+    if cursor is :name or column == cursor or @end_of(cursor) <= screen { return }
+    @hidden.push(column)
+  }
+}
+
 fn fitted(cell: Cell, column: Column, width: Int) -> Text {
   text = if unicode.display_width(cell.text) > width and cell.brief is some(brief) {
     brief
@@ -105,11 +124,16 @@ fn line(
 ) -> List<Run> {
   var runs = List<Run>()
   for column in columns {
-    var width = widths.of(column)
-    if column is :hardware and not columns.has(:importance) {
-      width += widths.end_of(:preference(2)) - widths.end_of(:hardware)
+    // A machine's hardware spans the columns that only services have.
+    last: Column = if column is :hardware and not columns.has(:importance) {
+      :preference(2)
+    } else {
+      column
     }
 
+    if widths.hidden.has(last) { continue }
+
+    width = widths.end_of(last) - widths.start_of(column) - gap_before(column).char_count()
     cell = cell_at(column)
     style = Style { ..cell.style, reverse: row == cursor.row and column == cursor.cell() }
     runs.push(Run { text: gap_before(column), style: Style { dim: true } })
@@ -121,13 +145,19 @@ fn line(
 
 // A line above the columns' own headings, which names their groups.
 fn groups(widths: Widths, left: Run, middle: Str?, right: Str) -> List<Run> {
-  var text = ""
   left_width = widths.end_of(if middle is none { :preference(2) } else { :majority })
-  if middle is some(title) { text = rule + unicode.fit(title, 3 * widths.preference + 2) }
-  [
-    Run { ..left, text: unicode.fit(left.text, left_width) },
-    Run { text: "{text}{rule}{right}", style: Style { dim: true } },
-  ]
+  var runs: List<Run> = [Run { ..left, text: unicode.fit(left.text, left_width) }]
+  if middle is some(title) {
+    runs.push(group(widths, title, :preference(0), :preference(2)))
+  }
+
+  runs + [group(widths, right, :outcome(none), :outcome(2))]
+}
+
+fn group(widths: Widths, title: Str, first: Column, last: Column) -> Run {
+  gap = if widths.hidden.has(first) { " " } else { rule }
+  width = widths.end_of(last) - widths.start_of(first)
+  Run { text: unicode.fit("{gap}{title}", width), style: Style { dim: true } }
 }
 
 // Keeps the cursor's row near the middle. Returns the first row shown, and the one after the last.
@@ -196,19 +226,30 @@ fn lines(
 // names, to keep the cursor in sight.
 pub fn show(forecast: Forecast, cursor: Cursor, title: Run) {
   ui.with_size((columns, rows) => {
-    widths = widths_for(forecast, columns)
+    var widths = widths_for(forecast, columns)
+    widths.slide_to(cursor.cell(), columns)
     drawn = lines(forecast, cursor, title, widths, rows)
     cursor_line = drawn.find_where(runs => runs.any(run => run.style.reverse))
       else panic("the cursor's row is always laid out")
     top = max(cursor_line + 1 - rows, 0)
-    left = widths.name + max(widths.end_of(cursor.cell()) - columns, 0)
-    ui.row(height: :fill, () => {
-      ui.canvas(width: :fixed(widths.name), (edit frame) => draw(edit frame, drawn, 0, top))
-      ui.canvas((edit frame) => draw(edit frame, drawn, left, top))
+    ui.canvas((edit frame) => {
+      for row, runs in drawn { frame.put_row(0, row - top, clipped(runs, columns)) }
     })
   })
 }
 
-fn draw(edit frame: Frame, drawn: [List<Run>], left: Int, top: Int) {
-  for row, runs in drawn { frame.put_row(-left, row - top, runs) }
+// Ends a line at the screen's edge. A cell that's cut there gets an ellipsis.
+fn clipped(runs: [Run], screen: Int) -> List<Run> {
+  var kept = List<Run>(), room = screen
+  for run in runs {
+    width = unicode.display_width(run.text)
+    if width > room {
+      return kept + [Run { ..run, text: unicode.fit(run.text.trim_end(), room) }]
+    }
+
+    kept.push(run)
+    room -= width
+  }
+
+  kept
 }
