@@ -307,3 +307,9 @@ test "a narrow screen doesn't cut an amount or the title into something else" {
   desk = Desk(household(), (66, 24))
   expect desk.press("").lines()[3].ends_with("│ 256M  25…")
 }
+
+test "with a machine of 32G, all three outages still fit in 80 columns" {
+  var desk = Desk(household())
+  expect desk.press("l32G\rjjj100\r").lines()[2].ends_with("│ 26268M off    26268M 26268M")
+  expect desk.row("database").ends_with("│ ok DOWN ok DOWN")
+}
