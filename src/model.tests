@@ -13,6 +13,7 @@ pub table Unit | megabytes: Int {
   single       | 1
   eighth       | 128
   quarter      | 256
+  large        | 5000
 }
 
 // One name begins another, and each is spelled in two ways.
