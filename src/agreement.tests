@@ -361,7 +361,7 @@ test "away from the side columns, each service's first worst case is explained" 
   }
 }
 
-type NarrowWidth = Int where 20 <= it < 80
+type NarrowWidth = Int where 20 <= it < full_width
 type ColumnNumber = Int where 0 <= it < 13
 
 // Whether each word of `part` is a word of `whole`, in order, or is marked as the start of one.
@@ -379,7 +379,9 @@ fn is_excerpt(part: Str, whole: Str) -> Bool {
   true
 }
 
-// The tests above hold the grid of 80 columns to the model.
+// The narrowest screen on which no drawn sheet's grid has to give way.
+const full_width = 84
+
 test "a narrower screen leaves out parts of the grid, and changes none" (
   drawn: Household,
   columns: NarrowWidth,
@@ -388,7 +390,7 @@ test "a narrower screen leaves out parts of the grid, and changes none" (
 ) {
   set_time_limit(120s)
   keys = (if is_on_service { "jjj" } else { "" }) + "l".repeat(column)
-  var wide = Desk(drawn, 80), narrow = Desk(drawn, columns)
+  var wide = Desk(drawn, full_width), narrow = Desk(drawn, columns)
   whole = wide.press(keys)
   part = narrow.press(keys)
   for line in 0..=first_service_line + drawn.services.size {

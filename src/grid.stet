@@ -24,6 +24,9 @@ data Widths {
 // A longer name is cut short in the grid, so that it doesn't take all the spare room.
 const widest_name = 24
 
+// What's left of the hardware column when each side column needs room for 26268M.
+const narrowest_hardware = 4
+
 // Two headings of two lines each, the machines and the totals.
 const fixed_rows = 2 + machine_count + 2 + 1
 
@@ -66,7 +69,8 @@ fn Widths.total(self) -> Int { @end_of(:outcome(2)) }
 
 fn widest(texts: [Text]) -> Int { texts.map(text => unicode.display_width(text)).max() else 0 }
 
-// Amounts always get the room that they need. The rest grow, one by one, while there's room.
+// Amounts always get the room that they need, from the hardware if that makes the grid fit. The
+// rest grow, one by one, while there's room.
 fn widths_for(forecast: Forecast, screen: Int) -> Widths {
   machines = forecast.normal.machines
   rows = forecast.normal.placements
@@ -78,6 +82,9 @@ fn widths_for(forecast: Forecast, screen: Int) -> Widths {
     free = all_slots.map(slot => cells.of_machine(forecast, slot, column).text)
     widths.outcome = max(widths.outcome, widest(free))
   }
+
+  squeezed = widths.hardware - max(widths.total() - screen, 0)
+  if squeezed >= narrowest_hardware { widths.hardware = squeezed }
 
   label = widest(machines.map(machine => "A {machine.name}"))
   name = min(max(label, widest(rows.map(row => row.service.name))), widest_name)
