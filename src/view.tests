@@ -313,3 +313,9 @@ test "with a machine of 32G, all three outages still fit in 80 columns" {
   expect desk.press("l32G\rjjj100\r").lines()[2].ends_with("│ 26268M off    26268M 26268M")
   expect desk.row("database").ends_with("│ ok DOWN ok DOWN")
 }
+
+test "an arrow isn't taken for a machine that's named like another's letter" {
+  var desk = Desk(household())
+  _ = desk.press("\r{clear}C\rjj\r{clear}cellar\r")
+  expect desk.row("passwords").ends_with("│ ok → C … ok ok")
+}
