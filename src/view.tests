@@ -1,7 +1,7 @@
 import system { FakeDisk }
 import extra/tui
 import ./household { household }
-import ./sheet { Service, Sheet }
+import ./sheet { Machine, Preference, Service, Sheet, Slot, all_slots, per_machine }
 
 with Fs, Disk, FileInfo, FileControl = FakeDisk.new()
 
@@ -318,4 +318,37 @@ test "an arrow isn't taken for a machine that's named like another's letter" {
   var desk = Desk(household())
   _ = desk.press("\r{clear}C\rjj\r{clear}cellar\r")
   expect desk.row("passwords").ends_with("│ ok → C … ok ok")
+}
+
+// The machines that a reader could take these words for: by name, by letter, or by both.
+fn readings(words: Str, names: [Str]) -> List<Slot> {
+  all_slots.filter(slot => {
+    letter = ["A", "B", "C"][slot]
+    [names[slot], letter, "{letter} {names[slot]}"].any(
+      known => if words.strip_suffix("…") is some(start) {
+        known.starts_with(start)
+      } else {
+        known.equals_no_case_ascii(words)
+      }
+    )
+  })
+}
+
+test "whatever the machines are named, an arrow can only be read as the right one" {
+  pool = ["a", "B", "C", "pi", "cellar"]
+  names = per_machine(_ => pool[each(0..pool.size)][..])
+  to = each(all_slots)
+  from = (to + 1) % 3
+  var preferences: [Preference; 3] = [:forbidden, :forbidden, :forbidden]
+  preferences[from] = :first
+  preferences[to] = :second
+  sheet = Sheet.of(per_machine(slot => Machine { name: names[slot], memory: 1 }), [
+    Service { name: "web", memory: 1, preferences },
+  ]) catch _ {
+    return
+  }
+
+  var desk = Desk(sheet, (each(80, 120), 16))
+  arrow = desk.cell("jjj{end}" + "h".repeat(2 - from))
+  expect readings(arrow.strip_prefix("→ ") else panic("it moves"), names) == [to]
 }
