@@ -24,6 +24,8 @@ SPEC.md is silent on these. Each has the answer that the program gives today.
 - A machine's reason is the first that applies of: it's unplugged, it already has a copy, it's marked x, it lacks hardware, and it has too little memory. The free memory that a reason quotes is what was free at that service's turn.
 - A bare amount is in megabytes, and 1G is 1024M. Part of a megabyte is rounded up for a service and down for a machine. All of a machine's memory is open to services, so leave out what its system uses.
 - Names are compared without regard to case. Two services can't share one, and nor can two machines. A service needs all the hardware that it lists.
+- An arrow gives the machine's name, or its letter if the name doesn't fit. If any machine is named like another's letter, every arrow gives both, as in → A c.
+- On a narrow screen the hardware column gives way first, if that makes the grid fit. Otherwise whole columns slide under the names to keep the cursor in sight. A cell that's cut short ends in an ellipsis.
 - Away from the side columns, the lines below the grid explain the service's worst case.
 - A new sheet has three machines of 8G and no services. A damaged file is reported and left alone, and the program exits with 1.
 - A save asks before it overwrites a sheet that something else has changed. It always replaces the plan. The title says so if the plan's file doesn't match the sheet, as after a power cut between the two.

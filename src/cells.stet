@@ -5,7 +5,7 @@ import ./explain
 import ./memory
 import ./placement { Placement, is_down }
 import ./replay { Forecast, Scenario }
-import ./sheet { Importance, Machines, Slot, machine_count }
+import ./sheet { Importance, Machines, Slot, all_slots, is_same_name, machine_count }
 
 // `brief` is shown if the column is too narrow for `text`.
 pub data Cell { text: Text, brief: Text? = none, style: Style = Style {} }
@@ -102,13 +102,23 @@ fn of_outcome(forecast: Forecast, row: Size, lost: Slot?) -> Cell {
       text: "{placed.running()}/{placed.service.copies}",
       style: Style { color: :yellow },
     }
-    :moves(slot) => Cell {
-      text: "→ {scenario.machines[slot].name}",
-      brief: "→ {letters[slot]}",
-      style: Style { color: :cyan },
-    }
+    :moves(slot) => Cell { ..arrow_to(scenario.machines, slot), style: Style { color: :cyan } }
     :unaffected => Cell { text: "ok", style: good }
   }
+}
+
+// If a machine is named like another's letter, neither a name nor a letter is clear by itself.
+fn arrow_to(machines: Machines, slot: Slot) -> Cell {
+  is_confusing = all_slots.any(
+    named => all_slots.any(
+      other => other != named and is_same_name(machines[named].name, letters[other])
+    )
+  )
+  if is_confusing {
+    return Cell { text: "→ {letters[slot]} {machines[slot].name}" }
+  }
+
+  Cell { text: "→ {machines[slot].name}", brief: "→ {letters[slot]}" }
 }
 
 pub fn of_total(forecast: Forecast, column: Column) -> Cell {
@@ -138,12 +148,16 @@ spec fn tells_outcome(cell: Cell, scenario: Scenario, row: Size) -> Bool {
   } else if placed.spots.has(:lost) and placed.spots.has(:starts) {
     any slot in 0..machine_count {
       placed.spots[slot] is :starts
-        and cell.text == "→ {scenario.machines[slot].name}"
-        and cell.brief == "→ {["A", "B", "C"][slot]}"
+        and points_to(cell, ["A", "B", "C"][slot], scenario.machines[slot].name)
     }
   } else {
     cell.text == "ok" and cell.brief is none
   }
+}
+
+spec fn points_to(cell: Cell, letter: Str, name: Str) -> Bool {
+  (cell.text == "→ {name}" and cell.brief == "→ {letter}")
+    or (cell.text == "→ {letter} {name}" and cell.brief is none)
 }
 
 spec fn marks_copy(cell: Cell, placed: Placement, slot: Slot, is_outage: Bool) -> Bool {
