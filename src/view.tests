@@ -289,6 +289,16 @@ test "a sheet that was saved from another window is overwritten only on request"
   expect second.press("o").contains("(saved)") and Folder.open("home").holds(Sheet.new())
 }
 
+test "a sheet that's found to have been replaced no longer counts as saved" {
+  var first = Desk(household())
+  _ = first.press("s")
+  var second = Desk(Sheet.new())
+  _ = second.press("s")
+  expect first.press("s").contains("Something else has changed")
+  expect first.press("\x1b").contains("(changes not saved)")
+  expect first.press("q").contains("Save your changes first?")
+}
+
 test "a small screen keeps the cursor's row and its name in sight" {
   var desk = Desk(household(), (60, each(8..17)))
   expect desk.cell("jjjjjjj{end}") == "DOWN"
