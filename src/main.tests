@@ -2,6 +2,7 @@
 import sockets { FakeSignals }
 import system { FakeDisk, FakeEnv, FakeLog, FakeStdin, FakeStdout }
 import unix { FakeTerminal }
+import ./sheet { Sheet }
 
 with Env = FakeEnv { vars: Map(), arguments: ["home"] },
   Fs, Disk, FileInfo, FileControl = FakeDisk.new(),
@@ -72,4 +73,84 @@ test "changes that can't be kept are printed" {
   Fs.free_bytes = 0
   Stdin.after(1s, "awiki\r512\r\x03")
   expect main() == 1 and Stdout.out.contains(`"name": "wiki"`)
+}
+
+// A run of the program that stays open while the test uses another.
+type Window {
+  state: State,
+  session: ui.Session,
+  // What the sheet's file held when this run last had reason to look.
+  found: Sheet,
+  // The entry in `World.saves` that its sheet was edited from.
+  base: Size,
+}
+
+fn Window.press(edit self, keys: Str) -> Text {
+  @session.send_keys(keys, uses_alt: false)
+  frame = @session.render((edit provider) => with ui.View = edit provider {
+    view.show(edit @state.app, edit @state.folder)
+  })
+
+  frame.text()
+}
+
+// Each sheet that the file has held, as the test sees it.
+type World { saves: List<Sheet> }
+
+fn World.on_disk(self) -> Sheet { @saves[@saves.size - 1] }
+
+fn World.open_window(self) -> Window {
+  Window {
+    state: open("home"),
+    session: ui.Session.new((60, 12)),
+    found: @on_disk(),
+    base: @saves.size - 1,
+  }
+}
+
+// A save has to ask if it would replace a sheet that this one wasn't made from, and mustn't if
+// nobody has saved since.
+fn World.save(edit self, edit window: Window, overwrites: Bool) {
+  sheet = window.state.app.sheet
+  is_asked = window.press("s").contains("Something else has changed")
+  if @on_disk() != @saves[window.base] and @on_disk() != sheet { expect is_asked }
+  if window.base == @saves.size - 1 { expect not is_asked }
+
+  if is_asked {
+    _ = window.press(if overwrites { "o" } else { "\x1b" })
+  }
+
+  if overwrites or not is_asked {
+    @saves.push(sheet)
+    window.base = @saves.size - 1
+  }
+
+  window.found = @on_disk()
+}
+
+type Deed = add | undo | save | overwrite
+data Turn { is_second: Bool, deed: Deed }
+type Turns = List<Turn> where it.size <= 16
+
+test "two windows don't replace each other's work unasked, or call a sheet saved that isn't" (
+  turns: Turns,
+) {
+  set_time_limit(120s)
+  var first = Folder.open("home")
+  first.save(Sheet.new())
+  var world = World { saves: [Sheet.new()] }
+  var windows = [world.open_window(), world.open_window()]
+  for number, turn in turns {
+    edit window = windows[if turn.is_second { 1 } else { 0 }]
+    match turn.deed {
+      :add => _ = window.press("aweb{number}\r1\r")
+      :undo => _ = window.press("u")
+      :save | :overwrite => world.save(edit window, overwrites: turn.deed is :overwrite)
+    }
+
+    expect Folder.open("home").holds(world.on_disk())
+    if window.state.folder.holds(window.state.app.sheet) {
+      expect window.state.app.sheet == window.found
+    }
+  }
 }
