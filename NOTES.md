@@ -28,6 +28,6 @@ SPEC.md is silent on these. Each has the answer that the program gives today.
 - On a narrow screen the hardware column gives way first, if that makes the grid fit. Otherwise whole columns slide under the names to keep the cursor in sight. A cell that's cut short ends in an ellipsis.
 - Away from the side columns, the lines below the grid explain the service's worst case.
 - A new sheet has three machines of 8G and no services. A damaged file is reported and left alone, and the program exits with 1.
-- A save asks before it overwrites a sheet that something else has changed. It always replaces the plan. The title says so if the plan's file doesn't match the sheet, as after a power cut between the two.
+- A save asks before it overwrites a sheet that something else has changed. Once it has found such a change, the sheet counts as unsaved. A save always replaces the plan. The title says so if the plan's file doesn't match the sheet, as after a power cut between the two.
 - A save that fails may still have replaced the sheet. Unless the file is found as it was, the sheet counts as unsaved, even after an undo, until a save works.
 - After Ctrl-C or a signal, unsaved changes go to unsaved-sheet.json, and come back at the next start as one edit that can be undone. If they can't be written there, they're printed.

@@ -25,6 +25,8 @@ pub type Folder {
   seen: Frozen<List<u8>?>,
   // What this run may have written there since, in saves that failed.
   unconfirmed: List<Frozen<List<u8>?>> = [],
+  // Whether a save has found that the file is no longer `seen`.
+  is_outdated: Bool = false,
   pub readonly saved: Frozen<Sheet>,
   // Whether the plan's file is the plan for `saved`.
   pub readonly has_plan: Bool,
@@ -70,7 +72,7 @@ pub fn Folder.open(path: Path) -> Folder {
 
 pub fn Folder.holds(self, sheet: Sheet) -> Bool {
   saved: read Sheet = @saved
-  @unconfirmed.is_empty() and sheet == saved
+  @unconfirmed.is_empty() and not @is_outdated and sheet == saved
 }
 
 // Each file is replaced whole. The sheet goes first, since the plan can be made again from it.
@@ -94,6 +96,7 @@ pub fn Folder.save(edit self, sheet: Sheet, overwrites: Bool = false) {
   io.make_folders(@path)
   _lock = io.lock("{@path}/", wait: lock_wait)  // Another run mustn't come between the two files.
   now = read_if_there(sheet_path(@path))
+  @is_outdated = Frozen.of(now) != @seen
   if not overwrites and @is_foreign(now) { fail ChangedElsewhere {} }
 
   contents = encode(sheet).into_bytes()
@@ -104,6 +107,7 @@ pub fn Folder.save(edit self, sheet: Sheet, overwrites: Bool = false) {
 
   @seen = Frozen.of(some(contents))
   @unconfirmed.clear()
+  @is_outdated = false
   @saved = Frozen.of(sheet)
   @has_plan = false
 
