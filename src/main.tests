@@ -2,7 +2,7 @@
 import sockets { FakeSignals }
 import system { FakeDisk, FakeEnv, FakeLog, FakeStdin, FakeStdout }
 import unix { FakeTerminal }
-import ./sheet { Sheet }
+import ./sheet { Service, Sheet }
 
 with Env = FakeEnv { vars: Map(), arguments: ["home"] },
   Fs, Disk, FileInfo, FileControl = FakeDisk.new(),
@@ -153,4 +153,16 @@ test "two windows don't replace each other's work unasked, or call a sheet saved
       expect window.state.app.sheet == window.found
     }
   }
+}
+
+test "changes that come back don't replace a sheet that was saved without them, unasked" {
+  run_as_written()
+  Stdin.after(1s, "awiki\r512\r\x03")
+  expect main() == 130
+
+  other = Sheet.new().with_added(Service { name: "dns", memory: 1 })
+  io.save("home/failover-sheet.json", encode(other))
+  Stdin.after(1s, "s\x03")
+  _ = main()
+  expect Folder.open("home").holds(other) and Stdout.out.contains("Something else has changed")
 }
