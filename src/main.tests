@@ -94,18 +94,31 @@ fn Window.press(edit self, keys: Str) -> Text {
   frame.text()
 }
 
-// Each sheet that the file has held, as the test sees it.
-type World { saves: List<Sheet> }
+// Each sheet that the file has held, as the test sees it, and which one the draft was edited from.
+type World { saves: List<Sheet>, draft_base: Size = 0 }
 
 fn World.on_disk(self) -> Sheet { @saves[@saves.size - 1] }
 
 fn World.open_window(self) -> Window {
-  Window {
-    state: open("home"),
-    session: ui.Session.new((60, 12)),
-    found: @on_disk(),
-    base: @saves.size - 1,
+  state = open("home")
+  base = if state.app.sheet == @on_disk() { @saves.size - 1 } else { @draft_base }
+  Window { state, session: ui.Session.new((60, 12)), found: @on_disk(), base }
+}
+
+// Ctrl-C, and then the program is started again in the same window.
+fn World.restart(edit self, edit window: Window) {
+  has_changes = not window.state.folder.holds(window.state.app.sheet)
+  is_kept = {
+    close(edit window.state, :interrupted)
+    true
+  } catch io.Error { reason: :changed, .. } {
+    false  // The other window has left a draft, so this one's changes are printed.
   }
+
+  if has_changes and is_kept { @draft_base = window.base }
+  left = copy window.state.app.sheet
+  window = @open_window()
+  if has_changes and is_kept { expect window.state.app.sheet == left }
 }
 
 // A save has to ask if it would replace a sheet that this one wasn't made from, and mustn't if
@@ -128,9 +141,9 @@ fn World.save(edit self, edit window: Window, overwrites: Bool) {
   window.found = @on_disk()
 }
 
-type Deed = add | undo | save | overwrite
+type Deed = add | undo | save | overwrite | restart
 data Turn { is_second: Bool, deed: Deed }
-type Turns = List<Turn> where it.size <= 16
+type Turns = List<Turn> where it.size <= 24
 
 test "two windows don't replace each other's work unasked, or call a sheet saved that isn't" (
   turns: Turns,
@@ -146,6 +159,7 @@ test "two windows don't replace each other's work unasked, or call a sheet saved
       :add => _ = window.press("aweb{number}\r1\r")
       :undo => _ = window.press("u")
       :save | :overwrite => world.save(edit window, overwrites: turn.deed is :overwrite)
+      :restart => world.restart(edit window)
     }
 
     expect Folder.open("home").holds(world.on_disk())
