@@ -31,3 +31,4 @@ SPEC.md is silent on these. Each has the answer that the program gives today.
 - A save asks before it overwrites a sheet that something else has changed. Once it has found such a change, the sheet counts as unsaved. A save always replaces the plan. The title says so if the plan's file doesn't match the sheet, as after a power cut between the two.
 - A save that fails may still have replaced the sheet. Unless the file is found as it was, the sheet counts as unsaved, even after an undo, until a save works.
 - After Ctrl-C or a signal, unsaved changes go to unsaved-sheet.json, and come back at the next start as one edit that can be undone. If they can't be written there, they're printed.
+- If the sheet has been saved without the changes that come back, the first save asks before it overwrites, even if those changes were undone and others made. So does one whose draft doesn't say which sheet it was made from.

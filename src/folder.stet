@@ -1,7 +1,9 @@
 // The folder that holds a sheet and its plan.
+import codec
 import file_changes { Snapshot }
 import io
 import json { Json }
+import sha256
 import ./plan
 import ./sheet { Machines, NameTaken, Service, Sheet }
 
@@ -19,6 +21,13 @@ data SavedSheet { machines: Machines, services: List<Service> }
 
 SavedSheet is Json { is_saved = true }
 
+// `made_from` has the digests of the sheet's files that a save of it may replace without asking.
+data SavedDraft { machines: Machines, services: List<Service>, made_from: List<Text> = [] }
+
+SavedDraft is Json { is_saved = true }
+
+fn digest(contents: [u8]) -> Text { codec.hex(sha256.sha256(contents)) }
+
 pub type Folder {
   pub readonly path: Path,
   // The sheet's file as this run last read or wrote it, or none if it was missing.
@@ -32,22 +41,38 @@ pub type Folder {
   pub readonly has_plan: Bool,
   // The changes that an interrupted run left, as this run found them.
   draft: Frozen<List<u8>>?,
+  // Whether those were made from another sheet than `seen`, and nothing has been saved since.
+  is_draft_behind: Bool,
 }
 
 pub data Damaged { file: Text, why: Text }
 
-// Someone else has changed the sheet's file since this run read it.
+// Someone else has changed the sheet's file since this run, or the one that left its draft, read
+// it.
 pub data ChangedElsewhere {}
 
 pub fn encode(sheet: Sheet) -> Text {
   json.pretty(json.encode(SavedSheet { machines: sheet.machines, services: sheet.services })) + "\n"
 }
 
-fn decode(file: Str, contents: [u8]) -> Sheet {
-  {
+fn decode(contents: [u8]) -> Sheet {
+  reading(sheet_file, () => {
     SavedSheet { machines, services } = json.decode_saved<SavedSheet>(contents)
     Sheet.of(machines, services)
-  } catch e {
+  })
+}
+
+data Draft { sheet: Sheet, made_from: List<Text> }
+
+fn decode_draft(contents: [u8]) -> Draft {
+  reading(draft_file, () => {
+    SavedDraft { machines, services, made_from } = json.decode_saved<SavedDraft>(contents)
+    Draft { sheet: Sheet.of(machines, services), made_from }
+  })
+}
+
+fn reading<T>(file: Str, parse: fn() -> T fails json.Error | NameTaken) -> T {
+  parse() catch e {
     why = match e {
       json.Error(problem) => "{problem}"
       NameTaken(taken) => "{taken}"
@@ -64,10 +89,15 @@ fn read_if_there(path: Path) -> List<u8>? {
 // A folder that's missing, or has no sheet, starts a new one. Nothing is written until a save.
 pub fn Folder.open(path: Path) -> Folder {
   seen = read_if_there(sheet_path(path))
-  saved = if seen is some(contents) { decode(sheet_file, contents) } else { Sheet.new() }
+  saved = if seen is some(contents) { decode(contents) } else { Sheet.new() }
   has_plan = read_if_there(plan_path(path)) is some(written) and written == plan.text(saved).bytes
   draft = read_if_there("{path}/{draft_file}").map(contents => Frozen.of(contents))
-  Folder { path, seen: Frozen.of(seen), saved: Frozen.of(saved), has_plan, draft }
+  is_draft_behind = draft is some(left) and is_behind(decode_draft(left), seen, saved)
+  Folder { path, seen: Frozen.of(seen), saved: Frozen.of(saved), has_plan, draft, is_draft_behind }
+}
+
+fn is_behind(draft: Draft, seen: List<u8>?, saved: Sheet) -> Bool {
+  draft.sheet != saved and seen is some(contents) and not draft.made_from.has(digest(contents))
 }
 
 pub fn Folder.holds(self, sheet: Sheet) -> Bool {
@@ -97,7 +127,7 @@ pub fn Folder.save(edit self, sheet: Sheet, overwrites: Bool = false) {
   _lock = io.lock("{@path}/", wait: lock_wait)  // Another run mustn't come between the two files.
   now = read_if_there(sheet_path(@path))
   @is_outdated = Frozen.of(now) != @seen
-  if not overwrites and @is_foreign(now) { fail ChangedElsewhere {} }
+  if not overwrites and @would_lose_work(now, sheet) { fail ChangedElsewhere {} }
 
   contents = encode(sheet).into_bytes()
   io.save(sheet_path(@path), contents) catch e {
@@ -108,6 +138,7 @@ pub fn Folder.save(edit self, sheet: Sheet, overwrites: Bool = false) {
   @seen = Frozen.of(some(contents))
   @unconfirmed.clear()
   @is_outdated = false
+  @is_draft_behind = false
   @saved = Frozen.of(sheet)
   @has_plan = false
 
@@ -116,9 +147,10 @@ pub fn Folder.save(edit self, sheet: Sheet, overwrites: Bool = false) {
   @discard_draft()
 }
 
-// Whether something else wrote what the sheet's file holds now.
-fn Folder.is_foreign(self, now: List<u8>?) -> Bool {
-  now is not none and Frozen.of(now) != @seen and not @unconfirmed.has(Frozen.of(now))
+// Whether the sheet's file now holds someone else's work, which `sheet` wasn't made from.
+fn Folder.would_lose_work(self, now: List<u8>?, sheet: Sheet) -> Bool {
+  if now is none or @unconfirmed.has(Frozen.of(now)) { return false }
+  Frozen.of(now) != @seen or (@is_draft_behind and not @holds(sheet))
 }
 
 // A write can fail after it has replaced the file, and one that timed out may do so yet.
@@ -128,7 +160,7 @@ fn Folder.may_have_replaced(self, before: List<u8>?, failure: io.Error) -> Bool 
   after != before
 }
 
-pub fn Folder.recovered(self) -> Sheet? { decode(draft_file, try @draft) }
+pub fn Folder.recovered(self) -> Sheet? { decode_draft(try @draft).sheet }
 
 // Keeps changes that the user had no chance to save or discard. It fails rather than replace a
 // draft that another run has left meanwhile.
@@ -140,7 +172,10 @@ pub fn Folder.keep_draft(self, sheet: Sheet) {
     Snapshot { bytes: none }
   }
 
-  found.replace_if_unchanged("{@path}/{draft_file}", encode(sheet))
+  known = if @is_draft_behind { @unconfirmed } else { [@seen] + @unconfirmed }
+  made_from = known.filter_map(file => file.map(contents => digest(contents)))
+  draft = SavedDraft { machines: sheet.machines, services: sheet.services, made_from }
+  found.replace_if_unchanged("{@path}/{draft_file}", json.pretty(json.encode(draft)) + "\n")
 }
 
 // Removes the draft that this run recovered, but not one that another run has left since.

@@ -13,9 +13,7 @@ fn saved_household() -> Folder {
   folder
 }
 
-test "the example is the household's sheet" {
-  expect decode(sheet_file, example_sheet) == household()
-}
+test "the example is the household's sheet" { expect decode(example_sheet) == household() }
 
 test "a new folder has a new sheet, and isn't made until it's saved" {
   expect Folder.open("home").holds(Sheet.new()) and not io.exists("home")
@@ -28,7 +26,7 @@ test "a new folder has a new sheet, and isn't made until it's saved" {
 
 test "any sheet reads back as it was saved" (machines: Machines, services: List<Service>) {
   sheet = Sheet.of(machines, services) catch NameTaken(_) { return }
-  expect decode(sheet_file, encode(sheet)) == sheet
+  expect decode(encode(sheet)) == sheet
 }
 
 test "a sheet that's been edited into something impossible is refused" {
@@ -41,7 +39,7 @@ test "a sheet that's been edited into something impossible is refused" {
     (`"high"`, `"urgent"`),
     ("]", ""),
   )
-  expect decode(sheet_file, encode(household()).replace(from, to)) fails Damaged { .. }
+  expect decode(encode(household()).replace(from, to)) fails Damaged { .. }
 }
 
 test "a save doesn't overwrite someone else's, unless it's told to" {
@@ -213,4 +211,30 @@ test "two runs may both have recovered a draft" {
 
   io.remove("home/unsaved-sheet.json")
   expect second.discard_draft() succeeds
+}
+
+test "a draft asks about a sheet that it wasn't made from, and only then" {
+  saved_household().keep_draft(household().without(0))
+  change = each("none", "sheet", "draft")
+  if change == "sheet" { io.save(sheet_path("home"), encode(household().without(1))) }
+
+  // Earlier versions wrote a draft just like a sheet.
+  if change == "draft" {
+    io.save("home/unsaved-sheet.json", encode(household().without(0)))
+  }
+
+  var folder = Folder.open("home")
+  expect folder.recovered() == household().without(0)
+  if change == "none" {
+    expect folder.save(household().without(0)) succeeds
+  } else {
+    expect folder.save(household().without(0)) fails ChangedElsewhere {}
+    expect folder.save(Folder.open("home").saved) succeeds  // The user has undone the changes.
+  }
+}
+
+test "a damaged draft is reported by its name" {
+  saved_household().keep_draft(Sheet.new())
+  io.save("home/unsaved-sheet.json", io.read_text("home/unsaved-sheet.json").replace("two", "one"))
+  expect Folder.open("home") fails Damaged { file: "unsaved-sheet.json", .. }
 }

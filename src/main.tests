@@ -176,7 +176,8 @@ test "changes that come back don't replace a sheet that was saved without them, 
 
   other = Sheet.new().with_added(Service { name: "dns", memory: 1 })
   io.save("home/failover-sheet.json", encode(other))
-  Stdin.after(1s, "s\x03")
+  Stdin.after(1s, "s")
+  Stdin.after(2s, "\x03")
   _ = main()
   expect Folder.open("home").holds(other) and Stdout.out.contains("Something else has changed")
 }

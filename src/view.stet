@@ -86,7 +86,7 @@ fn quit_dialog(edit app: App, edit folder: Folder) {
 // It doesn't take y, which may have been pressed twice for the dialog before it.
 fn overwrite_dialog(edit app: App, edit folder: Folder) {
   ui.dialog("overwrite", "Not saved", () => {
-    ui.text("Something else has changed {sheet_file} since you opened it.")
+    ui.text("Something else has changed {sheet_file}, and saving would replace that.")
     if ui.is_pressed(:char('o'), help: "overwrite it") {
       _ = save(edit app, edit folder, overwrites: true)
     }
