@@ -362,3 +362,11 @@ test "whatever the machines are named, an arrow can only be read as the right on
   arrow = desk.cell("jjj{end}" + "h".repeat(2 - from))
   expect readings(arrow.strip_prefix("→ ") else panic("it moves"), names) == [to]
 }
+
+test "a save that wrote both files says so, even if the old draft can't be removed" {
+  Folder.open("home").keep_draft(household())
+  var desk = Desk(household())
+  io.remove("home/unsaved-sheet.json")
+  io.make_folders("home/unsaved-sheet.json")
+  expect desk.press("s").contains("Saved failover-sheet.json and outage-plan.txt")
+}
