@@ -121,6 +121,7 @@ pub fn Folder.save(edit self, sheet: Sheet, overwrites: Bool = false) {
       and @has_plan
   }
 
+  claim if fails { io.save.calls.size < 2 or not (io.save never failed) }
   claim if fails ChangedElsewhere(_) { io.save never called }
 
   io.make_folders(@path)
