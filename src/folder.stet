@@ -145,7 +145,9 @@ pub fn Folder.save(edit self, sheet: Sheet, overwrites: Bool = false) {
 
   io.save(plan_path(@path), plan.text(sheet))
   @has_plan = true
-  @discard_draft()
+
+  // The save has worked whatever happens here. The end of the run tries again, and reports it.
+  @discard_draft() catch io.Error(_) {}
 }
 
 // Whether the sheet's file now holds someone else's work, which `sheet` wasn't made from.
