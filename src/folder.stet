@@ -15,6 +15,8 @@ fn sheet_path(folder: Path) -> Path { "{folder}/{sheet_file}" }
 
 fn plan_path(folder: Path) -> Path { "{folder}/{plan_file}" }
 
+fn draft_path(folder: Path) -> Path { "{folder}/{draft_file}" }
+
 const lock_wait = 5s
 
 data SavedSheet { machines: Machines, services: List<Service> }
@@ -91,7 +93,7 @@ pub fn Folder.open(path: Path) -> Folder {
   seen = read_if_there(sheet_path(path))
   saved = if seen is some(contents) { decode(contents) } else { Sheet.new() }
   has_plan = read_if_there(plan_path(path)) is some(written) and written == plan.text(saved).bytes
-  draft = read_if_there("{path}/{draft_file}").map(contents => Frozen.of(contents))
+  draft = read_if_there(draft_path(path)).map(contents => Frozen.of(contents))
   is_draft_behind = draft is some(left) and is_behind(decode_draft(left), seen, saved)
   Folder { path, seen: Frozen.of(seen), saved: Frozen.of(saved), has_plan, draft, is_draft_behind }
 }
@@ -123,6 +125,13 @@ pub fn Folder.save(edit self, sheet: Sheet, overwrites: Bool = false) {
 
   claim if fails { io.save.calls.size < 2 or not (io.save never failed) }
   claim if fails ChangedElsewhere(_) { io.save never called }
+  claim never uses files except [
+    files.read,
+    io.make_folders,
+    io.lock,
+    io.save,
+    Folder.discard_draft,
+  ]
 
   io.make_folders(@path)
   _lock = io.lock("{@path}/", wait: lock_wait)  // Another run mustn't come between the two files.
@@ -168,8 +177,11 @@ pub fn Folder.recovered(self) -> Sheet? { decode_draft(try @draft).sheet }
 // Keeps changes that the user had no chance to save or discard. It fails rather than replace a
 // draft that another run has left meanwhile.
 pub fn Folder.keep_draft(self, sheet: Sheet) {
+  claim before Snapshot.replace_if_unchanged(_, path, _, _) { path == draft_path(@path) }
+  claim never uses files except [files.read, io.make_folders, Snapshot.replace_if_unchanged]
+
   io.make_folders(@path)
-  found = if @draft is some(contents) and io.exists("{@path}/{draft_file}") {
+  found = if @draft is some(contents) and io.exists(draft_path(@path)) {
     Snapshot { bytes: contents }
   } else {
     Snapshot { bytes: none }
@@ -178,14 +190,17 @@ pub fn Folder.keep_draft(self, sheet: Sheet) {
   known = if @is_draft_behind { @unconfirmed } else { [@seen] + @unconfirmed }
   made_from = known.filter_map(file => file.map(contents => digest(contents)))
   draft = SavedDraft { machines: sheet.machines, services: sheet.services, made_from }
-  found.replace_if_unchanged("{@path}/{draft_file}", json.pretty(json.encode(draft)) + "\n")
+  found.replace_if_unchanged(draft_path(@path), json.pretty(json.encode(draft)) + "\n")
 }
 
 // Removes the draft that this run recovered, but not one that another run has left since.
 pub fn Folder.discard_draft(edit self) {
+  claim before Snapshot.remove_if_unchanged(_, path) { path == draft_path(old @path) }
+  claim never uses files except [Snapshot.remove_if_unchanged]
+
   contents = @draft else return
   Snapshot { bytes: contents }.remove_if_unchanged(
-    "{@path}/{draft_file}"
+    draft_path(@path)
   ) catch io.Error { reason: :changed, .. } {}
   @draft = none
 }
