@@ -2,7 +2,7 @@
 import ./cursor { Cursor, Row, is_on_sheet }
 import ./entry { Field }
 import ./memory
-import ./sheet { Name, NameTaken, Service, Sheet, is_put_among }
+import ./sheet { Name, NameTaken, Service, Sheet, is_put_among, machine_count }
 
 // A message in place of the hint, until the next key.
 pub type Notice = info(Text) | problem(Text)
@@ -32,6 +32,12 @@ pub type App {
   // No command harms a service that the cursor isn't on, including commands that are added later.
   claim every pub method except [undo, recover] {
     keeps_others(old @sheet.services, old @cursor.row, @sheet.services)
+  }
+  // Nor does one change a machine that the cursor isn't on.
+  claim every pub method except [undo, recover] {
+    every slot in 0..machine_count {
+      old @cursor.row == :machine(slot) or @sheet.machines[slot] == (old @sheet.machines)[slot]
+    }
   }
   // Each change to the sheet can be undone, in one step.
   claim every pub method except [undo] {
