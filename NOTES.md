@@ -5,8 +5,12 @@ SPEC.md is silent on these. Each has the answer that the program gives today.
 
 - **May an important service push out a lesser one that's still running?** No. The spec restarts only displaced services, so a critical one can stay down while a low one keeps its memory.
 - **Is a majority counted before or after the restarts?** After. A service with two copies that loses one is up if that copy restarts elsewhere, and the plan says that it's down until then. Some real clusters can't take a new member once they've lost their majority.
-- **Does a second copy of an important service come before the only copy of a lesser one?** Yes. Each service gets all the copies it can before the next has its turn, even if they're too few for a majority.
+- **Does a second copy of an important service come before the only copy of a lesser one?** Yes. Each service gets all the copies it can before the next has its turn, even if they're too few for a majority. So a database that can start only one of its three copies is down, and that copy can still keep a lesser service down too. The alternative is to start none of them.
 - **Can two services share one piece of hardware?** Yes. It stays with its machine, and any number of services there may use it.
+- **Should the program look for an arrangement that fits more?** It doesn't. A service that could run anywhere may take the last room on the only machine that a lesser one can use. A preference or an x moves it.
+- **What if two windows on one folder are both closed with unsaved changes?** The first one's are kept. The second one's are printed, so they're lost if its terminal has gone. The alternative is a draft for each window, and a way to choose among them.
+- **May a device's name have a comma in it?** Only in a file that's edited by hand. "gpu, usb" is then one device, though it looks like two and a service that needs gpu is told there's none. The alternative is to call such a file damaged.
+- **Should Alt work in a prompt?** It doesn't. Alt and a letter arrive as Esc and that letter, so Alt-D cancels the prompt and deletes the service under the cursor, which u undoes. The alternative loses a key that's typed just after Esc.
 
 ## Rules that must always hold
 1. No machine is ever given more than its memory.

@@ -65,22 +65,24 @@ The step that places one service never passes over a machine for one that you ra
 These proofs end at the text of one cell or one reason. Putting it in the right place on the screen or in the plan is only tested.
 
 **Editing.**
-- No two services share a name, and nor do two machines. A name is refused as taken only if it is.
-- A command adds one service, or changes or deletes the one under the cursor, or leaves the services alone. The rest stay unchanged and in order. Undo and the recovery of unsaved changes are the exceptions, since they put back a whole sheet.
+- No two services share a name, and nor do two machines. The sheet refuses a name as taken only if it is.
+- A command adds one service, or changes or deletes the one under the cursor, or leaves the services alone. The rest stay unchanged and in order, and so does every machine that the cursor isn't on. Undo and the recovery of unsaved changes are the exceptions, since they put back a whole sheet.
 - Each change to the sheet is remembered, and undo puts back the sheet from just before it.
 - Setting one cell of a service or a machine leaves its other cells alone.
 - Rounding never makes a service fit: its memory is rounded up to the next megabyte, and a machine's is rounded down. Reading the digits and the unit is only tested.
 
 That each key runs the right command, on the right cell, is only tested.
 
-**Saving.** A save writes only the sheet that it was given and that sheet's plan, each to its own file, and succeeds only if both writes did. One that's refused because the sheet changed elsewhere writes neither. Apart from keeping and discarding unsaved changes, nothing else writes or removes a file. What a failing disk leaves behind is only tested.
+**Saving.** A save writes only the sheet that it was given and that sheet's plan, each to its own file, and succeeds exactly when both writes did. One that's refused because the sheet changed elsewhere writes neither. Keeping and discarding unsaved changes touch only their own file, and nothing else writes or removes one. When a save has to ask first, when a sheet counts as saved, and what a failing disk leaves behind are only tested.
 
 The proofs cover calls that return, so they don't rule out a panic. They trust the Unicode library to say when two names are the same.
 
 ## What's only tested
 - On drawn sheets of up to 12 services, the screen and the saved plan are read back and compared with a separate, plain model. That covers the side columns, marks and totals, the lines below the grid, and the plan's first lines, sentences and reasons, so the two agree. Whole forecasts are compared with that model on longer sheets too.
 - Reading amounts such as 1.5G, on drawn amounts.
-- The keys, the layout on small screens, and the copy of the sheet that ends the plan. The built program is run on 10,000 services.
+- That a narrow screen only leaves out parts of the grid or marks them as cut, and that an arrow can't be read as another machine.
+- Two windows on one folder, through drawn edits, undos, saves and interruptions: neither replaces the other's work without asking.
+- The keys, the rest of the layout on small screens, and the copy of the sheet that ends the plan. The built program is run on 10,000 services.
 - That a sheet reads back as it was saved, and that `s` saves the plan that `p` shows.
 - Saving, with a full disk, a power cut, and each single fault of the simulated disk, for one save and for two at once. Faults in combination are only sampled, by a test that `stet test --thorough` lists as partly tested. `stet test src/folder.tests --for 5m` tries more of them.
 
