@@ -251,6 +251,8 @@ fn clipped(runs: [Run], screen: Int) -> List<Run> {
   for run in runs {
     width = unicode.display_width(run.text)
     if width > room {
+      // An ellipsis in place of a gap would seem to belong to the cell before it.
+      if room == 1 and run.text.starts_with(" ") { break }
       return kept + [Run { ..run, text: unicode.fit(run.text.trim_end(), room) }]
     }
 

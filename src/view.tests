@@ -318,6 +318,13 @@ test "a narrow screen doesn't cut an amount or the title into something else" {
   expect desk.press("").lines()[3].ends_with("│ 256M  25…")
 }
 
+test "a rule that the screen's edge cuts doesn't mark the cell before it as cut" {
+  var desk = Desk(household(), (44, 24))
+  expect desk.row("dns") == "dns 256M crit 2 no"
+  desk = Desk(household(), (34, 24))
+  expect desk.press("jjjlllllll").lines()[0] == "Failover sheet (changes not save…"
+}
+
 test "with a machine of 32G, all three outages still fit in 80 columns" {
   var desk = Desk(household())
   expect desk.press("l32G\rjjj100\r").lines()[2].ends_with("│ 26268M off    26268M 26268M")
