@@ -362,7 +362,7 @@ test "away from the side columns, each service's first worst case is explained" 
 }
 
 type NarrowWidth = Int where 20 <= it < full_width
-type ColumnNumber = Int where 0 <= it < 13
+type ColumnNumber = Int where 0 <= it < 14
 
 // Whether each word of `part` is a word of `whole`, in order, or is marked as the start of one.
 fn is_excerpt(part: Str, whole: Str) -> Bool {

@@ -27,8 +27,9 @@ pub fn header(machines: Machines, first: Str, column: Column) -> Cell {
     :memory => Cell { text: "Memory" }
     :hardware => Cell { text: "Hardware" }
     :importance => Cell { text: "Importance", brief: "Imp." }
-    :copies => Cell { text: "Copies" }
+    :copies => Cell { text: "Copies", brief: "#" }
     :majority => Cell { text: "Majority", brief: "Maj" }
+    :may_stop => Cell { text: "May stop", brief: "Stop" }
     :outcome(none) => Cell { text: "none" }
     :preference(slot) | :outcome(some(slot)) => machine_label(machines, slot)
   }
@@ -52,7 +53,7 @@ pub fn of_machine(forecast: Forecast, slot: Slot, column: Column) -> Cell {
     :hardware => Cell { text: machine.hardware.join(", ") }
     :outcome(lost) if lost == slot => Cell { text: "off", style: muted }
     :outcome(lost) => Cell { text: memory.text(forecast.scenario(lost).free[slot]) }
-    :importance | :copies | :majority | :preference(_) => Cell { text: "" }
+    :importance | :copies | :majority | :may_stop | :preference(_) => Cell { text: "" }
   }
 }
 
@@ -71,8 +72,8 @@ pub fn of_service(forecast: Forecast, row: Size, column: Column, viewed: Slot?) 
     :hardware => Cell { text: service.hardware.join(", ") }
     :importance => Cell { text: service.importance.name, brief: abbreviation(service.importance) }
     :copies => Cell { text: "{service.copies}" }
-    :majority if service.needs_majority => Cell { text: "yes" }
-    :majority => Cell { text: "no", style: muted }
+    :majority => yes_or_no(service.needs_majority)
+    :may_stop => yes_or_no(service.may_stop)
     :preference(slot) => {
       mark = service.preferences[slot].mark
       match placed.spots[slot] {
@@ -84,6 +85,10 @@ pub fn of_service(forecast: Forecast, row: Size, column: Column, viewed: Slot?) 
     }
     :outcome(lost) => of_outcome(forecast, row, lost)
   }
+}
+
+fn yes_or_no(is_set: Bool) -> Cell {
+  if is_set { Cell { text: "yes" } } else { Cell { text: "no", style: muted } }
 }
 
 table abbreviation(importance: Importance) -> Str {

@@ -11,6 +11,7 @@ pub type Column =
   | importance
   | copies
   | majority
+  | may_stop
   | preference(Slot)
   | outcome(lost: Slot?)
 
@@ -21,6 +22,7 @@ pub const service_columns: List<Column> = [
   :importance,
   :copies,
   :majority,
+  :may_stop,
   :preference(0),
   :preference(1),
   :preference(2),

@@ -11,8 +11,9 @@ pub table hint_for(column: Column) -> Str {
   :memory        => "Type an amount, such as 512M or 1.5G. A service needs that for each copy."
   :hardware      => "Enter lists what a machine has or a service needs, such as zigbee, gpu."
   :importance    => "Type 1 for critical, 2 high, 3 normal or 4 low. Higher rows start first."
-  :copies        => "Type 1, 2 or 3. Two copies never share a machine."
+  :copies        => "Type 1, 2 or 3 for its number of copies. Two never share a machine."
   :majority      => "Type y if it's down with half or fewer of its copies, or else n."
+  :may_stop      => "Type y if a more important service may stop it in an outage, or else n."
   :preference(_) => "Type 1, 2 or 3 for its choice of machine, x for never, or 0. ● is a copy."
   :outcome(_)    => "In the grid, ● is a copy that runs, ○ one that's lost and + one restarted."
 }
@@ -25,6 +26,7 @@ spec fn keeps_other_cells(before: Service, column: Column, after: Service) -> Bo
     and (column is :importance or after.importance == before.importance)
     and (column is :copies or after.copies == before.copies)
     and (column is :majority or after.needs_majority == before.needs_majority)
+    and (column is :may_stop or after.may_stop == before.may_stop)
     and every slot in 0..machine_count {
       column == :preference(slot) or after.preferences[slot] == before.preferences[slot]
     }
@@ -38,6 +40,7 @@ pub fn with_key(service: Service, column: Column, key: Char) -> Service? {
     :importance => Service { ..service, importance: try importance_for(key) }
     :copies => Service { ..service, copies: try Copies.of(try key.to_digit(10)) }
     :majority if key is 'y' | 'n' => Service { ..service, needs_majority: key == 'y' }
+    :may_stop if key is 'y' | 'n' => Service { ..service, may_stop: key == 'y' }
     :preference(slot) => {
       var changed = service
       changed.preferences[slot] = try preference_for(key)
@@ -76,6 +79,7 @@ pub fn with_next(service: Service, column: Column) -> Service? {
       changed.importance = Importance.all[(Int(service.importance) + 1) % Importance.all.size]
     :copies => changed.copies = service.copies % machine_count + 1
     :majority => changed.needs_majority = not service.needs_majority
+    :may_stop => changed.may_stop = not service.may_stop
     :preference(slot) => changed.preferences[slot] = next_preference(service.preferences[slot])
     :name | :memory | :hardware | :outcome(_) => return none
   }

@@ -29,6 +29,13 @@ test "any sheet reads back as it was saved" (machines: Machines, services: List<
   expect decode(encode(sheet)) == sheet
 }
 
+test "a sheet or a draft from before May stop opens with it at no" {
+  older = encode(household()).replace(`"may_stop": false,`, "")
+  expect not older.contains("may_stop")
+  expect decode(older) == household() and decode_draft(older).sheet == household()
+  expect household().services.all(service => not service.may_stop)
+}
+
 test "a sheet that's been edited into something impossible is refused" {
   (from, to) = each(
     (`"copies": 3`, `"copies": 4`),

@@ -14,7 +14,9 @@ data Widths {
   memory: Int = 6,
   hardware: Int = 8,
   importance: Int = 4,
+  copies: Int = 1,
   majority: Int = 3,
+  may_stop: Int = 4,
   preference: Int = 2,
   outcome: Int = 5,
   // The columns that have slid under the names, on a screen that's too narrow for them all.
@@ -38,8 +40,9 @@ fn Widths.of(self, column: Column) -> Int {
     :memory => @memory
     :hardware => @hardware
     :importance => @importance
-    :copies => 6
+    :copies => @copies
     :majority => @majority
+    :may_stop => @may_stop
     :preference(_) => @preference
     :outcome(_) => @outcome
   }
@@ -92,9 +95,10 @@ fn widths_for(forecast: Forecast, screen: Int) -> Widths {
   hardware = min(widest(rows.map(row => row.service.hardware.join(", "))), widest_name)
   widths.hardware += max(min(hardware - widths.hardware, screen - widths.total()), 0)
   widen(edit widths, Widths { ..widths, outcome: max(widths.outcome, label) }, screen)
+  widen(edit widths, Widths { ..widths, copies: 6 }, screen)
   widen(edit widths, Widths { ..widths, preference: label }, screen)
   widen(edit widths, Widths { ..widths, importance: 10 }, screen)
-  widen(edit widths, Widths { ..widths, majority: 8 }, screen)
+  widen(edit widths, Widths { ..widths, majority: 8, may_stop: 8 }, screen)
   widths
 }
 
@@ -152,7 +156,7 @@ fn line(
 
 // A line above the columns' own headings, which names their groups.
 fn groups(widths: Widths, left: Run, middle: Str?, right: Str) -> List<Run> {
-  left_width = widths.end_of(if middle is none { :preference(2) } else { :majority })
+  left_width = widths.end_of(if middle is none { :preference(2) } else { :may_stop })
   var runs: List<Run> = [Run { ..left, text: unicode.fit(left.text, left_width) }]
   if middle is some(title) {
     runs.push(group(widths, title, :preference(0), :preference(2)))

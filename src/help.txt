@@ -4,9 +4,9 @@ Moving
 Editing
   Enter or Space      Edit a name, memory or hardware, or step another cell.
   1 2 3  x  0         Under Prefers: its choice of machine, never, or unranked.
-  a  d                Add a service, or delete one.
+  y  n                Under Majority or May stop: yes or no.
+  a  d  u             Add a service, delete one, or undo.
   [  ]                Start it earlier or later among those as important.
-  u                   Undo.
 
 Reading the side columns
   ok                  It runs all its copies, and nothing moves.

@@ -79,6 +79,7 @@ fn service_line(sheet: Sheet, service: Service) -> Text {
   var line = "{service.name}: {service.importance.name}, "
   line.add("{service.copies.with_noun("copy", "copies")} of {memory.text(service.memory)}")
   if service.needs_majority { line.add(", needs a majority") }
+  if service.may_stop { line.add(", may stop") }
   line.add(devices("needs", service.hardware))
   for slot, preference in service.preferences {
     name = sheet.machines[slot].name

@@ -50,6 +50,7 @@ pub data Service {
   importance: Importance = :normal,
   copies: Copies = 1,
   needs_majority: Bool = false,
+  may_stop: Bool = false,  // to make room for a more important service, in an outage
   preferences: [Preference; machine_count] = [:unranked, :unranked, :unranked],
 }
 

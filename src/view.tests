@@ -35,15 +35,15 @@ test "the grid fits in 80 columns" {
     B pi            2G zigbee                              │ 256M  256M  off   256M
     C nas           4G disks                               │ 2G    0M    1.75G off
                                                 │ Prefers  │ If this is lost
-    Service     Memory Hardware Imp. Copies Maj │ A  B  C  │ none  A nuc B pi  C nas
-    dns           256M          crit 2      no  │ 2● 1● 3  │ ok    → nas → nas ok
-    etcd          512M          crit 3      yes │ ·● ·● ·● │ ok    2/3   2/3   2/3
-    lights          1G zigbee   high 1      no  │ ·  ·● ·  │ ok    ok    DOWN  ok
-    passwords     256M          high 1      no  │ 1● ·  2  │ ok    → nas ok    ok
-    database        1G          high 2      yes │ 1● x  2● │ ok    DOWN  ok    DOWN
-    backups       512M disks    norm 1      no  │ ·  ·  ·● │ ok    ok    ok    DOWN
-    photos        1.5G          norm 1      no  │ 1● ·  2  │ ok    → nas ok    ok
-    films           3G          low  1      no  │ 1● ·  ·  │ ok    DOWN  ok    ok
+    Service     Memory Hardware Imp. # Maj Stop │ A  B  C  │ none  A nuc B pi  C nas
+    dns           256M          crit 2 no  no   │ 2● 1● 3  │ ok    → nas → nas ok
+    etcd          512M          crit 3 yes no   │ ·● ·● ·● │ ok    2/3   2/3   2/3
+    lights          1G zigbee   high 1 no  no   │ ·  ·● ·  │ ok    ok    DOWN  ok
+    passwords     256M          high 1 no  no   │ 1● ·  2  │ ok    → nas ok    ok
+    database        1G          high 2 yes no   │ 1● x  2● │ ok    DOWN  ok    DOWN
+    backups       512M disks    norm 1 no  no   │ ·  ·  ·● │ ok    ok    ok    DOWN
+    photos        1.5G          norm 1 no  no   │ 1● ·  2  │ ok    → nas ok    ok
+    films           3G          low  1 no  no   │ 1● ·  ·  │ ok    DOWN  ok    ok
     Down                                        │          │ 0     2     1     2
     """
 }
@@ -63,7 +63,7 @@ test "an outage's column shows in the grid where the copies go" {
 
 test "a wide screen spells out names" {
   var desk = Desk(household(), (120, 24))
-  expect desk.press("").contains("Importance Copies Majority │ A nuc B pi  C nas │")
+  expect desk.press("").contains("Importance Copies Majority May stop │ A nuc B pi  C nas │")
 }
 
 test "a long sheet and a narrow screen scroll to the cursor" {
@@ -113,12 +113,12 @@ fn Desk.row(edit self, name: Str) -> Text {
 
 test "a preference is typed with one key, and the outages follow at once" {
   var desk = Desk(household())
-  _ = desk.press("{page_down}klllllllll")
-  expect desk.row("photos") == "photos 1.5G norm 1 no │ 1● · 2 │ ok → nas ok ok"
+  _ = desk.press("{page_down}kllllllllll")
+  expect desk.row("photos") == "photos 1.5G norm 1 no no │ 1● · 2 │ ok → nas ok ok"
   _ = desk.press("hx")
-  expect desk.row("photos") == "photos 1.5G norm 1 no │ 1● · x │ ok DOWN ok ok"
+  expect desk.row("photos") == "photos 1.5G norm 1 no no │ 1● · x │ ok DOWN ok ok"
   _ = desk.press("1hh0")
-  expect desk.row("photos") == "photos 1.5G norm 1 no │ · · 1● │ ok ok ok → nuc"
+  expect desk.row("photos") == "photos 1.5G norm 1 no no │ · · 1● │ ok ok ok → nuc"
 }
 
 test "copies and a majority are typed, or stepped through" {
@@ -126,7 +126,19 @@ test "copies and a majority are typed, or stepped through" {
   expect desk.cell("jjjllll3") == "3" and desk.cell(" ") == "1" and desk.cell("\r") == "2"
   expect desk.cell(each("0", "4", "x")) == "2"
   expect desk.cell("ly") == "yes" and desk.cell("n") == "no" and desk.cell(" ") == "yes"
-  expect desk.cell("ll ") == "2●"
+  expect desk.cell("lll ") == "2●"
+}
+
+test "May stop is typed or stepped through, listed in the plan, saved and undone" {
+  var desk = Desk(household())
+  expect desk.cell("{page_down}llllll") == "no" and desk.cell("y") == "yes"
+  expect desk.cell("n") == "no" and desk.cell(each("1", "x")) == "no" and desk.cell(" ") == "yes"
+  expect desk.app.sheet.services.map(service => service.may_stop).find(true) == 7
+
+  _ = desk.press("s")
+  expect io.read_text("home/outage-plan.txt").contains("films: low, 1 copy of 3G, may stop, nuc")
+  expect Folder.open("home").saved.services[7].may_stop
+  expect desk.cell("u") == "no" and desk.app.sheet == household()
 }
 
 test "a service moves with its importance, and the cursor goes with it" {
@@ -320,9 +332,9 @@ test "a narrow screen doesn't cut an amount or the title into something else" {
 
 test "a rule that the screen's edge cuts doesn't mark the cell before it as cut" {
   var desk = Desk(household(), (44, 24))
-  expect desk.row("dns") == "dns 256M crit 2 no"
+  expect desk.row("dns") == "dns 256M crit 2 no no"
   desk = Desk(household(), (34, 24))
-  expect desk.press("jjjlllllll").lines()[0] == "Failover sheet (changes not save…"
+  expect desk.press("jjjllllllll").lines()[0] == "Failover sheet (changes not save…"
 }
 
 test "with a machine of 32G, all three outages still fit in 80 columns" {
