@@ -18,6 +18,9 @@ pub type Spot =
 
 pub fn Spot.is_running(self) -> Bool { self is :stays | :starts }
 
+// Whether only memory keeps a copy off the machine.
+pub fn Spot.lacks_room(self) -> Bool { self is :blocked(:no_room(_)) }
+
 pub data Placement { service: Service, spots: [Spot; machine_count] }
 
 // A service that's `reduced` is up, with fewer copies than it should have. The cases go from
@@ -29,6 +32,9 @@ pub fn Placement.running(self) -> Int {
 
   @spots.count(spot => spot.is_running())
 }
+
+// In an outage, how many copies the service runs on a normal day.
+pub fn Placement.copies_before(self) -> Int { @spots.count(spot => spot is :stays | :lost) }
 
 pub fn Placement.health(self) -> Health {
   claim if @service.needs_majority {
