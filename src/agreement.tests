@@ -6,7 +6,9 @@ import extra/term_ui as ui
 import extra/tui
 import ./app { App }
 import ./folder { Folder }
-import ./model { Drawn, DrawnMachine, DrawnService, Running, losses, machine_names, service_name }
+import ./model {
+  Drawn, DrawnMachine, DrawnService, Played, Running, crowded, losses, machine_names, service_name,
+}
 import ./sheet { Slot, all_slots }
 import ./view
 
@@ -16,10 +18,17 @@ with Fs, Disk, FileInfo, FileControl = FakeDisk.new()
 type Household = Drawn where it.services.size <= 12
 
 // The model's answer for a normal day, or for one outage.
-type Truth { drawn: Drawn, lost: Slot?, normal: List<Running>, running: List<Running> }
+type Truth {
+  drawn: Drawn,
+  lost: Slot?,
+  normal: List<Running>,
+  running: List<Running>,
+  played: Played,
+}
 
 fn Truth.new(drawn: Drawn, lost: Slot?) -> Truth {
-  Truth { drawn, lost, normal: drawn.running(none), running: drawn.running(lost) }
+  played = drawn.play(lost)
+  Truth { drawn, lost, normal: drawn.running(none), running: played.running, played }
 }
 
 fn Truth.hosts(self, index: Int) -> List<Slot> {
@@ -32,6 +41,10 @@ fn Truth.had_copy(self, index: Int, slot: Slot) -> Bool {
 
 fn Truth.restarts_on(self, index: Int) -> Slot? {
   @hosts(index).filter(slot => not @had_copy(index, slot)).first()
+}
+
+fn Truth.stopped_for(self, index: Int, slot: Slot) -> Int? {
+  @played.stops.first_where(stop => stop.stopped == Running { service: index, slot })?.for_service
 }
 
 fn Truth.is_down(self, index: Int) -> Bool { @drawn.is_down(@running, index) }
@@ -93,7 +106,7 @@ fn Truth.marked_cell(self, index: Int, slot: Slot) -> Text {
   choice = ["1", "2", "3", "·", "x"][Int(@drawn.services[index].preferences[slot])]
   mark = match (@had_copy(index, slot), @hosts(index).has(slot)) {
     (true, true) => "●"
-    (true, false) => "○"
+    (true, false) => if @lost == slot { "○" } else { "□" }
     (false, true) => "+"
     (false, false) => ""
   }
@@ -157,6 +170,7 @@ test "so are those of a long sheet" {
     importance: :normal,
     copies: 1,
     needs_majority: false,
+    may_stop: false,
     preferences: [:unranked, :second, :forbidden],
   }
 
@@ -215,13 +229,8 @@ fn Truth.sentence(self, index: Int) -> Text {
   }
 }
 
-// At a service's turn, only the survivors and the rows above it have taken memory.
 fn Truth.free_at_turn(self, index: Int, slot: Slot) -> Int {
-  order = @drawn.order()
-  above = order[..order.find(index) else panic("every service has a turn")]
-  earlier =
-    @running.filter(one => above.has(one.service) or (@lost is not none and @normal.has(one)))
-  @drawn.free(earlier, slot)
+  @drawn.free(@played.at_turn.get(index) else panic("every service has a turn"), slot)
 }
 
 // Puts each amount in a line into megabytes, as in "has 1536 free".
@@ -242,13 +251,18 @@ fn Truth.reason(self, index: Int, slot: Slot) -> Text {
   service = @drawn.services[index]
   if @lost == slot { return "is unplugged" }
   if @hosts(index).has(slot) { return "already has a copy" }
+  if @stopped_for(index, slot) is some(other) { return "stopped it for {service_name(other)}" }
   if service.preferences[slot] == :forbidden { return "is ruled out by an x" }
   for device in service.hardware {
     if not @drawn.machines[slot].hardware.has(device) { return "has no {device.on_service}" }
   }
 
   needs = @drawn.need(index)
-  expect @free_at_turn(index, slot) < needs
+  if @free_at_turn(index, slot) >= needs {
+    expect @hosts(index).size == @normal.count(one => one.service == index)
+    return "has room, but this copy doesn't run on a normal day"
+  }
+
   if @drawn.capacity(slot) < needs {
     "has only {@drawn.capacity(slot)} in all, and it needs {needs}"
   } else {
@@ -293,8 +307,7 @@ fn Truth.plan_part(self) -> List<Text> {
   lines
 }
 
-test "the saved plan's first lines, sentences and reasons are the model's" (drawn: Household) {
-  set_time_limit(120s)
+fn check_plan(drawn: Drawn) {
   var desk = Desk(drawn, 80)
   _ = desk.press("s")
   parts = io.read_text("home/outage-plan.txt")
@@ -306,6 +319,11 @@ test "the saved plan's first lines, sentences and reasons are the model's" (draw
     expect parts[0][2 + at] == "{truth.title()}: {truth.losses()}"
     expect parts[1 + at] == truth.plan_part()
   }
+}
+
+test "the saved plan's first lines, sentences and reasons are the model's" (drawn: Household) {
+  set_time_limit(120s)
+  check_plan(drawn)
 }
 
 // Returns the title of the lines below the grid, and then those lines. The last two are help.
@@ -327,11 +345,7 @@ fn Truth.machine_story(self, slot: Slot) -> List<Text> {
   lines
 }
 
-test "the lines below the grid are the model's, for every row of a side column" (
-  drawn: Household,
-  lost: Slot?,
-) {
-  set_time_limit(120s)
+fn check_below_grid(drawn: Drawn, lost: Slot?) {
   truth = Truth(drawn, lost)
   var desk = Desk(drawn, 200)  // No line wraps.
   var screen =
@@ -343,6 +357,22 @@ test "the lines below the grid are the model's, for every row of a side column" 
     expect shown[0] == truth.title() and shown[1..] == story
     screen = desk.press("j")
   }
+}
+
+test "the lines below the grid are the model's, for every row of a side column" (
+  drawn: Household,
+  lost: Slot?,
+) {
+  set_time_limit(120s)
+  check_below_grid(drawn, lost)
+}
+
+test "the grid, the lines below it and the plan are the model's on crowded sheets too" {
+  set_time_limit(120s)
+  drawn = crowded(u64(each(0..60)))
+  check_side_columns(drawn, 80)
+  for slot in all_slots { check_below_grid(drawn, slot) }
+  check_plan(drawn)
 }
 
 fn Truth.harm(self, index: Int) -> Int {

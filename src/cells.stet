@@ -80,6 +80,7 @@ pub fn of_service(forecast: Forecast, row: Size, column: Column, viewed: Slot?) 
         :starts if viewed is not none => Cell { text: "{mark}+", style: Style { color: :cyan } }
         :stays | :starts => Cell { text: "{mark}●", style: good }
         :lost => Cell { text: "{mark}○", style: Style { color: :red } }
+        :stopped(_) => Cell { text: "{mark}□", style: Style { color: :magenta } }
         :spare | :blocked(_) => Cell { text: mark, style: muted }
       }
     }
@@ -150,7 +151,7 @@ spec fn tells_outcome(cell: Cell, scenario: Scenario, row: Size) -> Bool {
     cell.text == "DOWN" and cell.brief is none
   } else if running < placed.service.copies {
     cell.text == "{running}/{placed.service.copies}" and cell.brief is none
-  } else if placed.spots.has(:lost) and placed.spots.has(:starts) {
+  } else if explain.has_moved(placed) {
     any slot in 0..machine_count {
       placed.spots[slot] is :starts
         and points_to(cell, ["A", "B", "C"][slot], scenario.machines[slot].name)
@@ -171,6 +172,7 @@ spec fn marks_copy(cell: Cell, placed: Placement, slot: Slot, is_outage: Bool) -
     :starts if is_outage => cell.text == "{choice}+"
     :stays | :starts => cell.text == "{choice}●"
     :lost => cell.text == "{choice}○"
+    :stopped(_) => cell.text == "{choice}□"
     :spare | :blocked(_) => cell.text == choice
   }
 }

@@ -15,7 +15,7 @@ pub table hint_for(column: Column) -> Str {
   :majority      => "Type y if it's down with half or fewer of its copies, or else n."
   :may_stop      => "Type y if a more important service may stop it in an outage, or else n."
   :preference(_) => "Type 1, 2 or 3 for its choice of machine, x for never, or 0. ● is a copy."
-  :outcome(_)    => "In the grid, ● is a copy that runs, ○ one that's lost and + one restarted."
+  :outcome(_)    => "● is a copy that runs, ○ one lost, □ one stopped and + one restarted."
 }
 
 // Every cell of the service's row is as it was, apart from the one in `column`.

@@ -1,6 +1,6 @@
 // Puts what happens to a service into words. The screen and the saved plan both use these.
 import ./memory
-import ./placement { Placement, Spot, copies_needed }
+import ./placement { Placement, Spot, copies_needed, ran_before }
 import ./replay { Scenario }
 import ./sheet { Slot, all_slots, is_attached, machine_count }
 
@@ -10,15 +10,24 @@ pub type Outcome = down | reduced | moves(to: Slot) | unaffected
 pub fn outcome(placed: Placement) -> Outcome {
   claim (result is :down) == (placed.health() is :down)
   claim (result is :reduced) == (placed.health() is :reduced)
-  claim if result is :moves(slot) { placed.spots[slot] is :starts and placed.spots.has(:lost) }
-  claim if result is :unaffected { not (placed.spots.has(:lost) and placed.spots.has(:starts)) }
+  claim if result is :moves(slot) { placed.spots[slot] is :starts and has_moved(placed) }
+  claim if result is :unaffected { not has_moved(placed) }
 
   match placed.health() {
     :down => :down
     :reduced => :reduced
-    :whole if placed.spots.has(:lost) and placed.spots.find(:starts) is some(slot) => :moves(slot)
+    :whole if restart(placed) is some(slot) => :moves(slot)
     :whole => :unaffected
   }
+}
+
+pub spec fn has_moved(placed: Placement) -> Bool {
+  placed.spots.has(:starts) and placed.spots.any(spot => spot is :lost | :stopped(_))
+}
+
+// An outage leaves two machines, so a service has at most one copy to restart on another.
+fn restart(placed: Placement) -> Slot? {
+  if placed.spots.any(spot => spot.is_displaced()) { placed.spots.find(:starts) } else { none }
 }
 
 pub fn title(scenario: Scenario) -> Text {
@@ -92,7 +101,8 @@ fn reason(scenario: Scenario, placed: Placement, slot: Slot) -> Text {
     :blocked(:no_room(_)) if machine.memory < placed.service.memory =>
       "has only {memory.text(machine.memory)} in all, and it needs {needed}"
     :blocked(:no_room(free)) => "has {memory.text(free)} free at its turn, and it needs {needed}"
-    :spare => panic("no machine is spare for a service that's short of copies")
+    :stopped(row) => "stopped it for {scenario.placements[row].service.name}"
+    :spare => "has room, but this copy doesn't run on a normal day"
   }
 
   "{machine.name} {why}"
@@ -115,6 +125,13 @@ spec fn is_true_reason(said: Text, scenario: Scenario, placed: Placement, slot: 
     or (placed.spots[slot] is :blocked(:no_room(free))
       and said == "{name} has {memory.text(free)} free at its turn, and it needs {needs}"
       and free < service.memory)
+    or (placed.spots[slot] is :stopped(row)
+      and row < scenario.placements.size
+      and said == "{name} stopped it for {scenario.placements[row].service.name}")
+    or (said == "{name} has room, but this copy doesn't run on a normal day"
+      and placed.spots[slot] is :spare
+      and scenario.lost is not none
+      and placed.running() == ran_before(placed.spots))
 }
 
 // Lists machines, as in "nuc, pi and nas".

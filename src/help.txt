@@ -10,10 +10,11 @@ Editing
 
 Reading the side columns
   ok                  It runs all its copies, and nothing moves.
-  → B                 Its lost copy restarts on machine B.
+  → B                 Its lost or stopped copy restarts on machine B.
   2/3                 It's up, with two of its three copies.
   DOWN                It has no copy, or no majority. The reasons are below.
   ●  ○  +             In the grid: a copy that runs, is lost, or is restarted.
+  □                   A copy that's stopped, to make room for another service.
 
 The plan
   p                   Read what to expect in each outage.

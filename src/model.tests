@@ -1,6 +1,7 @@
 // Sheets for the tests to draw, and a model of what happens to them, written from the spec's words.
 // The model starts one copy at a time, and only keeps a list of which service runs where. It must
 // call none of the program's own code.
+import random
 import ./sheet {
   Copies, Importance, Machine, Preference, Service, Sheet, Slot, all_slots, per_machine,
 }
@@ -33,10 +34,28 @@ pub data DrawnService {
   importance: Importance,
   copies: Copies,
   needs_majority: Bool,
+  may_stop: Bool,
   preferences: [Preference; 3],
 }
 
 pub data Drawn { unit: Unit, machines: [DrawnMachine; 3], services: List<DrawnService> }
+
+// A drawn sheet seldom makes a service stop another, and one of these usually does.
+pub fn crowded(seed: u64) -> Drawn {
+  var rng = random.new(seed)
+  machines = per_machine(_ => DrawnMachine { memory: 2 + rng.below(3), hardware: [] })
+  services = List.filled_by(5 + rng.below(8), _ => DrawnService {
+    memory: 1 + rng.below(5),
+    hardware: if rng.below(30) == 0 { [:disk] } else { [] },
+    importance: Importance.all[rng.below(4)],
+    copies: if rng.below(2) == 0 { 1 } else { 1 + rng.below(3) },
+    needs_majority: rng.below(2) == 0,
+    may_stop: rng.below(4) > 0,
+    preferences: per_machine(_ => Preference.all[rng.below(5)]),
+  })
+
+  Drawn { unit: :quarter, machines, services }
+}
 
 // The last is too long for a narrow side column.
 pub const machine_names = ["nuc", "pi", "cellar"]
@@ -66,6 +85,7 @@ pub fn Drawn.sheet(self) -> Sheet {
         importance: service.importance,
         copies: service.copies,
         needs_majority: service.needs_majority,
+        may_stop: service.may_stop,
         preferences: service.preferences,
       }
     }),
@@ -90,27 +110,96 @@ pub fn Drawn.free(self, running: [Running], slot: Slot) -> Int {
   @capacity(slot) - running.filter(one => one.slot == slot).sum(one => @need(one.service))
 }
 
-// The survivors come first, and then the other copies in the order that they start.
-pub fn Drawn.running(self, lost: Slot?) -> List<Running> {
-  var running = List<Running>()
-  if lost is not none { running = @running(none).filter(one => lost != one.slot) }
+pub data Stop { stopped: Running, for_service: Int }
+
+pub data Played {
+  running: List<Running>,
+  stops: List<Stop> = [],
+  // By service, what was running as its turn began.
+  at_turn: Map<Int, List<Running>> = Map(),
+}
+
+pub fn Drawn.running(self, lost: Slot?) -> List<Running> { @play(lost).running }
+
+// The survivors are running at first, and then each service has its turn.
+pub fn Drawn.play(self, lost: Slot?) -> Played {
+  normal = if lost is none { List<Running>() } else { @running(none) }
+  var played = Played { running: normal.filter(one => lost != one.slot) }
   for index in @order() {
+    played.at_turn[index] = played.running
     service = @services[index]
-    while running.count(one => one.service == index) < service.copies {
-      usable = all_slots.filter(
-        slot => lost != slot
-          and service.preferences[slot] != :forbidden
-          and service.hardware.all(device => @machines[slot].hardware.has(device))
-          and not running.has(Running { service: index, slot })
-          and @free(running, slot) >= @need(index)
-      )
-      best =
-        usable.min_by(slot => (Int(service.preferences[slot]), -@free(running, slot))) else break
-      running.push(Running { service: index, slot: best })
+    most = if lost is none { service.copies } else { normal.count(one => one.service == index) }
+    while played.running.count(one => one.service == index) < most {
+      usable = @open_to(played.running, index, lost)
+        .filter(slot => @free(played.running, slot) >= @need(index))
+      best = usable.min_by(
+        slot => (
+          not normal.has(Running { service: index, slot }),
+          Int(service.preferences[slot]),
+          -@free(played.running, slot),
+        )
+      ) else break
+      played.running.push(Running { service: index, slot: best })
+    }
+
+    if lost is not none and @with_room_made(played, index, lost, most) is some(after) {
+      played = after
     }
   }
 
-  running
+  played.stops = played.stops.filter(stop => not played.running.has(stop.stopped))
+  played
+}
+
+// The machines that could take another copy, if they had the memory.
+fn Drawn.open_to(self, running: [Running], index: Int, lost: Slot?) -> List<Slot> {
+  service = @services[index]
+  all_slots.filter(
+    slot => lost != slot
+      and service.preferences[slot] != :forbidden
+      and service.hardware.all(device => @machines[slot].hardware.has(device))
+      and not running.has(Running { service: index, slot })
+  )
+}
+
+// Returns none if the service can't come up, with at most `most` copies.
+fn Drawn.with_room_made(self, before: Played, index: Int, lost: Slot?, most: Int) -> Played? {
+  var played = before
+  while @is_down(played.running, index) {
+    if played.running.count(one => one.service == index) >= most { return none }
+
+    offers = @open_to(played.running, index, lost)
+      .filter_map(slot => @victims(played.running, index, slot).map(victims => (slot, victims)))
+    (slot, victims) = try offers.min_by(
+      ((slot, victims)) => (
+        victims.map(one => -Int(@services[one.service].importance)).max() else 0,
+        Int(@services[index].preferences[slot]),
+        victims.sum(one => @need(one.service)),
+      )
+    )
+    played.running = played.running.filter(one => not victims.has(one))
+    played.running.push(Running { service: index, slot })
+    for stopped in victims { played.stops.push(Stop { stopped, for_service: index }) }
+  }
+
+  played
+}
+
+// Takes away every copy that may be stopped, and puts back each that still leaves enough room.
+fn Drawn.victims(self, running: [Running], index: Int, slot: Slot) -> List<Running>? {
+  stoppable = @order()
+    .filter(other => @services[other].may_stop)
+    .filter(other => Int(@services[other].importance) > Int(@services[index].importance))
+    .map(other => Running { service: other, slot })
+    .filter(one => running.has(one))
+  var kept = running.filter(one => not stoppable.has(one))
+  if @free(kept, slot) < @need(index) { return none }
+
+  for one in stoppable {
+    if @free(kept + [one], slot) >= @need(index) { kept.push(one) }
+  }
+
+  stoppable.filter(one => not kept.has(one))
 }
 
 pub fn Drawn.is_down(self, running: [Running], index: Int) -> Bool {

@@ -12,14 +12,18 @@ pub type Obstacle =
 pub type Spot =
   | stays  // It was running a copy, and still is.
   | starts
-  | lost   // It was running a copy when it was unplugged.
-  | spare  // It could take a copy, but the service has enough.
+  | lost                    // It was running a copy when it was unplugged.
+  | stopped(for_row: Size)  // It was running a copy, and stopped it to make room.
+  | spare                   // It could take a copy, but the service has all that it may.
   | blocked(Obstacle)
 
 pub fn Spot.is_running(self) -> Bool { self is :stays | :starts }
 
+// Whether the copy that it was running has gone, and may be restarted on another machine.
+pub fn Spot.is_displaced(self) -> Bool { self is :lost | :stopped(_) }
+
 // Whether only memory keeps a copy off the machine.
-pub fn Spot.lacks_room(self) -> Bool { self is :blocked(:no_room(_)) }
+pub fn Spot.lacks_room(self) -> Bool { self is :stopped(_) | :blocked(:no_room(_)) }
 
 pub data Placement { service: Service, spots: [Spot; machine_count] }
 
@@ -34,7 +38,15 @@ pub fn Placement.running(self) -> Int {
 }
 
 // In an outage, how many copies the service runs on a normal day.
-pub fn Placement.copies_before(self) -> Int { @spots.count(spot => spot is :stays | :lost) }
+pub fn Placement.copies_before(self) -> Int {
+  claim result == ran_before(@spots)
+
+  @spots.count(spot => spot is :stays | :lost | :stopped(_))
+}
+
+pub spec fn ran_before(spots: [Spot; machine_count]) -> Int {
+  spots.count(spot => spot is :stays | :lost | :stopped(_))
+}
 
 pub fn Placement.health(self) -> Health {
   claim if @service.needs_majority {
@@ -62,7 +74,13 @@ pub fn copies_needed(service: Service) -> Int {
 }
 
 // A machine as a service finds it at its turn.
-pub data Site { machine: Machine, is_unplugged: Bool, had_copy: Bool, free: Int }
+pub data Site {
+  machine: Machine,
+  is_unplugged: Bool,
+  had_copy: Bool,
+  stopped_for: Size? = none,  // the row that has stopped that copy, whose memory is then in `free`
+  free: Int,
+}
 
 spec fn suits(site: Site, service: Service, slot: Slot) -> Bool {
   not site.is_unplugged
@@ -74,7 +92,10 @@ spec fn suits(site: Site, service: Service, slot: Slot) -> Bool {
 // Whether what a spot says about a machine is so.
 pub spec fn is_truthful(spot: Spot, site: Site, service: Service, slot: Slot) -> Bool {
   match spot {
-    :stays => site.had_copy and not site.is_unplugged
+    :stays => site.had_copy
+      and not site.is_unplugged
+      and (site.stopped_for is none or service.memory <= site.free)
+    :stopped(row) => site.had_copy and site.stopped_for == row and site.free < service.memory
     :lost => site.had_copy and site.is_unplugged
     :starts | :spare => not site.had_copy and suits(site, service, slot)
     :blocked(why) => not site.had_copy and match why {
@@ -87,7 +108,17 @@ pub spec fn is_truthful(spot: Spot, site: Site, service: Service, slot: Slot) ->
   }
 }
 
-// Starts as many of the service's missing copies as there are machines that can take one.
+// An outage gives a service no more copies than it runs on a normal day.
+spec fn allowance(service: Service, sites: [Site; machine_count]) -> Int {
+  if sites.any(site => site.is_unplugged) {
+    sites.count(site => site.had_copy)
+  } else {
+    service.copies
+  }
+}
+
+// Starts as many of the service's missing copies as there are machines that can take one. A copy
+// that was stopped goes back first, if it can.
 pub fn place(service: Service, sites: [Site; machine_count]) -> [Spot; machine_count] {
   claim every slot in 0..machine_count { is_truthful(result[slot], sites[slot], service, slot) }
   claim every slot in 0..machine_count {
@@ -96,11 +127,11 @@ pub fn place(service: Service, sites: [Site; machine_count]) -> [Spot; machine_c
 
   // It starts no copy too many, and passes over no machine while it's short of one.
   claim if result.has(:starts) {
-    result.count(spot => spot is :stays | :starts) <= service.copies
+    result.count(spot => spot is :stays | :starts) <= allowance(service, sites)
   }
 
   claim if result.has(:spare) {
-    result.count(spot => spot is :stays | :starts) >= service.copies
+    result.count(spot => spot is :stays | :starts) >= allowance(service, sites)
   }
 
   // No machine is passed over for one that the user likes less.
@@ -113,7 +144,9 @@ pub fn place(service: Service, sites: [Site; machine_count]) -> [Spot; machine_c
   }
 
   found = per_machine(slot => survey(service, sites[slot], slot))
-  missing = service.copies - found.count(spot => spot is :stays)
+  is_outage = sites.any(site => site.is_unplugged)
+  allowed = if is_outage { sites.count(site => site.had_copy) } else { service.copies }
+  missing = allowed - found.count(spot => spot is :stays)
   var spots = found
   for slot in 0..machine_count {
     better =
@@ -129,7 +162,9 @@ fn survey(service: Service, site: Site, slot: Slot) -> Spot {
   claim is_truthful(result, site, service, slot) and result is not :starts
 
   if site.had_copy {
-    return if site.is_unplugged { :lost } else { :stays }
+    if site.is_unplugged { return :lost }
+    if site.stopped_for is some(row) and site.free < service.memory { return :stopped(row) }
+    return :stays
   }
 
   if site.is_unplugged { return :blocked(:unplugged) }

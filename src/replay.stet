@@ -1,7 +1,8 @@
 // Starts the whole sheet on a normal day, and then replays the loss of each machine.
 part proofs/replay
 
-import ./placement { Placement, Site, is_down, place }
+import ./placement { Placement, Site, is_down, place, ran_before }
+import ./room { Guest }
 import ./sheet { Machines, Sheet, Slot, is_attached, machine_count, per_machine }
 
 // The cluster once everything that can start has started. It has a placement for each of the
@@ -69,6 +70,7 @@ pub fn Scenario.down_count(self) -> Int {
 }
 
 // Unplugs a machine, if one is given, and lets each service in turn start the copies that it lacks.
+// One that would be down may stop copies in the rows below it.
 fn replay(
   machines: Machines,
   before: [Placement],
@@ -84,59 +86,75 @@ fn replay(
   claim every placed in result.placements { starts_within(placed, free_before) }
 
   var placements = List<Placement>(), free = free_before
-  for row, previous in before {
-    invariant placements.size == row
-    invariant every slot in 0..machine_count {
-      used(placements, slot) + used(before[row..], slot) + free[slot] == machines[slot].memory
-        and free[slot] >= 0
+  var waiting = copy before  // with the copies that have been stopped so far
+  var marked = per_machine(slot => marked_guests(before, slot))
+  for row in 0..before.size {
+    var placed = try_turn(waiting[row], machines, lost, free)
+    if room.stops_for(placed, free, marked) is some(stops) {
+      for slot in 0..machine_count {
+        stop(stops[slot], slot, row, edit waiting, edit free[slot], edit marked[slot])
+      }
+
+      placed = try_turn(waiting[row], machines, lost, free)
     }
 
-    invariant every placed in placements { is_allowed(placed, machines) }
-    invariant every placed in placements { is_explained(placed, machines, lost) }
-    invariant every done in 0..row { keeps_survivors(before[done], placements[done]) }
-    invariant every done in 0..row { had_its_turn(machines, before, placements, done) }
-    invariant every slot in 0..machine_count { lost == slot or free[slot] <= free_before[slot] }
-    invariant every placed in placements { starts_within(placed, free_before) }
-    invariant every placed in placements { finds_no_more_room(placed, free) }
-
-    placements.push(take_turn(previous, machines, lost, edit free))
+    take_memory(waiting[row], placed, edit free)
+    placements.push(placed)
   }
 
   Scenario { machines, lost, placements, free }
 }
 
-fn take_turn(
+fn marked_guests(rows: [Placement], slot: Slot) -> List<Guest> {
+  var guests = List<Guest>()
+  for row, placed in rows {
+    service = placed.service
+    if service.may_stop and placed.spots[slot].is_running() {
+      guests.push(Guest { row, importance: service.importance, memory: service.memory })
+    }
+  }
+
+  guests
+}
+
+// What the service gets from the room that's free now.
+fn try_turn(
   previous: Placement,
   machines: Machines,
   lost: Slot?,
-  edit free: [Int; machine_count],
+  free: [Int; machine_count],
 ) -> Placement {
-  proved require is_allowed(previous, machines)
-  claim is_allowed(result, machines)
-  claim is_explained(result, machines, lost)
-  claim keeps_survivors(previous, result)
-  claim starts_within(result, old free)
-  claim every slot in 0..machine_count {
-    free[slot] + held(result, slot) == (old free)[slot] + held(previous, slot)
-      and (free[slot] >= 0 or (old free)[slot] < 0)
-      and if result.spots[slot] is :blocked(:no_room(offered)) { offered == (old free)[slot] }
-  }
-
-  service = previous.service
   sites = per_machine(slot => Site {
     machine: machines[slot],
     is_unplugged: lost == slot,
-    had_copy: previous.spots[slot].is_running(),
+    had_copy: previous.spots[slot] is :stays | :starts | :stopped(_),
+    stopped_for: if previous.spots[slot] is :stopped(row) { row } else { none },
     free: free[slot],
   })
 
-  spots = place(service, sites)
-  for slot in 0..machine_count {
-    if spots[slot] is :starts { free[slot] -= service.memory }
-    if spots[slot] is :lost { free[slot] += service.memory }
-  }
+  Placement { service: previous.service, spots: place(previous.service, sites) }
+}
 
-  Placement { service, spots }
+fn stop(
+  stops: [Guest],
+  slot: Slot,
+  for_row: Size,
+  edit waiting: List<Placement>,
+  edit free: Int,
+  edit marked: List<Guest>,
+) {
+  for guest in reverse stops {
+    waiting[guest.row].spots[slot] = :stopped(for_row)
+    free += guest.memory
+    room.remove(edit marked, guest)
+  }
+}
+
+fn take_memory(previous: Placement, placed: Placement, edit free: [Int; machine_count]) {
+  for slot in 0..machine_count {
+    if previous.spots[slot].is_running() { free[slot] += placed.service.memory }
+    if placed.spots[slot].is_running() { free[slot] -= placed.service.memory }
+  }
 }
 
 // The rest of this file defines the terms that the claims use.
@@ -165,7 +183,10 @@ spec fn is_explained(placed: Placement, machines: Machines, lost: Slot?) -> Bool
   every slot in 0..machine_count {
     match placed.spots[slot] {
       :stays | :starts => lost != slot
-      :spare => placed.running() == placed.service.copies
+      :stopped(_) => lost is not none and lost != slot
+      :spare => lost != slot
+        and placed.running()
+          == if lost is none { placed.service.copies } else { ran_before(placed.spots) }
       :lost | :blocked(:unplugged) => lost == slot
       :blocked(:forbidden) => placed.service.preferences[slot] is :forbidden
       :blocked(:lacks(device)) => placed.service.hardware.any(needed => needed == device)

@@ -1,4 +1,4 @@
-import ./model { Drawn, Running, losses, service_name }
+import ./model { Drawn, Running, crowded, losses, service_name }
 import ./sheet { Machine, Preference, Service, all_slots }
 
 fn cluster(memories: [Int; 3], take services: List<Service>) -> Sheet {
@@ -24,7 +24,7 @@ test "the more important of two displaced services gets the last room" {
   expect outage.free == [200, 50, 900]
 }
 
-test "a survivor isn't pushed out, even for something critical" {
+test "a survivor that isn't marked isn't pushed out, even for something critical" {
   sheet = cluster(
     [100, 100, 900],
     [
@@ -63,10 +63,11 @@ test "the largest amounts don't overflow" {
     == [0, 0, 1]
 }
 
-test "every scenario matches the model" (drawn: Drawn) {
+fn check_against_model(drawn: Drawn) {
   actual = forecast(drawn.sheet())
   for lost in losses {
-    expected = drawn.running(lost)
+    played = drawn.play(lost)
+    expected = played.running
     scenario = actual.scenario(lost)
     expect scenario.lost == lost and scenario.placements.size == drawn.services.size
     expect scenario.free == per_machine(slot => drawn.free(expected, slot))
@@ -74,10 +75,28 @@ test "every scenario matches the model" (drawn: Drawn) {
       found = scenario.placements[row]
       expect found.service.name == service_name(index)
       for slot in all_slots {
-        expect found.spots[slot].is_running() == expected.has(Running { service: index, slot })
+        one = Running { service: index, slot }
+        expect found.spots[slot].is_running() == expected.has(one)
+        stopped_for = if found.spots[slot] is :stopped(by) { some(drawn.order()[by]) } else { none }
+        expect stopped_for == played.stops.first_where(stop => stop.stopped == one)?.for_service
       }
 
       expect (found.health() is :down) == drawn.is_down(expected, index)
     }
   }
+}
+
+test "every scenario matches the model" (drawn: Drawn) { check_against_model(drawn) }
+
+test "so does every scenario of a crowded sheet" {
+  set_time_limit(120s)
+  for seed in 0..3000 { check_against_model(crowded(u64(seed))) }
+}
+
+test "the marks never change the normal day" (seed: u64) {
+  sheet = crowded(seed).sheet()
+  unmarked =
+    Sheet.of(sheet.machines, sheet.services.map(service => Service { ..service, may_stop: false }))
+  expect forecast(sheet).normal.placements.map(placed => placed.spots)
+    == forecast(unmarked).normal.placements.map(placed => placed.spots)
 }

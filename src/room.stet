@@ -59,3 +59,7 @@ fn cost(service: Service, slot: Slot, stops: [Guest]) -> (Int, Int, Int, Slot)? 
   freed = stops.sum(guest => Int(guest.memory))
   (-most_important.importance.rank, service.preferences[slot].rank, freed, slot)
 }
+
+pub fn remove(edit guests: List<Guest>, gone: Guest) {
+  _ = guests.remove(guests.partition_point(guest => guest.row < gone.row))
+}
