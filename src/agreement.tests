@@ -196,12 +196,11 @@ fn Truth.section(self, index: Int) -> Text {
   if @restarts_on(index) is none { "Runs as usual:" } else { "Restarts, in this order:" }
 }
 
-fn listed(slots: [Slot]) -> Text {
-  match slots.map(slot => machine_names[slot][..]) {
-    [one, two, three] => "{one}, {two} and {three}"
-    names => names.join(" and ")
-  }
+fn joined(names: [Text]) -> Text {
+  if names.size <= 2 { names.join(" and ") } else { "{names[0]}, {joined(names[1..])}" }
 }
+
+fn listed(slots: [Slot]) -> Text { joined(slots.map(slot => "{machine_names[slot]}")) }
 
 fn Truth.sentence(self, index: Int) -> Text {
   service = @drawn.services[index]
@@ -270,7 +269,7 @@ fn Truth.reason(self, index: Int, slot: Slot) -> Text {
   }
 }
 
-// What the screen says of a service below the grid. The plan indents the same lines.
+// What the screen first says of a service below the grid. The plan indents the same lines.
 fn Truth.story(self, index: Int) -> List<Text> {
   var lines: List<Text> = ["{service_name(index)} {@sentence(index)}."]
   if @is_short(index) {
@@ -282,6 +281,38 @@ fn Truth.story(self, index: Int) -> List<Text> {
   lines
 }
 
+fn Truth.partial_restart(self, index: Int) -> List<Text> {
+  slot = @restarts_on(index) else return []
+  if not @is_short(index) { return [] }
+  ["A copy of {service_name(index)} restarts on {machine_names[slot]}."]
+}
+
+fn Truth.screen_story(self, index: Int) -> List<Text> {
+  var lines = @story(index)
+  for slot, machine in machine_names {
+    if @stopped_for(index, slot) is some(other) {
+      lines.push("It's stopped on {machine} for {service_name(other)}.")
+    }
+
+    stopped = @drawn.order().filter(other => @stopped_for(other, slot) == index)
+    if not stopped.is_empty() {
+      lines.push("It stops {joined(stopped.map(other => service_name(other)))} on {machine}.")
+    }
+  }
+
+  lines + @partial_restart(index)
+}
+
+fn Truth.entry(self, index: Int, section: Str) -> List<Text> {
+  if section == @section(index) { return @story(index) }
+  if section == "Restarts, in this order:" { return @partial_restart(index) }
+  if section != "Stops, before any restart:" { return [] }
+  all_slots.filter_map(slot => {
+    other = try @stopped_for(index, slot)
+    "Stop {service_name(index)} on {machine_names[slot]} for {service_name(other)}."
+  })
+}
+
 fn Truth.free_memory(self, slot: Slot) -> Text {
   "{machine_names[slot]} has {@drawn.free(@running, slot)} free of {@drawn.capacity(slot)}."
 }
@@ -291,12 +322,13 @@ fn Truth.plan_part(self) -> List<Text> {
   for section in [
     "Down:",
     "Up, but short of copies:",
+    "Stops, before any restart:",
     "Restarts, in this order:",
     "Runs as usual:",
   ] {
-    members = @drawn.order().filter(index => @section(index) == section)
-    if not members.is_empty() { lines.push(section) }
-    for index in members { lines += @story(index).map(line => "  {line}") }
+    entries = @drawn.order().flat_map(index => @entry(index, section))
+    if not entries.is_empty() { lines.push(section) }
+    lines += entries.map(line => "  {line}")
   }
 
   lines.push("Memory:")
@@ -351,7 +383,7 @@ fn check_below_grid(drawn: Drawn, lost: Slot?) {
   var screen =
     desk.press(first_side_column + "l".repeat(losses.find(lost) else panic("it's listed")))
   stories = all_slots.map(slot => truth.machine_story(slot))
-    + drawn.order().map(index => truth.story(index))
+    + drawn.order().map(index => truth.screen_story(index))
   for story in stories {
     shown = below_grid(screen)
     expect shown[0] == truth.title() and shown[1..] == story
@@ -387,7 +419,7 @@ test "away from the side columns, each service's first worst case is explained" 
   for index in drawn.order() {
     worst = truths.min_by(truth => -truth.harm(index)) else panic("there are four")
     shown = below_grid(desk.press("j"))
-    expect shown[0] == worst.title() and shown[1..] == worst.story(index)
+    expect shown[0] == worst.title() and shown[1..] == worst.screen_story(index)
   }
 }
 

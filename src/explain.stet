@@ -134,11 +134,39 @@ spec fn is_true_reason(said: Text, scenario: Scenario, placed: Placement, slot: 
       and placed.running() == ran_before(placed.spots))
 }
 
-// Lists machines, as in "nuc, pi and nas".
+// What the service stops, and where it's stopped itself.
+pub fn stops(scenario: Scenario, row: Size) -> List<Text> {
+  var lines = List<Text>()
+  for slot, machine in scenario.machines {
+    if scenario.placements[row].spots[slot] is :stopped(for_row) {
+      lines.push("It's stopped on {machine.name} for {scenario.placements[for_row].service.name}.")
+    }
+
+    stopped = scenario.placements.filter_map(other => if other.spots[slot] == :stopped(row) {
+      some(other.service.name[..])
+    } else {
+      none
+    })
+
+    if not stopped.is_empty() { lines.push("It stops {listed(stopped)} on {machine.name}.") }
+  }
+
+  lines
+}
+
+// A summary only tells of a restart that makes its service whole. This tells of any other.
+pub fn partial_restart(scenario: Scenario, placed: Placement) -> Text? {
+  if placed.health() is :whole { return none }
+  "A copy of {placed.service.name} restarts on {scenario.machines[try restart(placed)].name}."
+}
+
 fn names_where(scenario: Scenario, placed: Placement, wanted: fn(Spot) -> Bool) -> Text {
-  names = all_slots
-    .filter(slot => wanted(placed.spots[slot]))
-    .map(slot => scenario.machines[slot].name[..])
+  slots = all_slots.filter(slot => wanted(placed.spots[slot]))
+  listed(slots.map(slot => scenario.machines[slot].name[..]))
+}
+
+// Joins names, as in "nuc, pi and nas".
+fn listed(names: [Str]) -> Text {
   if names.size < 2 { return names.join("") }
   "{names[..names.size - 1].join(", ")} and {names[names.size - 1]}"
 }

@@ -2,13 +2,15 @@
 import unicode
 import ./explain { Outcome }
 import ./memory
+import ./placement { Placement }
 import ./replay { Scenario, forecast }
 import ./sheet { Name, Service, Sheet, all_slots }
 
-// Each outcome has a heading, and they come in this order.
+// Each outcome has a heading, and so do the stops. They come in this order.
 table Section | heading: Str {
   down        | "Down"
   reduced     | "Up, but short of copies"
+  stops       | "Stops, before any restart"
   moves       | "Restarts, in this order"
   unaffected  | "Runs as usual"
 }
@@ -45,12 +47,9 @@ fn scenario_lines(scenario: Scenario) -> List<Text> {
   var out: List<Text> = [""]
   out += heading(explain.title(scenario), "-")
   for section in Section.all {
-    members = scenario.placements.filter(placed => section_of(explain.outcome(placed)) == section)
-    if not members.is_empty() { out.push("{section.heading}:") }
-    for placed in members {
-      out.push("  {explain.summary(scenario, placed)}")
-      for reason in explain.reasons(scenario, placed) { out.push("    - {reason}") }
-    }
+    entries = section_lines(scenario, section)
+    if not entries.is_empty() { out.push("{section.heading}:") }
+    out += entries
   }
 
   out.push("Memory:")
@@ -59,6 +58,30 @@ fn scenario_lines(scenario: Scenario) -> List<Text> {
   }
 
   out
+}
+
+fn section_lines(scenario: Scenario, section: Section) -> List<Text> {
+  var out = List<Text>()
+  for placed in scenario.placements {
+    if section_of(explain.outcome(placed)) == section {
+      out.push("  {explain.summary(scenario, placed)}")
+      for reason in explain.reasons(scenario, placed) { out.push("    - {reason}") }
+    } else if section is :stops {
+      out += stop_lines(scenario, placed)
+    } else if section is :moves and explain.partial_restart(scenario, placed) is some(line) {
+      out.push("  {line}")
+    }
+  }
+
+  out
+}
+
+fn stop_lines(scenario: Scenario, placed: Placement) -> List<Text> {
+  all_slots.filter_map(slot => {
+    :stopped(row) = placed.spots[slot] else return none
+    other = scenario.placements[row].service
+    "  Stop {placed.service.name} on {scenario.machines[slot].name} for {other.name}."
+  })
 }
 
 // With these, a printed plan shows what it took for granted.

@@ -1,4 +1,6 @@
 import ./household { household }
+import ./model { crowded, machine_names }
+import ./sheet { Slot }
 
 const example_plan: [u8] = embed "../example/outage-plan.txt"
 
@@ -28,5 +30,60 @@ test "every scenario tells of each service once, with three reasons if it's shor
       reason_count = written[at + 1..].find_where(line => not line.starts_with("    - "))
       expect reason_count == if placed.running() < placed.service.copies { 3 } else { 0 }
     }
+  }
+}
+
+fn slot_named(word: Str) -> Slot {
+  all_slots.first_where(slot => machine_names[slot] == word.trim_chars(ascii_set(",.")))
+    else panic("{word} isn't a machine")
+}
+
+// Does what an outage's lines say, in their order, knowing nothing of how they were chosen.
+fn follow(sheet: Sheet, normal: Scenario, outage: Scenario) {
+  var hosts = normal.placements.map(
+    placed => all_slots.filter(slot => placed.spots[slot].is_running() and outage.lost != slot)
+  )
+  var has_restarted = false
+  for line in scenario_lines(outage) {
+    match line.trim_prefix("  A copy of").words().list() {
+      ["Stop", name, "on", machine, "for", other] => {
+        row = sheet.row_of(name)
+        for_row = sheet.row_of(other.trim_suffix("."))
+        slot = slot_named(machine)
+        expect not has_restarted and hosts[row].has(slot) and sheet.services[row].may_stop
+        expect sheet.services[for_row].importance.rank < sheet.services[row].importance.rank
+        helped = outage.placements[for_row]
+        expect helped.spots[slot].is_running() and helped.health() is not :down
+        hosts[row].retain(host => host != slot)
+      }
+      [name, "restarts", "on", machine, ..] => {
+        has_restarted = true
+        expect not hosts[sheet.row_of(name)].has(slot_named(machine))
+        hosts[sheet.row_of(name)].push(slot_named(machine))
+      }
+      else => continue
+    }
+
+    for slot in all_slots {
+      var used = 0
+      for row, service in sheet.services {
+        if hosts[row].has(slot) { used += service.memory }
+      }
+
+      expect used <= sheet.machines[slot].memory
+    }
+  }
+
+  for row, placed in outage.placements {
+    expect hosts[row].sorted() == all_slots.filter(slot => placed.spots[slot].is_running())
+  }
+}
+
+test "following a plan never overfills a machine or puts two copies together, and ends as shown" {
+  set_time_limit(120s)
+  for seed in 0..2000 {
+    sheet = crowded(u64(seed)).sheet()
+    whole = forecast(sheet)
+    for outage in whole.outages { follow(sheet, whole.normal, outage) }
   }
 }
