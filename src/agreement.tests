@@ -278,6 +278,18 @@ fn Truth.story(self, index: Int) -> List<Text> {
     }
   }
 
+  wishes = all_slots.filter_map(slot => {
+    names = @played.wishes
+      .filter(stop => stop.for_service == index and stop.stopped.slot == slot)
+      .map(stop => service_name(stop.stopped.service))
+    if names.is_empty() { return none }
+    "{joined(names)} on {machine_names[slot]}"
+  })
+
+  if not wishes.is_empty() {
+    lines.push("  Stopping {wishes.join(", and ")} would make room.")
+  }
+
   lines
 }
 

@@ -134,6 +134,17 @@ spec fn is_true_reason(said: Text, scenario: Scenario, placed: Placement, slot: 
       and placed.running() == ran_before(placed.spots))
 }
 
+// What would have brought the service up, had every lesser one been marked.
+pub fn remedy(scenario: Scenario, placed: Placement) -> Text? {
+  rows = try placed.would_stop
+  parts = all_slots.filter(slot => not rows[slot].is_empty()).map(slot => {
+    names = rows[slot].map(row => scenario.placements[row].service.name[..])
+    "{listed(names)} on {scenario.machines[slot].name}"
+  })
+
+  "Stopping {parts.join(", and ")} would make room."
+}
+
 // What the service stops, and where it's stopped itself.
 pub fn stops(scenario: Scenario, row: Size) -> List<Text> {
   var lines = List<Text>()

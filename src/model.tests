@@ -117,6 +117,8 @@ pub data Played {
   stops: List<Stop> = [],
   // By service, what was running as its turn began.
   at_turn: Map<Int, List<Running>> = Map(),
+  // What the services that are down would have stopped, had every lesser one been marked.
+  wishes: List<Stop> = [],
 }
 
 pub fn Drawn.running(self, lost: Slot?) -> List<Running> { @play(lost).running }
@@ -124,6 +126,11 @@ pub fn Drawn.running(self, lost: Slot?) -> List<Running> { @play(lost).running }
 // The survivors are running at first, and then each service has its turn.
 pub fn Drawn.play(self, lost: Slot?) -> Played {
   normal = if lost is none { List<Running>() } else { @running(none) }
+  all_marked = Drawn {
+    ..self,
+    services: @services.map(one => DrawnService { ..one, may_stop: true }),
+  }
+
   var played = Played { running: normal.filter(one => lost != one.slot) }
   for index in @order() {
     played.at_turn[index] = played.running
@@ -142,8 +149,12 @@ pub fn Drawn.play(self, lost: Slot?) -> Played {
       played.running.push(Running { service: index, slot: best })
     }
 
-    if lost is not none and @with_room_made(played, index, lost, most) is some(after) {
+    if lost is none { continue }
+
+    if @with_room_made(played, index, lost, most) is some(after) {
       played = after
+    } else if all_marked.with_room_made(played, index, lost, most) is some(imagined) {
+      played.wishes += imagined.stops.filter(stop => stop.for_service == index)
     }
   }
 

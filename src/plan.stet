@@ -66,6 +66,7 @@ fn section_lines(scenario: Scenario, section: Section) -> List<Text> {
     if section_of(explain.outcome(placed)) == section {
       out.push("  {explain.summary(scenario, placed)}")
       for reason in explain.reasons(scenario, placed) { out.push("    - {reason}") }
+      if explain.remedy(scenario, placed) is some(line) { out.push("    {line}") }
     } else if section is :stops {
       out += stop_lines(scenario, placed)
     } else if section is :moves and explain.partial_restart(scenario, placed) is some(line) {

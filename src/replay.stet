@@ -87,15 +87,19 @@ fn replay(
 
   var placements = List<Placement>(), free = free_before
   var waiting = copy before  // with the copies that have been stopped so far
-  var marked = per_machine(slot => marked_guests(before, slot))
+  var guests = per_machine(slot => guests_on(before, slot, only_marked: false))
+  var marked = per_machine(slot => guests_on(before, slot, only_marked: true))
   for row in 0..before.size {
     var placed = try_turn(waiting[row], machines, lost, free)
     if room.stops_for(placed, free, marked) is some(stops) {
       for slot in 0..machine_count {
         stop(stops[slot], slot, row, edit waiting, edit free[slot], edit marked[slot])
+        for guest in reverse stops[slot] { room.remove(edit guests[slot], guest) }
       }
 
       placed = try_turn(waiting[row], machines, lost, free)
+    } else if room.stops_for(placed, free, guests) is some(stops) {
+      placed.would_stop = per_machine(slot => stops[slot].map(guest => guest.row))
     }
 
     take_memory(waiting[row], placed, edit free)
@@ -105,11 +109,11 @@ fn replay(
   Scenario { machines, lost, placements, free }
 }
 
-fn marked_guests(rows: [Placement], slot: Slot) -> List<Guest> {
+fn guests_on(rows: [Placement], slot: Slot, only_marked: Bool) -> List<Guest> {
   var guests = List<Guest>()
   for row, placed in rows {
     service = placed.service
-    if service.may_stop and placed.spots[slot].is_running() {
+    if placed.spots[slot].is_running() and (service.may_stop or not only_marked) {
       guests.push(Guest { row, importance: service.importance, memory: service.memory })
     }
   }
