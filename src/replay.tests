@@ -52,6 +52,50 @@ test "a pair that needs a majority is down unless its lost copy restarts" {
   expect forecast(cluster([100, 100, 99], [pair])).outages[0].down_count() == 1
 }
 
+// Crowded sheets don't reach this. On each machine, the first two services stop the database and
+// then the archive, which leaves the database a megabyte short.
+test "a majority that's stopped on both machines makes room on both, and counts as never stopped" {
+  pair = Service {
+    name: "games",
+    memory: 1,
+    importance: :low,
+    copies: 2,
+    may_stop: true,
+    preferences: [:forbidden, :first, :second],
+  }
+
+  on_third: [Preference; 3] = [:first, :forbidden, :second]
+  sheet = cluster(
+    [10, 8, 8],
+    [
+      Service { name: "lights", memory: 2, importance: :critical, preferences: on_first },
+      Service { name: "alarm", memory: 2, importance: :critical, preferences: on_third },
+      Service { name: "dns", memory: 3, importance: :high, preferences: on_first },
+      Service { name: "vpn", memory: 3, importance: :high, preferences: on_third },
+      Service { ..pair, name: "archive", memory: 4, importance: :normal },
+      Service { ..pair, name: "database", memory: 3, importance: :normal, needs_majority: true },
+      pair,
+    ],
+  )
+  outage = forecast(sheet).outages[0]
+  expect outage.placements[4].spots == [:blocked(:unplugged), :stopped(2), :stopped(3)]
+  expect outage.placements[5].spots == [:blocked(:unplugged), :stays, :stays]
+  expect outage.placements[6].spots == [:blocked(:unplugged), :stopped(5), :stopped(5)]
+  expect outage.free == [10, 0, 0]
+}
+
+test "the largest amounts don't overflow when one is stopped for another" {
+  huge = Int.max_value()
+  sheet = cluster(
+    [huge, huge, huge],
+    [
+      Service { name: "a", memory: huge, importance: :high, preferences: on_first },
+      Service { name: "b", memory: huge, may_stop: true, preferences: on_second },
+    ],
+  )
+  expect forecast(sheet).outages[0].placements.map(each => each.health()) == [:whole, :down]
+}
+
 test "the largest amounts don't overflow" {
   huge = Int.max_value()
   machines = per_machine(slot => Machine { name: "m{slot}", memory: huge })

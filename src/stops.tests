@@ -1,0 +1,201 @@
+// The owner's own cases of making room. Each result is for the loss of nuc.
+import system { FakeDisk }
+import extra/term_ui as ui
+import ./app { App }
+import ./folder { Folder }
+import ./plan
+import ./replay { Scenario, forecast }
+import ./sheet { Importance, Machine, Name, Preference, Service, Sheet, Slot }
+import ./view
+
+with Fs, Disk, FileInfo, FileControl = FakeDisk.new()
+
+const nuc = 0
+const pi = 1
+const nas = 2
+
+// Amounts are in gigabytes.
+fn cluster(take services: List<Service>, pi_has: Int = 4, nas_has: Int = 4) -> Sheet {
+  machines = [
+    Machine { name: "nuc", memory: 4096 },
+    Machine { name: "pi", memory: 1024 * pi_has },
+    Machine { name: "nas", memory: 1024 * nas_has },
+  ]
+  Sheet.of(machines, services)
+}
+
+fn service(name: Name, importance: Importance, gigabytes: Int, on: Slot) -> Service {
+  var preferences: [Preference; 3] = [:unranked, :unranked, :unranked]
+  preferences[on] = :first
+  Service { name, memory: 1024 * gigabytes, importance, preferences }
+}
+
+fn Service.marked(self) -> Service { Service { ..self, may_stop: true } }
+
+fn Service.never_on(self, slot: Slot) -> Service {
+  var changed = self
+  changed.preferences[slot] = :forbidden
+  changed
+}
+
+fn without_pi(services: [Service]) -> List<Service> { services.map(one => one.never_on(pi)) }
+
+// The plan's lines for the loss of nuc, without their heading.
+fn told(sheet: Sheet) -> Text {
+  plan.text(sheet).split_text("\n\n").list()[2].lines()[2..].join("\n")
+}
+
+fn down(sheet: Sheet) -> List<Text> {
+  forecast(sheet).outages[nuc].placements
+    .filter(placed => placed.health() is :down)
+    .map(placed => "{placed.service.name}")
+}
+
+// Opens the sheet in 80 columns, types the keys, and goes to the column for the loss of nuc.
+fn screen(sheet: Sheet, keys: Str) -> Text {
+  var app = App.new(sheet), folder = Folder.open("home"), session = ui.Session.new((80, 24))
+  session.send_keys("{keys}\x1b[Fhh", uses_alt: false)
+  frame = session.render((edit provider) => with ui.View = edit provider {
+    view.show(edit app, edit folder)
+  })
+
+  frame.text()
+}
+
+fn lights_and_films(films_is: Importance = :low) -> Sheet {
+  cluster([service("lights", :critical, 3, nuc), service("films", films_is, 3, nas)], pi_has: 2)
+}
+
+test "a service that isn't marked keeps running, and is named as what would make room" {
+  expect down(lights_and_films()) == ["lights"]
+  expect screen(lights_and_films(), "jjj").contains("""
+    lights is down, with nowhere to run.
+      - nuc is unplugged
+      - pi has only 2G in all, and it needs 3G
+      - nas has 1G free at its turn, and it needs 3G
+      Stopping films on nas would make room.
+    """)
+  expect told(lights_and_films()).contains("3G\n    Stopping films on nas would make room.\n")
+}
+
+test "once it's marked it's stopped, and still is after a save and a new start" {
+  _ = screen(lights_and_films(), "jjjjllllllys")
+  sheet: Sheet = Folder.open("home").saved
+  expect screen(sheet, "jjjj").contains("""
+    C nas           4G                                     │ 1G    1G    1G    off
+                                                │ Prefers  │ If this is lost
+    Service     Memory Hardware Imp. # Maj Stop │ A  B  C  │ none  A nuc B pi  C nas
+    lights          3G          crit 1 no  no   │ 1○ ·  ·+ │ ok    → nas ok    ok
+    films           3G          low  1 no  yes  │ ·  ·  1□ │ ok    DOWN  ok    DOWN
+    Down                                        │          │ 0     1     0     1
+    """)
+  expect screen(sheet, "jjjj").contains("""
+    films is down, with nowhere to run.
+      - nuc is unplugged
+      - pi has only 2G in all, and it needs 3G
+      - nas stopped it for lights
+    It's stopped on nas for lights.
+    """)
+  expect screen(sheet, "jjj").contains("is down until then.\nIt stops films on nas.")
+}
+
+test "a service of the same importance is neither stopped nor named" {
+  sheet = lights_and_films(:critical)
+  sheet_marked = sheet.with_service(1, sheet.services[1].marked())
+  for one in [sheet, sheet_marked] {
+    expect down(one) == ["lights"] and not told(one).contains("Stop")
+  }
+}
+
+test "each copy is kept that still leaves enough room" {
+  photos = service("photos", :normal, 1, nas)
+  lesser: List<Service> = [
+    service("films", :low, 2, nas).marked(),
+    service("games", :low, 1, nas).marked(),
+  ]
+  small = cluster(without_pi([service("lights", :critical, 2, nuc), photos.marked()] + lesser))
+  expect down(small) == ["films"] and told(small).contains("""
+    Stops, before any restart:
+      Stop films on nas for lights.
+    Restarts, in this order:
+      lights restarts on nas,
+    """)
+  expect told(small).contains("nas has 0M free")
+
+  large = cluster(without_pi([service("lights", :critical, 4, nuc), photos] + lesser))
+  expect down(large) == ["lights"] and not told(large).contains("Stops")
+  expect told(large).contains("Stopping photos, films and games on nas would make room.")
+}
+
+test "the machine with the least important stops is chosen, and then the ranking decides" {
+  lights = Service {
+    ..service("lights", :critical, 3, nuc),
+    preferences: [:first, :second, :third],
+  }
+
+  films = service("films", :low, 4, nas).marked()
+  unequal = cluster([lights, service("photos", :normal, 4, pi).marked(), films])
+  expect down(unequal) == ["films"] and told(unequal).contains("lights restarts on nas")
+
+  equal = cluster([lights, service("photos", :low, 4, pi).marked(), films])
+  expect down(equal) == ["photos"] and told(equal).contains("lights restarts on pi")
+}
+
+test "nothing stops for a spare copy, but it does for a majority" {
+  database = Service {
+    ..service("database", :high, 2, nuc),
+    copies: 2,
+    preferences: [:first, :second, :unranked],
+  }
+
+  films = service("films", :low, 4, nas).marked()
+  spare = cluster([database, films])
+  expect down(spare).is_empty() and screen(spare, "").contains("│ ok    1/2 ")
+
+  quorum = cluster([Service { ..database, needs_majority: true }, films])
+  expect down(quorum) == ["films"] and told(quorum).contains("database restarts on nas")
+}
+
+test "a stopped copy makes room in its turn, and all the stops come before the restarts" {
+  sheet = cluster([
+    service("lights", :critical, 4, nuc).never_on(pi),
+    service("photos", :normal, 2, nas).marked(),
+    service("films", :low, 3, pi).marked(),
+  ])
+  expect down(sheet) == ["films"] and told(sheet).ends_with("""
+    Stops, before any restart:
+      Stop photos on nas for lights.
+      Stop films on pi for photos.
+    Restarts, in this order:
+      lights restarts on nas, and is down until then.
+      photos restarts on pi, and is down until then.
+    Memory:
+      pi has 2G free of 4G.
+      nas has 0M free of 4G.
+    """)
+}
+
+test "a copy that ends where it began was never stopped" {
+  services = without_pi([
+    service("lights", :critical, 1, nuc),
+    service("database", :high, 2, nuc),
+    service("films", :low, 4, nas).marked(),
+    service("games", :low, 1, nas).marked(),
+  ])
+  sheet = cluster(services, nas_has: 5)
+  expect told(sheet).contains("restart:\n  Stop films on nas for database.\nRestarts")
+  expect told(sheet).contains("games stays on nas.") and told(sheet).contains("nas has 1G free of")
+  expect screen(sheet, "")
+    .contains("games           1G          low  1 no  yes  │ ·  x  1● │ ok    ok ")
+  expect not screen(sheet, "jjj").contains("It stops")
+}
+
+test "leftover room doesn't start a copy that's down on a normal day" {
+  sheet = cluster(without_pi([
+    service("lights", :critical, 1, nuc),
+    service("photos", :normal, 4, nas).marked(),
+    service("games", :low, 2, nas).never_on(nuc),
+  ]))
+  expect down(sheet) == ["photos", "games"] and told(sheet).contains("nas has 3G free of 4G.")
+  expect told(sheet).contains("- nas has room, but this copy doesn't run on a normal day")
+}
