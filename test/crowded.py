@@ -1,0 +1,77 @@
+#!/usr/bin/env python3
+"""Times the built program's keys on 10,000 services that fill the machines, half of them marked."""
+import fcntl, json, os, pty, select, struct, subprocess, termios, time
+
+COUNT = 10_000
+LEVELS = ["critical", "high", "normal", "low"]
+
+# Each key, and a word that it draws. Only changed cells are drawn, so no word follows a like one.
+KEYS = [(b"d", b"Deleted"), (b"u", b"renames"), (b"s", b"Saved"), (b"p", b"Outage"), (b"p", b"Machine")]
+
+
+def mixed(row):
+    """Each machine has services of every level and many sizes."""
+    return 16 + row % 90, LEVELS[row // 6 % 4], row % 3, row % 2 == 0
+
+
+def stacked(row):
+    """Half are critical and on nuc, and each has to stop one of the rest."""
+    return (64, "critical", 0, False) if row < COUNT // 2 else (64, "low", 1 + row % 2, True)
+
+
+def lopsided(row):
+    """Each critical one needs the room of 64 low ones, so most are down and name that many."""
+    if row % 3 == 0:
+        return 1024, "critical", 0, row % 2 == 0
+    return 16, "low", row % 3, row % 2 == 0
+
+
+def write_sheet(folder, shape):
+    services, used = [], [0, 0, 0]
+    for row in range(COUNT):
+        memory, importance, slot, may_stop = shape(row)
+        used[slot] += memory
+        services.append({
+            "name": f"service{row}",
+            "memory_mb": memory,
+            "importance": importance,
+            "may_stop": may_stop,
+            "preferences": ["first" if other == slot else "unranked" for other in range(3)],
+        })
+    machines = [{"name": name, "memory_mb": size} for name, size in zip(["nuc", "pi", "nas"], used)]
+    os.mkdir(folder)
+    with open(f"{folder}/failover-sheet.json", "w") as file:
+        json.dump({"machines": machines, "services": services}, file)
+
+
+def press(terminal, keys, expected):
+    """Types the keys, and returns how long the program takes to draw the expected word."""
+    started, drawn = time.monotonic(), b""
+    os.write(terminal, keys)
+    while expected not in drawn:
+        assert select.select([terminal], [], [], 60)[0], f"it didn't show {expected}"
+        drawn += os.read(terminal, 65536)
+    return time.monotonic() - started
+
+
+for shape in [mixed, stacked, lopsided]:
+    folder = shape.__name__
+    write_sheet(folder, shape)
+    ours, theirs = pty.openpty()
+    fcntl.ioctl(theirs, termios.TIOCSWINSZ, struct.pack("HHHH", 24, 100, 0, 0))
+    program = subprocess.Popen([os.environ["PROGRAM"], folder], stdin=theirs, stdout=theirs)
+    try:
+        press(ours, b"", b"quit")
+        os.write(ours, b"jjj")
+        # Each key's best of three counts, since a busy machine can hold up any one of them.
+        rounds = [[press(ours, key, word) for key, word in KEYS] for _ in range(3)]
+        for (key, _), times in zip(KEYS, zip(*rounds)):
+            print(f"{folder}: {key} took {min(times):.2f} s")
+            assert min(times) < 1
+        os.write(ours, b"q")
+        assert program.wait(60) == 0
+    finally:
+        program.kill()
+
+    with open(f"{folder}/outage-plan.txt") as file:
+        assert "\n  Stop service" in file.read()
