@@ -1,9 +1,10 @@
 // Starts the whole sheet on a normal day, and then replays the loss of each machine.
 part proofs/replay
 
+import ./memory { Megabytes }
 import ./placement { Placement, Site, is_down, place, ran_before }
 import ./room { Guest }
-import ./sheet { Machines, Sheet, Slot, is_attached, machine_count, per_machine }
+import ./sheet { Machines, Service, Sheet, Slot, is_attached, machine_count, per_machine }
 
 // The cluster once everything that can start has started. It has a placement for each of the
 // sheet's rows. `lost` is none on a normal day.
@@ -86,35 +87,42 @@ fn replay(
   claim every placed in result.placements { starts_within(placed, free_before) }
 
   var placements = List<Placement>(), free = free_before
-  var waiting = copy before  // with the copies that have been stopped so far
-  var guests = per_machine(slot => guests_on(before, slot, only_marked: false))
-  var marked = per_machine(slot => guests_on(before, slot, only_marked: true))
-  for row in 0..before.size {
-    var placed = try_turn(waiting[row], machines, lost, free)
+  var guests = per_machine(slot => guests_on(before, slot))
+  var marked = per_machine(slot => guests[slot].filter(guest => guest.may_stop))
+  var stopped: Stopped = per_machine(_ => List.filled(before.size, none))
+  placements.reserve(before.size)
+  for row, previous in before {
+    own_stops = per_machine(slot => stopped[slot][row].take())
+    var placed = try_turn(previous, own_stops, machines, lost, free)
     if room.stops_for(placed, free, marked) is some(stops) {
       for slot in 0..machine_count {
-        stop(stops[slot], slot, row, edit waiting, edit free[slot], edit marked[slot])
+        stop(stops[slot], row, edit stopped[slot], edit marked[slot], edit free[slot])
         for guest in reverse stops[slot] { room.remove(edit guests[slot], guest) }
       }
 
-      placed = try_turn(waiting[row], machines, lost, free)
+      placed = try_turn(previous, own_stops, machines, lost, free)
     } else if room.stops_for(placed, free, guests) is some(stops) {
       placed.would_stop = per_machine(slot => stops[slot].map(guest => guest.row))
     }
 
-    take_memory(waiting[row], placed, edit free)
+    take_memory(placed, own_stops, edit free)
     placements.push(placed)
   }
 
   Scenario { machines, lost, placements, free }
 }
 
-fn guests_on(rows: [Placement], slot: Slot, only_marked: Bool) -> List<Guest> {
+data Stop { for_row: Size, memory: Megabytes }
+
+// By machine and then by row, the stopped copies whose turn is still to come.
+type Stopped = [List<Stop?>; machine_count]
+
+fn guests_on(rows: [Placement], slot: Slot) -> List<Guest> {
   var guests = List<Guest>()
   for row, placed in rows {
-    service = placed.service
-    if placed.spots[slot].is_running() and (service.may_stop or not only_marked) {
-      guests.push(Guest { row, importance: service.importance, memory: service.memory })
+    if placed.spots[slot].is_running() {
+      Service { importance, memory, may_stop, .. } = placed.service
+      guests.push(Guest { row, importance, memory, may_stop })
     }
   }
 
@@ -124,6 +132,7 @@ fn guests_on(rows: [Placement], slot: Slot, only_marked: Bool) -> List<Guest> {
 // What the service gets from the room that's free now.
 fn try_turn(
   previous: Placement,
+  own_stops: [Stop?; machine_count],
   machines: Machines,
   lost: Slot?,
   free: [Int; machine_count],
@@ -131,33 +140,41 @@ fn try_turn(
   sites = per_machine(slot => Site {
     machine: machines[slot],
     is_unplugged: lost == slot,
-    had_copy: previous.spots[slot] is :stays | :starts | :stopped(_),
-    stopped_for: if previous.spots[slot] is :stopped(row) { row } else { none },
+    had_copy: previous.spots[slot].is_running(),
+    stopped_for: own_stops[slot]?.for_row,
     free: free[slot],
   })
 
   Placement { service: previous.service, spots: place(previous.service, sites) }
 }
 
+// Stops some of one machine's guests.
 fn stop(
   stops: [Guest],
-  slot: Slot,
   for_row: Size,
-  edit waiting: List<Placement>,
-  edit free: Int,
+  edit stopped: List<Stop?>,
   edit marked: List<Guest>,
+  edit free: Int,
 ) {
-  for guest in reverse stops {
-    waiting[guest.row].spots[slot] = :stopped(for_row)
+  for guest in stops {
+    stopped[guest.row] = Stop { for_row, memory: guest.memory }
     free += guest.memory
     room.remove(edit marked, guest)
   }
 }
 
-fn take_memory(previous: Placement, placed: Placement, edit free: [Int; machine_count]) {
+fn take_memory(
+  placed: Placement,
+  own_stops: [Stop?; machine_count],
+  edit free: [Int; machine_count],
+) {
   for slot in 0..machine_count {
-    if previous.spots[slot].is_running() { free[slot] += placed.service.memory }
-    if placed.spots[slot].is_running() { free[slot] -= placed.service.memory }
+    match placed.spots[slot] {
+      :starts => free[slot] -= placed.service.memory
+      :stays => if own_stops[slot] is not none { free[slot] -= placed.service.memory }
+      :lost => free[slot] += placed.service.memory
+      :stopped(_) | :spare | :blocked(_) => {}
+    }
   }
 }
 

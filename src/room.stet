@@ -4,7 +4,7 @@ import ./placement { Placement, copies_needed }
 import ./sheet { Importance, Service, Slot, all_slots, machine_count, per_machine }
 
 // A copy that's running on a machine.
-pub data Guest { row: Size, importance: Importance, memory: Megabytes }
+pub data Guest { row: Size, importance: Importance, memory: Megabytes, may_stop: Bool }
 
 // Some of each machine's copies, from the top row down.
 pub type Guests = [List<Guest>; machine_count]

@@ -6,6 +6,7 @@ fn guests(each_one: [(Importance, Megabytes)]) -> List<Guest> {
     row,
     importance: each_one[row].0,
     memory: each_one[row].1,
+    may_stop: true,
   })
 }
 
