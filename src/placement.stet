@@ -87,11 +87,11 @@ pub data Site {
   free: Int,
 }
 
+// The machine could take a copy, if it had the memory.
 spec fn suits(site: Site, service: Service, slot: Slot) -> Bool {
   not site.is_unplugged
     and service.preferences[slot] is not :forbidden
     and every device in service.hardware { is_attached(site.machine, device) }
-    and service.memory <= site.free
 }
 
 // Whether what a spot says about a machine is so.
@@ -100,15 +100,19 @@ pub spec fn is_truthful(spot: Spot, site: Site, service: Service, slot: Slot) ->
     :stays => site.had_copy
       and not site.is_unplugged
       and (site.stopped_for is none or service.memory <= site.free)
-    :stopped(row) => site.had_copy and site.stopped_for == row and site.free < service.memory
+    :stopped(row) => site.had_copy
+      and not site.is_unplugged
+      and site.stopped_for == row
+      and site.free < service.memory
     :lost => site.had_copy and site.is_unplugged
-    :starts | :spare => not site.had_copy and suits(site, service, slot)
+    :starts | :spare =>
+      not site.had_copy and suits(site, service, slot) and service.memory <= site.free
     :blocked(why) => not site.had_copy and match why {
       :unplugged => site.is_unplugged
       :forbidden => service.preferences[slot] is :forbidden
       :lacks(device) =>
         service.hardware.any(needed => needed == device) and not is_attached(site.machine, device)
-      :no_room(free) => free == site.free and free < service.memory
+      :no_room(free) => suits(site, service, slot) and free == site.free and free < service.memory
     }
   }
 }

@@ -2,8 +2,8 @@
 part proofs/replay
 
 import ./memory { Megabytes }
-import ./placement { Placement, Site, is_down, place, ran_before }
-import ./room { Guest }
+import ./placement { Placement, Site, copies_needed, is_down, place, ran_before }
+import ./room { Guest, Guests, are_lesser, is_top_down, total }
 import ./sheet { Machines, Service, Sheet, Slot, is_attached, machine_count, per_machine }
 
 // The cluster once everything that can start has started. It has a placement for each of the
@@ -20,8 +20,18 @@ pub type Scenario {
   }
   claim every placed in @placements { is_allowed(placed, @machines) }
   claim every placed in @placements { is_explained(placed, @machines, @lost) }
-  // A service that's told there's no room wouldn't fit in what's free at the end, either.
-  claim every placed in @placements { finds_no_more_room(placed, @free) }
+  // A service that's told there's no room wouldn't fit in what's free at the end, either, but for
+  // the room that stops have made there.
+  claim every slot in 0..machine_count {
+    every placed in @placements {
+      finds_no_more_room(placed, slot, @free[slot] - given_up(@placements, slot))
+    }
+  }
+  claim every placed in @placements {
+    every spot in placed.spots {
+      if spot is :stopped(row) { row < @placements.size }
+    }
+  }
 
 pub data Forecast { normal: Scenario, outages: [Scenario; machine_count] }
 
@@ -42,7 +52,7 @@ pub fn forecast(sheet: Sheet) -> Forecast {
       and is_replay_of(result.outages[slot], sheet.machines, result.normal.placements)
   }
 
-  // An outage starts a copy only in place of one that was on the lost machine.
+  // An outage starts a copy only in place of one that was on the lost machine or was stopped.
   claim every outage in result.outages {
     every placed in outage.placements { restarts_only_what_it_lost(placed) }
   }
@@ -52,9 +62,6 @@ pub fn forecast(sheet: Sheet) -> Forecast {
   normal = replay(machines, idle, per_machine(slot => Int(machines[slot].memory)), none)
   proof starts_from_nothing(normal, idle)
   outages = per_machine(slot => replay(machines, normal.placements, normal.free, slot))
-  proof only_replaces(normal, outages[0])
-  proof only_replaces(normal, outages[1])
-  proof only_replaces(normal, outages[2])
   Forecast { normal, outages }
 }
 
@@ -83,43 +90,83 @@ fn replay(
     used(before, slot) + free_before[slot] == machines[slot].memory and free_before[slot] >= 0
   }
 
+  proved require is_by_importance(before)
+  proved require if lost is none { is_idle(before) }
   claim result.lost == lost and is_replay_of(result, machines, before)
-  claim every placed in result.placements { starts_within(placed, free_before) }
-
-  var placements = List<Placement>(), free = free_before
-  var guests = per_machine(slot => guests_on(before, slot))
-  var marked = per_machine(slot => guests[slot].filter(guest => guest.may_stop))
-  var stopped: Stopped = per_machine(_ => List.filled(before.size, none))
-  placements.reserve(before.size)
-  for row, previous in before {
-    own_stops = per_machine(slot => stopped[slot][row].take())
-    var placed = try_turn(previous, own_stops, machines, lost, free)
-    if room.stops_for(placed, free, marked) is some(stops) {
-      for slot in 0..machine_count {
-        stop(stops[slot], row, edit stopped[slot], edit marked[slot], edit free[slot])
-        for guest in reverse stops[slot] { room.remove(edit guests[slot], guest) }
-      }
-
-      placed = try_turn(previous, own_stops, machines, lost, free)
-    } else if room.stops_for(placed, free, guests) is some(stops) {
-      placed.would_stop = per_machine(slot => stops[slot].map(guest => guest.row))
-    }
-
-    take_memory(placed, own_stops, edit free)
-    placements.push(placed)
+  claim if lost is not none {
+    every placed in result.placements { restarts_only_what_it_lost(placed) }
   }
 
-  Scenario { machines, lost, placements, free }
+  var placements = List<Placement>(), cluster = Cluster.new(before, free_before)
+  placements.reserve(before.size)
+  for row in 0..before.size {
+    invariant placements.size == row and cluster.is_in_step(before, lost, row)
+    invariant every slot in 0..machine_count {
+      used(placements, slot) + used(before[row..], slot) + cluster.unclaimed(slot)
+        == machines[slot].memory
+    }
+
+    invariant every placed in placements { is_allowed(placed, machines) }
+    invariant every placed in placements { is_explained(placed, machines, lost) }
+    invariant if lost is not none {
+      every placed in placements { restarts_only_what_it_lost(placed) }
+    }
+
+    invariant every done in 0..row { keeps_survivors(before[done], placements[done]) }
+    invariant every done in 0..row { had_its_turn(machines, before, placements, done) }
+    invariant every slot in 0..machine_count {
+      every placed in placements {
+        finds_no_more_room(placed, slot, cluster.unclaimed(slot) - given_up(placements, slot))
+      }
+    }
+
+    invariant every slot in 0..machine_count {
+      every later in 0..before.size {
+        if cluster.stopped[slot][later] is some(stop) {
+          needed_room(machines, before, placements, stop.for_row, slot)
+        }
+      }
+    }
+
+    invariant every done in 0..row { is_stopped_fairly(machines, before, placements, done) }
+
+    placements.push(cluster.take_turn(before, row, machines, lost))
+  }
+
+  Scenario { machines, lost, placements, free: cluster.free }
 }
 
 data Stop { for_row: Size, memory: Megabytes }
 
-// By machine and then by row, the stopped copies whose turn is still to come.
-type Stopped = [List<Stop?>; machine_count]
+// The machines between one turn and the next.
+type Cluster {
+  free: [Int; machine_count],
+  // The copies that were running at the start and haven't been stopped, and the marked ones among
+  // them. With these, a turn needn't look at every row.
+  guests: Guests,
+  marked: Guests,
+  // By machine and then by row, the stopped copies whose turn is still to come.
+  stopped: [List<Stop?>; machine_count],
+}
+
+fn Cluster.new(before: [Placement], free: [Int; machine_count]) -> Cluster {
+  proved require every slot in 0..machine_count { free[slot] >= 0 }
+  claim every lost: Slot? { result.is_in_step(before, lost, 0) }
+  claim every slot in 0..machine_count { result.unclaimed(slot) == free[slot] }
+
+  guests = per_machine(slot => guests_on(before, slot))
+  marked = per_machine(slot => room.marked_among(guests[slot]))
+  Cluster { free, guests, marked, stopped: per_machine(_ => List.filled(before.size, none)) }
+}
 
 fn guests_on(rows: [Placement], slot: Slot) -> List<Guest> {
+  claim is_top_down(result) and every guest in result { is_guest_of(guest, rows, slot) }
+
   var guests = List<Guest>()
   for row, placed in rows {
+    invariant is_top_down(guests)
+    invariant every guest in guests { guest.row < row and is_guest_of(guest, rows, slot) }
+
     if placed.spots[slot].is_running() {
       Service { importance, memory, may_stop, .. } = placed.service
       guests.push(Guest { row, importance, memory, may_stop })
@@ -127,6 +174,71 @@ fn guests_on(rows: [Placement], slot: Slot) -> List<Guest> {
   }
 
   guests
+}
+
+// The service takes the free room that it can, and then makes room if it would still be down.
+fn Cluster.take_turn(
+  edit self,
+  before: [Placement],
+  row: Size,
+  machines: Machines,
+  lost: Slot?,
+) -> Placement {
+  proved require row < before.size and @is_in_step(before, lost, row)
+  proved require is_allowed(before[row], machines) and is_by_importance(before)
+  proved require if lost is none { is_idle(before) }
+  claim @is_in_step(before, lost, row + 1)
+  claim is_allowed(result, machines) and is_explained(result, machines, lost)
+  claim keeps_survivors(before[row], result)
+  claim if lost is not none { restarts_only_what_it_lost(result) }
+  claim every slot in 0..machine_count {
+    @unclaimed(slot) + held(result, slot) == (old self).unclaimed(slot) + held(before[row], slot)
+  }
+
+  claim every slot in 0..machine_count {
+    (if result.spots[slot] is :blocked(:no_room(offered)) { offered == (old @free)[slot] })
+      and if result.spots[slot] is :stopped(for_row) {
+        (old @stopped)[slot][row]?.for_row == for_row
+      }
+  }
+
+  claim every slot in 0..machine_count {
+    every later in 0..before.size {
+      if @stopped[slot][later] is some(stop) and (old @stopped)[slot][later] != stop {
+        stop.for_row == row
+          and depends_on(result, slot)
+          and (old @free)[slot] < result.service.memory
+      }
+    }
+  }
+
+  own_stops = @take_stops(row)
+  prove @is_in_step(before, lost, row + 1)
+  var placed = try_turn(before[row], own_stops, machines, lost, @free)
+  if room.stops_for(placed, @free, @marked) is some(stops) {
+    spec first = placed
+    spec free = @free
+    @make_room(stops, before, row, lost)
+    placed = try_turn(before[row], own_stops, machines, lost, @free)
+    proof comes_up(before[row], own_stops, machines, lost, first, free, stops, placed, @free)
+  } else if room.stops_for(placed, @free, @guests) is some(stops) {
+    placed.would_stop = per_machine(slot => stops[slot].map(guest => guest.row))
+  }
+
+  take_memory(placed, own_stops, edit @free)
+  placed
+}
+
+fn Cluster.take_stops(edit self, row: Size) -> [Stop?; machine_count] {
+  proved require every slot in 0..machine_count { row < @stopped[slot].size }
+  claim @free == old @free and @guests == old @guests and @marked == old @marked
+  claim every slot in 0..machine_count {
+    result[slot] == (old @stopped)[slot][row]
+      and @stopped[slot] == (old @stopped)[slot].with_item_at(row, none)
+      and @unclaimed(slot) == (old self).unclaimed(slot) + freed_by(result[slot])
+  }
+
+  per_machine(slot => @stopped[slot][row].take())
 }
 
 // What the service gets from the room that's free now.
@@ -137,6 +249,13 @@ fn try_turn(
   lost: Slot?,
   free: [Int; machine_count],
 ) -> Placement {
+  proved require is_allowed(previous, machines)
+  proved require every slot in 0..machine_count {
+    if own_stops[slot] is not none { lost is not none }
+  }
+
+  claim is_turn(result, previous, own_stops, machines, lost, free)
+
   sites = per_machine(slot => Site {
     machine: machines[slot],
     is_unplugged: lost == slot,
@@ -148,18 +267,46 @@ fn try_turn(
   Placement { service: previous.service, spots: place(previous.service, sites) }
 }
 
-// Stops some of one machine's guests.
-fn stop(
-  stops: [Guest],
-  for_row: Size,
-  edit stopped: List<Stop?>,
-  edit marked: List<Guest>,
-  edit free: Int,
-) {
-  for guest in stops {
-    stopped[guest.row] = Stop { for_row, memory: guest.memory }
-    free += guest.memory
-    room.remove(edit marked, guest)
+fn Cluster.make_room(edit self, stops: Guests, before: [Placement], row: Size, lost: Slot?) {
+  proved require row < before.size
+    and is_by_importance(before)
+    and @is_in_step(before, lost, row + 1)
+  proved require every slot in 0..machine_count {
+    are_lesser(stops[slot], @marked[slot], before[row].service.importance)
+      and (stops[slot].is_empty() or lost != slot)
+  }
+
+  claim @is_in_step(before, lost, row + 1)
+  claim every slot in 0..machine_count {
+    @free[slot] == (old @free)[slot] + total(stops[slot])
+      and @unclaimed(slot) == (old self).unclaimed(slot)
+      and is_stopped_from((old @stopped)[slot], stops[slot], row, @stopped[slot])
+  }
+
+  for slot in 0..machine_count { @stop(slot, stops[slot], row) }
+}
+
+fn Cluster.stop(edit self, slot: Slot, stops: [Guest], for_row: Size) {
+  proved require @is_tidy(slot) and is_top_down(stops)
+  proved require every guest in stops { @marked[slot].has(guest) }
+  claim @is_tidy(slot) and every guest in @marked[slot] { (old @marked)[slot].has(guest) }
+  claim @free[slot] == (old @free)[slot] + total(stops)
+    and @unclaimed(slot) == (old self).unclaimed(slot)
+  claim is_stopped_from((old @stopped)[slot], stops, for_row, @stopped[slot])
+  claim every other in 0..machine_count { other == slot or @is_same_on(old self, other) }
+
+  for at, guest in stops {
+    invariant @is_tidy(slot) and every kept in @marked[slot] { (old @marked)[slot].has(kept) }
+    invariant every later in at..stops.size { @marked[slot].has(stops[later]) }
+    invariant @free[slot] == (old @free)[slot] + total(stops[..at])
+      and @unclaimed(slot) == (old self).unclaimed(slot)
+    invariant is_stopped_from((old @stopped)[slot], stops, for_row, @stopped[slot])
+    invariant every other in 0..machine_count { other == slot or @is_same_on(old self, other) }
+
+    @stopped[slot][guest.row] = Stop { for_row, memory: guest.memory }
+    @free[slot] += guest.memory
+    room.remove(edit @guests[slot], guest)
+    room.remove(edit @marked[slot], guest)
   }
 }
 
@@ -168,6 +315,16 @@ fn take_memory(
   own_stops: [Stop?; machine_count],
   edit free: [Int; machine_count],
 ) {
+  claim every slot in 0..machine_count {
+    free[slot]
+      == (old free)[slot] + match placed.spots[slot] {
+        :starts => -placed.service.memory
+        :stays if own_stops[slot] is not none => -placed.service.memory
+        :lost => placed.service.memory
+        else => 0
+      }
+  }
+
   for slot in 0..machine_count {
     match placed.spots[slot] {
       :starts => free[slot] -= placed.service.memory
@@ -217,38 +374,54 @@ spec fn is_explained(placed: Placement, machines: Machines, lost: Slot?) -> Bool
   }
 }
 
-spec fn finds_no_more_room(placed: Placement, free: [Int; machine_count]) -> Bool {
-  every slot in 0..machine_count {
-    if placed.spots[slot] is :blocked(:no_room(_)) { free[slot] < placed.service.memory }
-  }
+// The memory of the copies that are stopped on a machine.
+spec fn given_up(placements: [Placement], slot: Slot) -> Int {
+  placements.sum(placed => if placed.spots[slot] is :stopped(_) {
+    Int(placed.service.memory)
+  } else {
+    0
+  })
 }
 
-spec fn starts_within(placed: Placement, free: [Int; machine_count]) -> Bool {
-  every slot in 0..machine_count {
-    if placed.spots[slot] is :starts { placed.service.memory <= free[slot] }
-  }
+spec fn finds_no_more_room(placed: Placement, slot: Slot, free: Int) -> Bool {
+  if placed.spots[slot] is :blocked(:no_room(_)) { free < placed.service.memory }
 }
 
+// So it has no more copies than on a normal day.
 spec fn restarts_only_what_it_lost(placed: Placement) -> Bool {
-  placed.spots.count(spot => spot is :starts) <= placed.spots.count(spot => spot is :lost)
+  placed.spots.count(spot => spot is :starts)
+    <= placed.spots.count(spot => spot is :lost | :stopped(_))
 }
 
 spec fn is_replay_of(after: Scenario, machines: Machines, before: [Placement]) -> Bool {
   after.machines == machines
     and after.placements.size == before.size
     and (every row in 0..before.size { keeps_survivors(before[row], after.placements[row]) })
-    and every row in 0..before.size { had_its_turn(machines, before, after.placements, row) }
+    and (every row in 0..before.size { had_its_turn(machines, before, after.placements, row) })
+    and every row in 0..before.size { is_stopped_fairly(machines, before, after.placements, row) }
 }
 
-// The copies that were running stay where they were, unless their machine is lost.
+// The copies that were running stay where they were, unless their machine is lost or they're
+// stopped.
 spec fn keeps_survivors(before: Placement, after: Placement) -> Bool {
   after.service == before.service and every slot in 0..machine_count {
-    (after.spots[slot] is :stays | :lost) == (before.spots[slot] is :stays | :starts)
+    (after.spots[slot] is :stays | :lost | :stopped(_)) == (before.spots[slot] is :stays | :starts)
   }
 }
 
-// A service that finds no room was offered all the memory but what the rows above it have now, and
-// what was running already. So no row below it was started in room that it needed.
+// All the memory but what the rows above have now, and what was running already.
+spec fn room_without_stops(
+  machines: Machines,
+  before: [Placement],
+  after: [Placement],
+  row: Int,
+  slot: Slot,
+) -> Int {
+  machines[slot].memory - used(after[..row], slot) - used(before[row..], slot)
+}
+
+// A service that finds no room was offered all of that, so no row below it was started in room that
+// it could have had. It's offered more only on a machine with a copy that may be stopped.
 spec fn had_its_turn(
   machines: Machines,
   before: [Placement],
@@ -257,7 +430,55 @@ spec fn had_its_turn(
 ) -> Bool {
   every slot in 0..machine_count {
     if after[row].spots[slot] is :blocked(:no_room(free)) {
-      free == machines[slot].memory - used(after[..row], slot) - used(before[row..], slot)
+      due = room_without_stops(machines, before, after, row, slot)
+      free == due or (free > due and has_marked(before, slot))
     }
   }
+}
+
+spec fn has_marked(rows: [Placement], slot: Slot) -> Bool {
+  any placed in rows {
+    placed.service.may_stop and placed.spots[slot] is :stays | :starts
+  }
+}
+
+// A copy is stopped only if it's marked, and only for a more important service that needed the
+// room.
+spec fn is_stopped_fairly(
+  machines: Machines,
+  before: [Placement],
+  after: [Placement],
+  row: Int,
+) -> Bool {
+  every slot in 0..machine_count {
+    if after[row].spots[slot] is :stopped(for_row) {
+      for_row < row
+        and yields_to(before[row].service, before[for_row].service)
+        and needed_room(machines, before, after, for_row, slot)
+    }
+  }
+}
+
+spec fn yields_to(service: Service, other: Service) -> Bool {
+  service.may_stop and other.importance.rank < service.importance.rank
+}
+
+spec fn needed_room(
+  machines: Machines,
+  before: [Placement],
+  after: [Placement],
+  row: Int,
+  slot: Slot,
+) -> Bool {
+  depends_on(after[row], slot)
+    and room_without_stops(machines, before, after, row, slot) < after[row].service.memory
+}
+
+// The service is up, and would be down without its copy on this machine. No other had free room.
+spec fn depends_on(placed: Placement, slot: Slot) -> Bool {
+  others = placed.spots.count(spot => spot is :stays | :starts) - 1
+  placed.spots[slot] is :stays | :starts
+    and not is_down(placed)
+    and (others == 0 or (placed.service.needs_majority and 2 * others <= placed.service.copies))
+    and not placed.spots.has(:spare)
 }

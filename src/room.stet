@@ -1,6 +1,6 @@
 // Which copies a service would stop in an outage, and where, so that it can come up.
 import ./memory { Megabytes }
-import ./placement { Placement, copies_needed }
+import ./placement { Placement, copies_needed, is_down, ran_before }
 import ./sheet { Importance, Service, Slot, all_slots, machine_count, per_machine }
 
 // A copy that's running on a machine.
@@ -12,6 +12,28 @@ pub type Guests = [List<Guest>; machine_count]
 // `placed` has taken the free room that it can. Returns which of the guests it would stop, or none
 // if it's up already or can't come up that way.
 pub fn stops_for(placed: Placement, free: [Int; machine_count], guests: Guests) -> Guests? {
+  proved require every slot in 0..machine_count { is_top_down(guests[slot]) }
+  proved require every slot in 0..machine_count {
+    if placed.spots[slot].lacks_room() { 0 <= free[slot] < placed.service.memory }
+  }
+
+  claim if result is some(stops) {
+    every slot in 0..machine_count {
+      are_lesser(stops[slot], guests[slot], placed.service.importance)
+        and (stops[slot].is_empty()
+          or (placed.spots[slot].lacks_room()
+            and free[slot] + total(stops[slot]) >= placed.service.memory))
+    }
+  }
+
+  // It makes room for just the copies that bring the service up.
+  claim if result is some(stops) {
+    is_down(placed)
+      and placed.running() + stops.count(some_guests => not some_guests.is_empty())
+        == copies_needed(placed.service)
+      and copies_needed(placed.service) <= ran_before(placed.spots)
+  }
+
   service = placed.service
   missing = copies_needed(service) - placed.running()
   if missing <= 0 or placed.copies_before() < copies_needed(service) { return none }
@@ -36,17 +58,31 @@ pub fn stops_for(placed: Placement, free: [Int; machine_count], guests: Guests) 
 // Goes down the lesser guests, and keeps each that still lets `shortfall` be freed. Returns the
 // rest, or no guests if stopping them all wouldn't be enough.
 fn stops_on(guests: [Guest], importance: Importance, shortfall: Int) -> List<Guest> {
+  proved require is_top_down(guests) and shortfall > 0
+  claim are_lesser(result, guests, importance)
+  claim result.is_empty() or total(result) >= shortfall
+
   // A guest is sure to be kept if those below it can free enough. So start at the last that isn't,
   // or each turn would have to go through a long sheet.
   var first = guests.size, slack = -shortfall
   while slack < 0 {
+    invariant 0 <= first <= guests.size and slack == total(guests[first..]) - shortfall
+    invariant every at in first..guests.size { guests[at].importance.rank > importance.rank }
+
     if first == 0 or guests[first - 1].importance.rank <= importance.rank { return [] }
     first -= 1
     slack += guests[first].memory
   }
 
   var stops = List<Guest>()
-  for guest in guests[first..] {
+  for at in first..guests.size {
+    invariant slack >= 0 and total(stops) + total(guests[at..]) == shortfall + slack
+    invariant are_lesser(stops, guests, importance)
+    invariant every stop in stops {
+      every later in at..guests.size { stop.row < guests[later].row }
+    }
+
+    guest = guests[at]
     if guest.memory <= slack { slack -= guest.memory } else { stops.push(guest) }
   }
 
@@ -60,6 +96,33 @@ fn cost(service: Service, slot: Slot, stops: [Guest]) -> (Int, Int, Int, Slot)? 
   (-most_important.importance.rank, service.preferences[slot].rank, freed, slot)
 }
 
+pub fn marked_among(guests: [Guest]) -> List<Guest> {
+  proved require is_top_down(guests)
+  claim is_top_down(result) and every guest in result { guest.may_stop and guests.has(guest) }
+
+  guests.filter(guest => guest.may_stop)
+}
+
 pub fn remove(edit guests: List<Guest>, gone: Guest) {
+  proved require is_top_down(guests) and guests.has(gone)
+  claim is_top_down(guests)
+  claim every guest: Guest {
+    guests.has(guest) == ((old guests).has(guest) and guest.row != gone.row)
+  }
+
   _ = guests.remove(guests.partition_point(guest => guest.row < gone.row))
+}
+
+pub spec fn total(guests: [Guest]) -> Int { guests.sum(guest => Int(guest.memory)) }
+
+pub spec fn is_top_down(guests: [Guest]) -> Bool {
+  every later in 0..guests.size {
+    every earlier in 0..later { guests[earlier].row < guests[later].row }
+  }
+}
+
+// The stops are some of the guests, and each has a lower level of importance than this.
+pub spec fn are_lesser(stops: [Guest], guests: [Guest], importance: Importance) -> Bool {
+  is_top_down(stops)
+    and every stop in stops { guests.has(stop) and stop.importance.rank > importance.rank }
 }

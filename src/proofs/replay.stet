@@ -1,36 +1,145 @@
-// The lemmas behind the claims on `forecast`.
+// What holds between the turns of a replay, and the lemmas behind the claims on `forecast`.
 part of replay
 
-// A service that was short of a copy on the normal day was blocked on each of its other machines,
-// and losing one machine frees nothing on the rest.
-proof fn only_replaces(normal: Scenario, outage: Scenario) {
-  require normal.lost is none, is_replay_of(outage, normal.machines, normal.placements)
-  require every placed in outage.placements { starts_within(placed, normal.free) }
-  claim every placed in outage.placements { restarts_only_what_it_lost(placed) }
-
-  prove every row, placed in outage.placements { restarts_only_what_it_lost(placed) } by {
-    row_only_replaces(normal.placements[row], placed, normal.machines, normal.free)
+spec fn is_by_importance(rows: [Placement]) -> Bool {
+  every later in 0..rows.size {
+    every earlier in 0..later {
+      rows[earlier].service.importance.rank <= rows[later].service.importance.rank
+    }
   }
 }
 
-proof fn row_only_replaces(
-  before: Placement,
-  after: Placement,
+spec fn is_idle(rows: [Placement]) -> Bool {
+  every placed in rows {
+    every slot in 0..machine_count { placed.spots[slot] is :spare }
+  }
+}
+
+spec fn freed_by(entry: Stop?) -> Int {
+  if entry is some(stop) { stop.memory } else { 0 }
+}
+
+spec fn released(stopped: [Stop?]) -> Int { stopped.sum(entry => freed_by(entry)) }
+
+// What would be free if the stopped copies that are waiting for their turn still ran.
+spec fn Cluster.unclaimed(self, slot: Slot) -> Int { @free[slot] - released(@stopped[slot]) }
+
+spec fn is_guest_of(guest: Guest, rows: [Placement], slot: Slot) -> Bool {
+  guest.row < rows.size
+    and rows[guest.row].spots[slot] is :stays | :starts
+    and guest.importance == rows[guest.row].service.importance
+    and guest.memory == rows[guest.row].service.memory
+    and guest.may_stop == rows[guest.row].service.may_stop
+}
+
+// A machine's lists agree with each other.
+spec fn Cluster.is_tidy(self, slot: Slot) -> Bool {
+  is_top_down(@guests[slot]) and is_top_down(@marked[slot]) and every guest in @marked[slot] {
+    guest.may_stop
+      and @guests[slot].has(guest)
+      and guest.row < @stopped[slot].size
+      and @stopped[slot][guest.row] is none
+  }
+}
+
+// They also agree with the rows, when it's this one's turn.
+spec fn Cluster.is_in_step(self, before: [Placement], lost: Slot?, turn: Int) -> Bool {
+  every slot in 0..machine_count {
+    @is_tidy(slot)
+      and @free[slot] >= 0
+      and @stopped[slot].size == before.size
+      and (every guest in @marked[slot] { is_guest_of(guest, before, slot) })
+      and every row in 0..before.size {
+        if @stopped[slot][row] is some(stop) {
+          stop.for_row < turn <= row
+            and lost != slot
+            and before[row].spots[slot] is :stays | :starts
+            and stop.memory == before[row].service.memory
+            and yields_to(before[row].service, before[stop.for_row].service)
+        }
+      }
+  }
+}
+
+spec fn Cluster.is_same_on(self, other: Cluster, slot: Slot) -> Bool {
+  @free[slot] == other.free[slot]
+    and @guests[slot] == other.guests[slot]
+    and @marked[slot] == other.marked[slot]
+    and @stopped[slot] == other.stopped[slot]
+}
+
+// Any entry that's new is for one of these stops.
+spec fn is_stopped_from(before: [Stop?], stops: [Guest], for_row: Size, after: [Stop?]) -> Bool {
+  after.size == before.size and every row in 0..after.size {
+    after[row] == before[row] or any guest in stops {
+      guest.row == row and after[row] == Stop { for_row, memory: guest.memory }
+    }
+  }
+}
+
+// `placed` is what the service gets from this much free memory.
+spec fn is_turn(
+  placed: Placement,
+  previous: Placement,
+  own_stops: [Stop?; machine_count],
   machines: Machines,
+  lost: Slot?,
   free: [Int; machine_count],
+) -> Bool {
+  is_allowed(placed, machines)
+    and is_explained(placed, machines, lost)
+    and keeps_survivors(previous, placed)
+    and (lost is none or restarts_only_what_it_lost(placed))
+    and every slot in 0..machine_count {
+      fits = placed.service.memory <= free[slot]
+      match placed.spots[slot] {
+        :stays => own_stops[slot] is none or fits
+        :stopped(row) => own_stops[slot]?.for_row == row and not fits
+        :starts | :spare => fits and is_open(placed.service, machines, slot)
+        :blocked(:no_room(offered)) =>
+          offered == free[slot] and is_open(placed.service, machines, slot)
+        else => true
+      }
+    }
+}
+
+spec fn is_open(service: Service, machines: Machines, slot: Slot) -> Bool {
+  service.preferences[slot] is not :forbidden
+    and every device in service.hardware { is_attached(machines[slot], device) }
+}
+
+// At its second try, the service takes each machine where room was made, and that brings it up.
+proof fn comes_up(
+  previous: Placement,
+  own_stops: [Stop?; machine_count],
+  machines: Machines,
+  lost: Slot?,
+  first: Placement,
+  free: [Int; machine_count],
+  stops: Guests,
+  second: Placement,
+  more_free: [Int; machine_count],
 ) {
-  require is_explained(before, machines, none), finds_no_more_room(before, free)
-  require keeps_survivors(before, after), is_allowed(after, machines), starts_within(after, free)
-  claim restarts_only_what_it_lost(after)
+  require lost is not none
+  require is_turn(first, previous, own_stops, machines, lost, free)
+  require is_turn(second, previous, own_stops, machines, lost, more_free)
+  require every slot in 0..machine_count {
+    if stops[slot].is_empty() {
+      more_free[slot] == free[slot]
+    } else {
+      first.spots[slot].lacks_room() and more_free[slot] >= first.service.memory
+    }
+  }
+
+  require is_down(first), copies_needed(first.service) <= ran_before(first.spots)
+  require first.running() + stops.count(guests => not guests.is_empty())
+    == copies_needed(first.service)
+  claim every slot in 0..machine_count { stops[slot].is_empty() or depends_on(second, slot) }
 }
 
 // Nothing runs before the normal day, so only the rows above a service have taken memory.
 proof fn starts_from_nothing(normal: Scenario, idle: [Placement]) {
-  require every placed in idle {
-    every slot in 0..machine_count { placed.spots[slot] is :spare }
-  }
-
-  require is_replay_of(normal, normal.machines, idle)
+  require is_idle(idle), is_replay_of(normal, normal.machines, idle)
   claim every row, placed in normal.placements {
     every slot in 0..machine_count {
       if placed.spots[slot] is :blocked(:no_room(free)) {
