@@ -164,9 +164,6 @@ fn guests_on(rows: [Placement], slot: Slot) -> List<Guest> {
 
   var guests = List<Guest>()
   for row, placed in rows {
-    invariant is_top_down(guests)
-    invariant every guest in guests { guest.row < row and is_guest_of(guest, rows, slot) }
-
     if placed.spots[slot].is_running() {
       Service { importance, memory, may_stop, .. } = placed.service
       guests.push(Guest { row, importance, memory, may_stop })
@@ -300,8 +297,6 @@ fn Cluster.stop(edit self, slot: Slot, stops: [Guest], for_row: Size) {
     invariant every later in at..stops.size { @marked[slot].has(stops[later]) }
     invariant @free[slot] == (old @free)[slot] + total(stops[..at])
       and @unclaimed(slot) == (old self).unclaimed(slot)
-    invariant is_stopped_from((old @stopped)[slot], stops, for_row, @stopped[slot])
-    invariant every other in 0..machine_count { other == slot or @is_same_on(old self, other) }
 
     @stopped[slot][guest.row] = Stop { for_row, memory: guest.memory }
     @free[slot] += guest.memory

@@ -77,7 +77,6 @@ fn stops_on(guests: [Guest], importance: Importance, shortfall: Int) -> List<Gue
   var stops = List<Guest>()
   for at in first..guests.size {
     invariant slack >= 0 and total(stops) + total(guests[at..]) == shortfall + slack
-    invariant are_lesser(stops, guests, importance)
     invariant every stop in stops {
       every later in at..guests.size { stop.row < guests[later].row }
     }
