@@ -259,7 +259,7 @@ fn Truth.reason(self, index: Int, slot: Slot) -> Text {
   needs = @drawn.need(index)
   if @free_at_turn(index, slot) >= needs {
     expect @hosts(index).size == @normal.count(one => one.service == index)
-    return "has room, but this copy doesn't run on a normal day"
+    return "has room at its turn, but this copy doesn't run on a normal day"
   }
 
   if @drawn.capacity(slot) < needs {

@@ -102,7 +102,7 @@ fn reason(scenario: Scenario, placed: Placement, slot: Slot) -> Text {
       "has only {memory.text(machine.memory)} in all, and it needs {needed}"
     :blocked(:no_room(free)) => "has {memory.text(free)} free at its turn, and it needs {needed}"
     :stopped(row) => "stopped it for {scenario.placements[row].service.name}"
-    :spare => "has room, but this copy doesn't run on a normal day"
+    :spare => "has room at its turn, but this copy doesn't run on a normal day"
   }
 
   "{machine.name} {why}"
@@ -128,7 +128,7 @@ spec fn is_true_reason(said: Text, scenario: Scenario, placed: Placement, slot: 
     or (placed.spots[slot] is :stopped(row)
       and row < scenario.placements.size
       and said == "{name} stopped it for {scenario.placements[row].service.name}")
-    or (said == "{name} has room, but this copy doesn't run on a normal day"
+    or (said == "{name} has room at its turn, but this copy doesn't run on a normal day"
       and placed.spots[slot] is :spare
       and scenario.lost is not none
       and placed.running() == ran_before(placed.spots))

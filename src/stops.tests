@@ -197,5 +197,6 @@ test "leftover room doesn't start a copy that's down on a normal day" {
     service("games", :low, 2, nas).never_on(nuc),
   ]))
   expect down(sheet) == ["photos", "games"] and told(sheet).contains("nas has 3G free of 4G.")
-  expect told(sheet).contains("- nas has room, but this copy doesn't run on a normal day")
+  expect told(sheet)
+    .contains("- nas has room at its turn, but this copy doesn't run on a normal day")
 }
