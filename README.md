@@ -9,15 +9,15 @@ A nuc           8G gpu                                 │ 1.5G  off   1.5G  1.5
 B pi            2G zigbee                              │ 256M  256M  off   256M
 C nas           4G disks                               │ 2G    0M    1.75G off
                                             │ Prefers  │ If this is lost
-Service     Memory Hardware Imp. Copies Maj │ A  B  C  │ none  A nuc B pi  C nas
-dns           256M          crit 2      no  │ 2○ 1● 3+ │ ok    → nas → nas ok
-etcd          512M          crit 3      yes │ ·○ ·● ·● │ ok    2/3   2/3   2/3
-lights          1G zigbee   high 1      no  │ ·  ·● ·  │ ok    ok    DOWN  ok
-passwords     256M          high 1      no  │ 1○ ·  2+ │ ok    → nas ok    ok
-database        1G          high 2      yes │ 1○ x  2● │ ok    DOWN  ok    DOWN
-backups       512M disks    norm 1      no  │ ·  ·  ·● │ ok    ok    ok    DOWN
-photos        1.5G          norm 1      no  │ 1○ ·  2+ │ ok    → nas ok    ok
-films           3G          low  1      no  │ 1○ ·  ·  │ ok    DOWN  ok    ok
+Service     Memory Hardware Imp. # Maj Stop │ A  B  C  │ none  A nuc B pi  C nas
+dns           256M          crit 2 no  no   │ 2○ 1● 3+ │ ok    → nas → nas ok
+etcd          512M          crit 3 yes no   │ ·○ ·● ·● │ ok    2/3   2/3   2/3
+lights          1G zigbee   high 1 no  no   │ ·  ·● ·  │ ok    ok    DOWN  ok
+passwords     256M          high 1 no  no   │ 1○ ·  2+ │ ok    → nas ok    ok
+database        1G          high 2 yes no   │ 1○ x  2● │ ok    DOWN  ok    DOWN
+backups       512M disks    norm 1 no  no   │ ·  ·  ·● │ ok    ok    ok    DOWN
+photos        1.5G          norm 1 no  no   │ 1○ ·  2+ │ ok    → nas ok    ok
+films           3G          low  1 no  no   │ 1○ ·  ·  │ ok    DOWN  ok    ok
 Down                                        │          │ 0     2     1     2
 
 ── If nuc is lost ──────────────────────────────────────────────────────────────
@@ -27,7 +27,9 @@ database is down: it has 1 of 2 copies, on nas, and a majority is 2.
   - nas already has a copy
 ```
 
-Move to a side column to replay that outage in the grid: ● is a copy that runs, ○ one that's lost and + one that's restarted.
+Move to a side column to replay that outage in the grid: ● is a copy that runs, ○ one that's lost, □ one that's stopped and + one that's restarted. # is the number of copies.
+
+Type y under May stop (Stop, on a narrow screen) to let a more important service stop that one in an outage, if it would otherwise be down. The plan lists those stops before the restarts. A service that's down tells you what it could have stopped if you'd marked it. [NOTES.md](NOTES.md) says which copies are chosen.
 
 ## Running it
 
@@ -40,6 +42,7 @@ Move to a side column to replay that outage in the grid: ● is a copy that runs
 | Arrows, or `h` `j` `k` `l` | Move. The bottom of the screen says what the cell takes |
 | Enter or Space | Edit a name, memory or hardware, or step another cell to its next value |
 | `1` `2` `3`, `x`, `0` | Under Prefers: first, second or third choice, never, or no preference |
+| `y`, `n` | Under Majority or May stop: yes or no |
 | `a`, `d`, `u` | Add a service, delete one, undo |
 | `[` `]` | Start a service earlier or later among those of its importance |
 | `p`, `?` | Read the plan, or the help |
@@ -52,17 +55,18 @@ Saving writes failover-sheet.json and a plan to print, [outage-plan.txt](example
 - No machine is given more than its memory, and the amount that's worked out as free is exactly the rest.
 - Two copies of a service never share a machine, since the types can't express that. No service has more copies than it asked for, and none runs on a machine that's unplugged, is marked x or lacks any of its hardware.
 - A service that needs a majority is down exactly when it has half or fewer of its copies. Any other is down exactly when it has none.
-- A service that's short of copies has a true reason for every machine that doesn't run it. One that's refused for room wouldn't fit in what's free at the end, either.
-- An outage leaves the surviving copies where they were, and starts a copy only in place of one that it took away.
-- The rows are in order of importance, and no service is refused for room that a lower row was started in. A lower row's copy that was already running does keep its room.
+- A service that's short of copies has a true reason for every machine that doesn't run it. One that's refused for room wouldn't fit in what's free at the end either, apart from the room that stops have made. Where the reason is that the copy doesn't run on a normal day, the service does have all its normal copies. That the machine had room for it is only tested.
+- An outage leaves each surviving copy where it was or stops it, and starts a copy only in place of one that was lost or stopped. So no service gets more copies than on a normal day.
+- A copy is stopped only in an outage, only if you marked it, and only for a more important service. That service didn't fit on the machine at its turn, ends the outage up and running there, and would be down without that copy.
+- The rows are in order of importance. A service that's refused for room was offered all that wasn't held by the rows above it or by copies that were already running. On a machine with no marked copy, the free memory that it's told is exactly that. On the others, the exact amount is only tested.
 
-The step that places one service never passes over a machine for one that you ranked lower. That the whole forecast follows your ranking, and how ties are broken, is only tested.
+The step that gives one service free room never passes over a machine for one that you ranked lower, except to put a stopped copy back. That the whole forecast follows your ranking, and how ties are broken, is only tested. So is that a service makes room whenever it can, which copies it stops and where, and that the marks leave the normal day as it was.
 
 **What you're told.**
-- The text of each side column's cells (DOWN, 2/3, → nas, ok, the free memory and the Down total) and the marks ● ○ + say what the forecast says.
-- Each reason's words are true of the machine, the hardware and the amounts that they name. An amount is never rounded to be shown.
+- The text of each side column's cells (DOWN, 2/3, → nas, ok, the free memory and the Down total) and the marks ● ○ □ + say what the forecast says.
+- Each reason's words are true of the machine, the hardware, the amounts and the service that they name. An amount is never rounded to be shown.
 
-These proofs end at the text of one cell or one reason. Putting it in the right place on the screen or in the plan is only tested.
+These proofs end at the text of one cell or one reason. Putting it in the right place on the screen or in the plan is only tested, and so are the lines about what's stopped or could have been.
 
 **Editing.**
 - No two services share a name, and nor do two machines. The sheet refuses a name as taken only if it is.
@@ -78,12 +82,13 @@ That each key runs the right command, on the right cell, is only tested.
 The proofs cover calls that return, so they don't rule out a panic. They trust the Unicode library to say when two names are the same.
 
 ## What's only tested
-- On drawn sheets of up to 12 services, the screen and the saved plan are read back and compared with a separate, plain model. That covers the side columns, marks and totals, the lines below the grid, and the plan's first lines, sentences and reasons, so the two agree. Whole forecasts are compared with that model on longer sheets too.
+- On drawn sheets of up to 12 services, the screen and the saved plan are read back and compared with a separate, plain model. That covers the side columns, marks and totals, the lines below the grid, and the plan's first lines, sentences and reasons, so the two agree. Whole forecasts are compared with that model on longer sheets too, and on 3,000 crowded ones where services stop each other.
+- That following a plan line by line never overfills a machine or puts two copies together, and ends as the grid shows.
 - Reading amounts such as 1.5G, on drawn amounts.
 - That a narrow screen only leaves out parts of the grid or marks them as cut, and that an arrow can't be read as another machine.
 - Two windows on one folder, through drawn edits, undos, saves and interruptions: neither replaces the other's work without asking.
-- The keys, the rest of the layout on small screens, and the copy of the sheet that ends the plan. The built program is run on 10,000 services.
-- That a sheet reads back as it was saved, and that `s` saves the plan that `p` shows.
+- The keys, the rest of the layout on small screens, and the copy of the sheet that ends the plan. The built program is run on 10,000 services, and answers a key within a second when they fill the machines and half are marked. The plan's keys can take longer if thousands of services that are down each name thousands of others.
+- That a sheet reads back as it was saved, that an older one opens with May stop at no, and that `s` saves the plan that `p` shows.
 - Saving, with a full disk, a power cut, and each single fault of the simulated disk, for one save and for two at once. Faults in combination are only sampled, by a test that `stet test --thorough` lists as partly tested. `stet test src/folder.tests --for 5m` tries more of them.
 
 Names, amounts and numbers of copies are checked at run time, as they're typed or read. [NOTES.md](NOTES.md) has the choices that the brief left open.
