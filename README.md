@@ -57,7 +57,7 @@ Saving writes failover-sheet.json and a plan to print, [outage-plan.txt](example
 - A service that needs a majority is down exactly when it has half or fewer of its copies. Any other is down exactly when it has none.
 - A service that's short of copies has a true reason for every machine that doesn't run it. One that's refused for room wouldn't fit in what's free at the end either, apart from the room that stops have made. Where the reason is that the copy doesn't run on a normal day, the service does have all its normal copies. That the machine had room for it is only tested.
 - An outage leaves each surviving copy where it was or stops it, and starts a copy only in place of one that was lost or stopped. So no service gets more copies than on a normal day.
-- A copy is stopped only in an outage, only if you marked it, and only for a more important service. That service didn't fit on the machine at its turn, ends the outage up and running there, and would be down without that copy.
+- A copy is stopped only in an outage, only if you marked it, and only for a more important service. That service wouldn't have fitted on the machine with nothing stopped, ends the outage up and running there, and would be down without that copy.
 - The rows are in order of importance. A service that's refused for room was offered all that wasn't held by the rows above it or by copies that were already running. On a machine with no marked copy, the free memory that it's told is exactly that. On the others, the exact amount is only tested.
 
 The step that gives one service free room never passes over a machine for one that you ranked lower, except to put a stopped copy back. That the whole forecast follows your ranking, and how ties are broken, is only tested. So is that a service makes room whenever it can, which copies it stops and where, and that the marks leave the normal day as it was.
