@@ -3,8 +3,7 @@
 ## Open questions
 Each has the answer that the program gives today.
 
-- **May a lesser service take room that's left over from a stop, when an earlier row is short of a copy that would fit there?** Yes, since earlier rows get no second turn. So rule 5 now speaks of the room that there was at a service's turn.
-- **Does the line about what a service could have stopped replay the whole outage with the lesser ones marked?** No. It takes the machines as they were at that service's turn. Once you mark what it names, an earlier row may use those marks first.
+- **On the way back, which stops come early if a start needs room and there's a choice?** A stopped copy can't go home while later rows' restarted copies hold its room, so rule 8 brings some of their stops forward. As in an outage, those on that machine are gone through from the top row down, and each is kept that still leaves enough room. So a more important service stays on, though a lesser one is then off for longer.
 
 ## Rules that must always hold
 1. No machine is ever given more than its memory.
@@ -13,9 +12,11 @@ Each has the answer that the program gives today.
 4. Whenever a service is short of copies, I'm told for each machine why it can't take one, and the reason is true.
 5. An outage moves only what was on the lost machine and what's stopped to make room. Nothing is restarted in room that a more important service needed and could have had at its turn.
 6. The plan that I save is the one that I saw, and saving never damages my sheet.
-7. A copy is stopped only if I marked it, and only for a more important service that would otherwise be down, and that ends the outage up on that machine.
-8. If I follow a plan in order, stops and then restarts, no machine is ever over its memory and no two copies of a service meet.
+7. An outage stops a copy only if I marked it, and only for a more important service that would otherwise be down, and that ends the outage up on that machine.
+8. If I follow a plan in order, through its stops, its restarts and the way back, no machine is ever over its memory and no two copies of a service meet.
 9. "May stop" never changes the normal day.
+10. After the last step of the way back, the copies that run are exactly those of a normal day, each on its usual machine.
+11. A copy that ends the outage where it began gets no step on the way back.
 
 ## Other rules
 - There are four levels of importance: critical, high, normal and low. The grid keeps its rows in that order, and services start from the top down, on a normal day too.
@@ -29,11 +30,13 @@ Each has the answer that the program gives today.
 - In an outage, a service first takes the free room that it can. If it would still be down, it may stop copies of services that are marked "May stop" and have a lower level of importance. It makes room only for the copies that bring it up, which is one or a majority. If it can't come up that way, it stops nothing.
 - On a machine, it goes through the copies that it may stop from the top row down, and keeps each that still leaves enough room beside those already kept. The rest stop.
 - Of the machines that could then take it, it chooses the one whose most important stopped copy has the lowest level. Ties go to its own ranking, then the least memory stopped, and then the first machine.
-- At its own turn, a stopped copy restarts as a lost one does, and may make room too. If its old machine has free room by then, it goes there before any other. A copy that ends where it began counts as never stopped. Leftover room is open to later rows, and earlier rows get no second turn.
+- At its own turn, a stopped copy restarts as a lost one does, and may make room too. If its old machine has free room by then, it goes there before any other. A copy that ends where it began counts as never stopped. Leftover room is open to later rows, even if an earlier row is short of a copy that would fit there, since earlier rows get no second turn.
 - In an outage, no service gets more copies than it runs on a normal day.
 - The plan lists an outage's stops, from the top row down, just before its restarts. A copy that restarts is listed there even if its service is still short of copies or down.
-- If a service is down, but could have come up at its turn had every lesser one been marked, a line after its reasons names all that it would have stopped, and where.
-- A machine's reason is the first that applies of: it's unplugged, it already has a copy, it stopped the copy for another service, it's marked x, it lacks hardware, it has too little memory, and the copy doesn't run on a normal day. The free memory that a reason quotes is what was free at that service's turn.
+- If a service is down, but could have come up at its turn had every lesser one been marked, a line after its reasons names all that it would have stopped, and where. That line takes the machines as they were at the service's turn. Once you mark what it names, an earlier row may use those marks first.
+- After its memory, each outage's part of the plan lists the way back, under "When nuc is back, in this order:". It stops each copy that the outage restarted, and starts each that it lost or stopped. An outage with no steps has no such heading, and nor has the normal day.
+- The way back's starts go from the top row down, and a service's own go in the machines' order. A service's stop comes just before its first start, unless an earlier row's start needs its room, and then it comes just before that one. Stops that come together go from the bottom row up, so the most important service is off for the shortest time.
+- A machine's reason is the first that applies of: it's unplugged, it already has a copy, it stopped the copy for another service, it's marked x, it lacks hardware, it has too little memory, and the copy doesn't run on a normal day. The free memory that a reason quotes is what was free at that service's turn, counting the stops made before it, even of a copy that later goes back.
 - A bare amount is in megabytes, and 1G is 1024M. Part of a megabyte is rounded up for a service and down for a machine. All of a machine's memory is open to services, so leave out what its system uses.
 - Names are compared without regard to case. Two services can't share one, and nor can two machines. A service needs all the hardware that it lists.
 - A device's name can have a comma in it only in a file that's edited by hand. "gpu, usb" is then one device.
