@@ -164,10 +164,7 @@ fn guests_on(rows: [Placement], slot: Slot) -> List<Guest> {
 
   var guests = List<Guest>()
   for row, placed in rows {
-    if placed.spots[slot].is_running() {
-      Service { importance, memory, may_stop, .. } = placed.service
-      guests.push(Guest { row, importance, memory, may_stop })
-    }
+    if placed.spots[slot].is_running() { guests.push(Guest(row, placed.service)) }
   }
 
   guests

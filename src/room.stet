@@ -6,6 +6,11 @@ import ./sheet { Importance, Service, Slot, all_slots, machine_count, per_machin
 // A copy that's running on a machine.
 pub data Guest { row: Size, importance: Importance, memory: Megabytes, may_stop: Bool }
 
+pub fn Guest.new(row: Size, service: Service) -> Guest {
+  Service { importance, memory, may_stop, .. } = service
+  Guest { row, importance, memory, may_stop }
+}
+
 // Some of each machine's copies, from the top row down.
 pub type Guests = [List<Guest>; machine_count]
 
@@ -55,11 +60,21 @@ pub fn stops_for(placed: Placement, free: [Int; machine_count], guests: Guests) 
   stops
 }
 
-// Goes down the lesser guests, and keeps each that still lets `shortfall` be freed. Returns the
-// rest, or no guests if stopping them all wouldn't be enough.
+// Only the lesser guests may stop.
 fn stops_on(guests: [Guest], importance: Importance, shortfall: Int) -> List<Guest> {
   proved require is_top_down(guests) and shortfall > 0
   claim are_lesser(result, guests, importance)
+  claim result.is_empty() or total(result) >= shortfall
+
+  stops_to_free(guests, shortfall, guest => guest.importance.rank > importance.rank)
+}
+
+// Goes down the guests that can stop, which have to be the last ones, and keeps each that still
+// lets `shortfall` be freed. Returns the rest, or no guests if stopping them all wouldn't be
+// enough.
+pub fn stops_to_free(guests: [Guest], shortfall: Int, can_stop: fn(Guest) -> Bool) -> List<Guest> {
+  proved require is_top_down(guests) and shortfall > 0
+  claim is_top_down(result) and every stop in result { guests.has(stop) and can_stop(stop) }
   claim result.is_empty() or total(result) >= shortfall
 
   // A guest is sure to be kept if those below it can free enough. So start at the last that isn't,
@@ -67,9 +82,9 @@ fn stops_on(guests: [Guest], importance: Importance, shortfall: Int) -> List<Gue
   var first = guests.size, slack = -shortfall
   while slack < 0 {
     invariant 0 <= first <= guests.size and slack == total(guests[first..]) - shortfall
-    invariant every at in first..guests.size { guests[at].importance.rank > importance.rank }
+    invariant every at in first..guests.size { can_stop(guests[at]) }
 
-    if first == 0 or guests[first - 1].importance.rank <= importance.rank { return [] }
+    if first == 0 or not can_stop(guests[first - 1]) { return [] }
     first -= 1
     slack += guests[first].memory
   }
