@@ -47,6 +47,16 @@ Runs as usual:
 Memory:
   pi has 256M free of 2G.
   nas has 0M free of 4G.
+When nuc is back, in this order:
+  Stop dns on nas.
+  Start dns on nuc.
+  Start etcd on nuc.
+  Stop passwords on nas.
+  Start passwords on nuc.
+  Start database on nuc.
+  Stop photos on nas.
+  Start photos on nuc.
+  Start films on nuc.
 
 If pi is lost
 -------------
@@ -71,6 +81,11 @@ Runs as usual:
 Memory:
   nuc has 1.5G free of 8G.
   nas has 1.75G free of 4G.
+When pi is back, in this order:
+  Stop dns on nas.
+  Start dns on pi.
+  Start etcd on pi.
+  Start lights on pi.
 
 If nas is lost
 --------------
@@ -97,6 +112,10 @@ Runs as usual:
 Memory:
   nuc has 1.5G free of 8G.
   pi has 256M free of 2G.
+When nas is back, in this order:
+  Start etcd on nas.
+  Start database on nas.
+  Start backups on nas.
 
 The sheet that this plan is for
 -------------------------------

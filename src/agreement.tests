@@ -348,6 +348,16 @@ fn Truth.plan_part(self) -> List<Text> {
     if @lost != slot { lines.push("  {@free_memory(slot)}") }
   }
 
+  moves = @drawn.way_back(@lost)
+  if @lost is some(slot) and not moves.is_empty() {
+    lines.push("When {machine_names[slot]} is back, in this order:")
+  }
+
+  for move in moves {
+    verb = if move.is_start { "Start" } else { "Stop" }
+    lines.push("  {verb} {service_name(move.moved.service)} on {machine_names[move.moved.slot]}.")
+  }
+
   lines
 }
 

@@ -218,3 +218,30 @@ pub fn Drawn.is_down(self, running: [Running], index: Int) -> Bool {
   half_or_fewer = F64(alive) <= F64(@services[index].copies) / 2.0
   alive == 0 or (@services[index].needs_majority and half_or_fewer)
 }
+
+pub data Move { is_start: Bool, moved: Running }
+
+// Each copy of a normal day that isn't running starts in turn. Before it, its service's restarted
+// copy stops, and so does any on its machine that doesn't fit beside it and those already kept.
+pub fn Drawn.way_back(self, lost: Slot?) -> List<Move> {
+  normal = @running(none)
+  in_order = @order().flat_map(service => all_slots.map(slot => Running { service, slot }))
+  var running = @running(lost), moves = List<Move>()
+  for home in in_order {
+    if running.has(home) or not normal.has(home) { continue }
+
+    away = in_order.filter(one => running.has(one) and not normal.has(one))
+    running = running.filter(one => normal.has(one)) + [home]
+    for one in away {
+      if one.service != home.service and @free(running + [one], one.slot) >= 0 { running.push(one) }
+    }
+
+    for one in reverse away {
+      if not running.has(one) { moves.push(Move { is_start: false, moved: one }) }
+    }
+
+    moves.push(Move { is_start: true, moved: home })
+  }
+
+  moves
+}

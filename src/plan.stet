@@ -5,6 +5,7 @@ import ./memory
 import ./placement { Placement }
 import ./replay { Scenario, forecast }
 import ./sheet { Name, Service, Sheet, all_slots }
+import ./way_back
 
 // Each outcome has a heading, and so do the stops. They come in this order.
 table Section | heading: Str {
@@ -55,6 +56,20 @@ fn scenario_lines(scenario: Scenario) -> List<Text> {
   out.push("Memory:")
   for slot in all_slots {
     if scenario.lost != slot { out.push("  {explain.free_memory(scenario, slot)}") }
+  }
+
+  out + way_back_lines(scenario)
+}
+
+fn way_back_lines(scenario: Scenario) -> List<Text> {
+  lost = scenario.lost else return []
+  steps = way_back.steps(scenario)
+  if steps.is_empty() { return [] }
+
+  var out: List<Text> = ["When {scenario.machines[lost].name} is back, in this order:"]
+  for step in steps {
+    service = scenario.placements[step.row].service
+    out.push("  {step.action.verb} {service.name} on {scenario.machines[step.slot].name}.")
   }
 
   out

@@ -38,6 +38,10 @@ fn slot_named(word: Str) -> Slot {
     else panic("{word} isn't a machine")
 }
 
+fn hosts_in(scenario: Scenario) -> List<List<Slot>> {
+  scenario.placements.map(placed => all_slots.filter(slot => placed.spots[slot].is_running()))
+}
+
 // Does what an outage's lines say, in their order, knowing nothing of how they were chosen.
 fn follow(sheet: Sheet, normal: Scenario, outage: Scenario) {
   var hosts = normal.placements.map(
@@ -61,6 +65,15 @@ fn follow(sheet: Sheet, normal: Scenario, outage: Scenario) {
         expect not hosts[sheet.row_of(name)].has(slot_named(machine))
         hosts[sheet.row_of(name)].push(slot_named(machine))
       }
+      ["Memory:"] => expect hosts.map(slots => slots.sorted()) == hosts_in(outage)
+      ["Stop", name, "on", machine] => {
+        expect hosts[sheet.row_of(name)].has(slot_named(machine))
+        hosts[sheet.row_of(name)].retain(host => host != slot_named(machine))
+      }
+      ["Start", name, "on", machine] => {
+        expect not hosts[sheet.row_of(name)].has(slot_named(machine))
+        hosts[sheet.row_of(name)].push(slot_named(machine))
+      }
       else => continue
     }
 
@@ -74,9 +87,8 @@ fn follow(sheet: Sheet, normal: Scenario, outage: Scenario) {
     }
   }
 
-  for row, placed in outage.placements {
-    expect hosts[row].sorted() == all_slots.filter(slot => placed.spots[slot].is_running())
-  }
+  expect scenario_lines(outage).has("Memory:")
+  expect hosts.map(slots => slots.sorted()) == hosts_in(normal)
 }
 
 test "following a plan never overfills a machine or puts two copies together, and ends as shown" {

@@ -1,4 +1,5 @@
-// The owner's own cases of making room. Each result is for the loss of nuc.
+// The owner's own cases of making room, and of the way back. Each result is for the loss of nuc,
+// unless it says otherwise.
 import system { FakeDisk }
 import extra/term_ui as ui
 import ./app { App }
@@ -172,6 +173,12 @@ test "a stopped copy makes room in its turn, and all the stops come before the r
     Memory:
       pi has 2G free of 4G.
       nas has 0M free of 4G.
+    When nuc is back, in this order:
+      Stop lights on nas.
+      Start lights on nuc.
+      Stop photos on pi.
+      Start photos on nas.
+      Start films on pi.
     """)
 }
 
@@ -199,4 +206,79 @@ test "leftover room doesn't start a copy that's down on a normal day" {
   expect down(sheet) == ["photos", "games"] and told(sheet).contains("nas has 3G free of 4G.")
   expect told(sheet)
     .contains("- nas has room at its turn, but this copy doesn't run on a normal day")
+}
+
+// The steps that end the plan's part for the loss of a machine, or none if it has no such heading.
+fn way_back(sheet: Sheet, lost: Slot = nuc) -> Text? {
+  part = plan.text(sheet).split_text("\n\n").list()[2 + lost]
+  (_, steps) = part.cut_text("\nWhen {sheet.machines[lost].name} is back, in this order:")
+  (try steps).trim().replace("\n  ", " ")
+}
+
+test "a stopped copy starts again on the way back, and an outage with no steps has no heading" {
+  sheet = lights_and_films()
+  sheet_marked = sheet.with_service(1, sheet.services[1].marked())
+  expect way_back(sheet_marked) == "Stop lights on nas. Start lights on nuc. Start films on nas."
+  expect way_back(sheet_marked, pi) is none
+}
+
+test "a service's stop comes before all its starts, which go in the machines' order" {
+  photos = Service {
+    ..service("photos", :normal, 1, nuc).marked(),
+    copies: 2,
+    preferences: [:first, :second, :unranked],
+  }
+
+  sheet = cluster([service("lights", :critical, 3, nuc).never_on(nas), photos], pi_has: 3)
+  expect way_back(sheet)
+    == "Stop lights on pi. Start lights on nuc. "
+      + "Stop photos on nas. Start photos on nuc. Start photos on pi."
+}
+
+test "a copy that ends where it began gets no step" {
+  services = without_pi([
+    service("lights", :critical, 1, nuc),
+    service("database", :high, 2, nuc),
+    service("films", :low, 4, nas).marked(),
+    service("games", :low, 1, nas).marked(),
+  ])
+  expect way_back(cluster(services, nas_has: 5))
+    == "Stop lights on nas. Start lights on nuc. Stop database on nas. Start database on nuc. "
+      + "Start films on nas."
+}
+
+test "nor does a service that's down on a normal day" {
+  sheet = cluster([
+    Service { ..service("lights", :critical, 1, nuc), preferences: [:first, :second, :unranked] },
+    Service { name: "games", memory: 5 * 1024, importance: :low },
+  ])
+  expect way_back(sheet) == "Stop lights on pi. Start lights on nuc."
+  expect way_back(sheet, each(pi, nas)) is none
+}
+
+// lights stops photos, and the last three restart in the room that's left over.
+test "a stop comes early if an earlier row's start needs its room" {
+  services = without_pi([
+    service("lights", :critical, 1, nuc),
+    service("photos", :normal, 4, nas).marked(),
+    service("wiki", :normal, 1, nuc),
+    service("films", :low, 1, nuc),
+    service("games", :low, 1, nuc),
+  ])
+  expect way_back(cluster(services))
+    == "Stop lights on nas. Start lights on nuc. "
+      + "Stop games on nas. Stop films on nas. Stop wiki on nas. Start photos on nas. "
+      + "Start wiki on nuc. Start films on nuc. Start games on nuc."
+}
+
+test "only as many come early as have to, and the more important stay on" {
+  services = without_pi([
+    service("lights", :critical, 2, nuc),
+    service("photos", :normal, 4, nas).marked(),
+    service("films", :low, 1, nuc),
+    service("games", :low, 1, nuc),
+  ])
+  expect way_back(cluster(services, nas_has: 5))
+    == "Stop lights on nas. Start lights on nuc. Stop games on nas. Start photos on nas. "
+      + "Stop films on nas. Start films on nuc. Start games on nuc."
 }

@@ -1,4 +1,4 @@
-import ./model { Drawn, crowded }
+import ./model { Drawn, Move, Running, crowded }
 import ./replay { forecast }
 import ./sheet { Sheet }
 
@@ -64,4 +64,19 @@ test "so does a crowded sheet's, where some stops have to come early" {
   var early_count = 0
   for seed in 0..3000 { early_count += check_way_back(crowded(u64(seed)).sheet()) }
   expect early_count > 0
+}
+
+test "a crowded sheet's steps are the model's" {
+  set_time_limit(120s)
+  for seed in 0..1000 {
+    drawn = crowded(u64(seed))
+    for outage in forecast(drawn.sheet()).outages {
+      moves = steps(outage).map(step => Move {
+        is_start: step.action is :start,
+        moved: Running { service: drawn.order()[step.row], slot: step.slot },
+      })
+
+      expect moves == drawn.way_back(outage.lost)
+    }
+  }
 }

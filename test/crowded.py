@@ -74,4 +74,4 @@ for shape in [mixed, stacked, lopsided]:
         program.kill()
 
     with open(f"{folder}/outage-plan.txt") as file:
-        assert "\n  Stop service" in file.read()
+        assert "\nStops, before any restart:\n  Stop service" in file.read()
