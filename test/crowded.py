@@ -26,6 +26,13 @@ def lopsided(row):
     return 16, "low", row % 3, row % 2 == 0
 
 
+def leftover(row):
+    """The first stops a huge one. The rest restart in its room, and stop early on the way back."""
+    if row == 1:
+        return 16 * COUNT, "normal", 2, True
+    return 16, "critical" if row == 0 else "low", 0, row % 2 == 0
+
+
 def write_sheet(folder, shape):
     services, used = [], [0, 0, 0]
     for row in range(COUNT):
@@ -38,7 +45,7 @@ def write_sheet(folder, shape):
             "may_stop": may_stop,
             "preferences": ["first" if other == slot else "unranked" for other in range(3)],
         })
-    machines = [{"name": name, "memory_mb": size} for name, size in zip(["nuc", "pi", "nas"], used)]
+    machines = [{"name": name, "memory_mb": max(size, 1)} for name, size in zip(["nuc", "pi", "nas"], used)]
     os.mkdir(folder)
     with open(f"{folder}/failover-sheet.json", "w") as file:
         json.dump({"machines": machines, "services": services}, file)
@@ -54,7 +61,7 @@ def press(terminal, keys, expected):
     return time.monotonic() - started
 
 
-for shape in [mixed, stacked, lopsided]:
+for shape in [mixed, stacked, lopsided, leftover]:
     folder = shape.__name__
     write_sheet(folder, shape)
     ours, theirs = pty.openpty()
@@ -74,4 +81,6 @@ for shape in [mixed, stacked, lopsided]:
         program.kill()
 
     with open(f"{folder}/outage-plan.txt") as file:
-        assert "\nStops, before any restart:\n  Stop service" in file.read()
+        plan = file.read()
+    assert "\nStops, before any restart:\n  Stop service" in plan
+    assert "\nWhen nuc is back, in this order:\n" in plan
