@@ -18,6 +18,10 @@ pub type Scenario {
   claim every slot in 0..machine_count {
     used(@placements, slot) + @free[slot] == @machines[slot].memory and @free[slot] >= 0
   }
+  claim every slot in 0..machine_count { used_before(@placements, slot) <= @machines[slot].memory }
+  claim if @lost is not none {
+    every placed in @placements { restarts_only_what_it_lost(placed) }
+  }
   claim every placed in @placements { is_allowed(placed, @machines) }
   claim every placed in @placements { is_explained(placed, @machines, @lost) }
   // A service that's told there's no room wouldn't fit in what's free at the end, either, but for
@@ -104,6 +108,10 @@ fn replay(
     invariant every slot in 0..machine_count {
       used(placements, slot) + used(before[row..], slot) + cluster.unclaimed(slot)
         == machines[slot].memory
+    }
+
+    invariant every slot in 0..machine_count {
+      used_before(placements, slot) == used(before[..row], slot)
     }
 
     invariant every placed in placements { is_allowed(placed, machines) }
@@ -333,8 +341,17 @@ spec fn held(placed: Placement, slot: Slot) -> Int {
   if placed.spots[slot] is :stays | :starts { placed.service.memory } else { 0 }
 }
 
-spec fn used(placements: [Placement], slot: Slot) -> Int {
+pub spec fn used(placements: [Placement], slot: Slot) -> Int {
   placements.sum(placed => held(placed, slot))
+}
+
+// In an outage, the memory that was in use on a normal day.
+pub spec fn used_before(placements: [Placement], slot: Slot) -> Int {
+  placements.sum(placed => if placed.spots[slot] is :stays | :lost | :stopped(_) {
+    Int(placed.service.memory)
+  } else {
+    0
+  })
 }
 
 // The service has no copy too many, and none on a machine that's marked x or lacks its hardware.
@@ -380,7 +397,7 @@ spec fn finds_no_more_room(placed: Placement, slot: Slot, free: Int) -> Bool {
 }
 
 // So it has no more copies than on a normal day.
-spec fn restarts_only_what_it_lost(placed: Placement) -> Bool {
+pub spec fn restarts_only_what_it_lost(placed: Placement) -> Bool {
   placed.spots.count(spot => spot is :starts)
     <= placed.spots.count(spot => spot is :lost | :stopped(_))
 }

@@ -76,6 +76,9 @@ pub fn stops_to_free(guests: [Guest], shortfall: Int, can_stop: fn(Guest) -> Boo
   proved require is_top_down(guests) and shortfall > 0
   claim is_top_down(result) and every stop in result { guests.has(stop) and can_stop(stop) }
   claim result.is_empty() or total(result) >= shortfall
+  claim if result.is_empty() {
+    total(guests) < shortfall or any guest in guests { not can_stop(guest) }
+  }
 
   // A guest is sure to be kept if those below it can free enough. So start at the last that isn't,
   // or each turn would have to go through a long sheet.
@@ -119,7 +122,7 @@ pub fn marked_among(guests: [Guest]) -> List<Guest> {
 
 pub fn remove(edit guests: List<Guest>, gone: Guest) {
   proved require is_top_down(guests) and guests.has(gone)
-  claim is_top_down(guests)
+  claim is_top_down(guests) and total(guests) == total(old guests) - gone.memory
   claim every guest: Guest {
     guests.has(guest) == ((old guests).has(guest) and guest.row != gone.row)
   }

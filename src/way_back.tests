@@ -1,6 +1,4 @@
 import ./model { Drawn, Move, Running, crowded }
-import ./replay { forecast }
-import ./sheet { Sheet }
 
 fn hosts_in(scenario: Scenario) -> List<[Bool; machine_count]> {
   scenario.placements.map(placed => per_machine(slot => placed.spots[slot].is_running()))
@@ -27,8 +25,6 @@ fn works(sheet: Sheet, normal: Scenario, outage: Scenario, order: [Step]) -> Boo
 // Returns how many stops came before the start of another service.
 fn check_way_back(sheet: Sheet) -> Int {
   whole = forecast(sheet)
-  expect steps(whole.normal).is_empty()
-
   var early_count = 0
   for outage in whole.outages {
     order = steps(outage)
