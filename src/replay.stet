@@ -121,7 +121,10 @@ fn replay(
     }
 
     invariant every done in 0..row { keeps_survivors(before[done], placements[done]) }
-    invariant every done in 0..row { had_its_turn(machines, before, placements, done) }
+    invariant every slot in 0..machine_count {
+      are_told_exactly(machines, before, placements, cluster.stopped[slot], slot)
+    }
+
     invariant every slot in 0..machine_count {
       every placed in placements {
         finds_no_more_room(placed, slot, cluster.unclaimed(slot) - given_up(placements, slot))
@@ -138,7 +141,23 @@ fn replay(
 
     invariant every done in 0..row { is_stopped_fairly(machines, before, placements, done) }
 
-    placements.push(cluster.take_turn(before, row, machines, lost))
+    spec stopped = cluster.stopped
+    placed = cluster.take_turn(before, row, machines, lost)
+    prove every slot in 0..machine_count {
+      released(stopped[slot]) >= 0 and given_up(placements, slot) >= 0
+    }
+
+    prove every slot in 0..machine_count {
+      are_told_exactly(machines, before, placements + [placed], cluster.stopped[slot], slot)
+    } by {
+      stays_exact(machines, before, placements, placed, stopped[slot], cluster.stopped[slot], slot)
+    }
+
+    placements.push(placed)
+  }
+
+  prove every slot in 0..machine_count {
+    every turn in 0..before.size { released_before(turn, cluster.stopped[slot]) == 0 }
   }
 
   Scenario { machines, lost, placements, free: cluster.free }
@@ -199,9 +218,16 @@ fn Cluster.take_turn(
 
   claim every slot in 0..machine_count {
     (if result.spots[slot] is :blocked(:no_room(offered)) { offered == (old @free)[slot] })
-      and if result.spots[slot] is :stopped(for_row) {
-        (old @stopped)[slot][row]?.for_row == for_row
-      }
+      and result.gave_way_to[slot] == (old @stopped)[slot][row]?.for_row
+      and if result.spots[slot] is :stopped(for_row) { result.gave_way_to[slot] == for_row }
+  }
+
+  // The stops that it makes change nothing that an earlier turn counted.
+  claim every slot in 0..machine_count {
+    every turn in 0..=row {
+      released_before(turn, @stopped[slot]) + given_before(turn, result, slot)
+        == released_before(turn, (old @stopped)[slot])
+    }
   }
 
   claim every slot in 0..machine_count {
@@ -227,6 +253,7 @@ fn Cluster.take_turn(
     placed.would_stop = per_machine(slot => stops[slot].map(guest => guest.row))
   }
 
+  placed.gave_way_to = proof_only(per_machine(slot => own_stops[slot]?.for_row))
   take_memory(placed, own_stops, edit @free)
   placed
 }
@@ -285,6 +312,12 @@ fn Cluster.make_room(edit self, stops: Guests, before: [Placement], row: Size, l
       and is_stopped_from((old @stopped)[slot], stops[slot], row, @stopped[slot])
   }
 
+  claim every slot in 0..machine_count {
+    every turn in 0..=row {
+      released_before(turn, @stopped[slot]) == released_before(turn, (old @stopped)[slot])
+    }
+  }
+
   for slot in 0..machine_count { @stop(slot, stops[slot], row) }
 }
 
@@ -295,6 +328,10 @@ fn Cluster.stop(edit self, slot: Slot, stops: [Guest], for_row: Size) {
   claim @free[slot] == (old @free)[slot] + total(stops)
     and @unclaimed(slot) == (old self).unclaimed(slot)
   claim is_stopped_from((old @stopped)[slot], stops, for_row, @stopped[slot])
+  claim every turn in 0..=for_row {
+    released_before(turn, @stopped[slot]) == released_before(turn, (old @stopped)[slot])
+  }
+
   claim every other in 0..machine_count { other == slot or @is_same_on(old self, other) }
 
   for at, guest in stops {
@@ -302,6 +339,9 @@ fn Cluster.stop(edit self, slot: Slot, stops: [Guest], for_row: Size) {
     invariant every later in at..stops.size { @marked[slot].has(stops[later]) }
     invariant @free[slot] == (old @free)[slot] + total(stops[..at])
       and @unclaimed(slot) == (old self).unclaimed(slot)
+    invariant every turn in 0..=for_row {
+      released_before(turn, @stopped[slot]) == released_before(turn, (old @stopped)[slot])
+    }
 
     @stopped[slot][guest.row] = Stop { for_row, memory: guest.memory }
     @free[slot] += guest.memory
@@ -430,7 +470,7 @@ spec fn room_without_stops(
 }
 
 // A service that finds no room was offered all of that, so no row below it was started in room that
-// it could have had. It's offered more only on a machine with a copy that may be stopped.
+// it could have had. It's told exactly that much, and what the stops before its turn had freed.
 spec fn had_its_turn(
   machines: Machines,
   before: [Placement],
@@ -439,20 +479,28 @@ spec fn had_its_turn(
 ) -> Bool {
   every slot in 0..machine_count {
     if after[row].spots[slot] is :blocked(:no_room(free)) {
-      due = room_without_stops(machines, before, after, row, slot)
-      free == due or (free > due and has_marked(before, slot))
+      free
+        == room_without_stops(machines, before, after, row, slot)
+          + stopped_before(row, after[row..], slot)
     }
   }
 }
 
-spec fn has_marked(rows: [Placement], slot: Slot) -> Bool {
-  any placed in rows {
-    placed.service.may_stop and placed.spots[slot] is :stays | :starts
+// The memory of those rows' copies on a machine that were stopped before this turn.
+spec fn stopped_before(turn: Int, rows: [Placement], slot: Slot) -> Int {
+  rows.sum(placed => given_before(turn, placed, slot))
+}
+
+spec fn given_before(turn: Int, placed: Placement, slot: Slot) -> Int {
+  if placed.gave_way_to[slot] is some(for_row) and for_row < turn {
+    placed.service.memory
+  } else {
+    0
   }
 }
 
 // A copy is stopped only if it's marked, and only for a more important service that needed the
-// room.
+// room. That goes for one that later went back, too.
 spec fn is_stopped_fairly(
   machines: Machines,
   before: [Placement],
@@ -460,11 +508,13 @@ spec fn is_stopped_fairly(
   row: Int,
 ) -> Bool {
   every slot in 0..machine_count {
-    if after[row].spots[slot] is :stopped(for_row) {
-      for_row < row
-        and yields_to(before[row].service, before[for_row].service)
-        and needed_room(machines, before, after, for_row, slot)
-    }
+    (if after[row].spots[slot] is :stopped(for_row) { after[row].gave_way_to[slot] == for_row })
+      and if after[row].gave_way_to[slot] is some(for_row) {
+        for_row < row
+          and after[row].spots[slot] is :stopped(_) | :stays
+          and yields_to(before[row].service, before[for_row].service)
+          and needed_room(machines, before, after, for_row, slot)
+      }
   }
 }
 

@@ -21,6 +21,15 @@ spec fn freed_by(entry: Stop?) -> Int {
 
 spec fn released(stopped: [Stop?]) -> Int { stopped.sum(entry => freed_by(entry)) }
 
+// The part of that which was stopped before this turn.
+spec fn released_before(turn: Int, stopped: [Stop?]) -> Int {
+  stopped.sum(entry => if entry is some(stop) and stop.for_row < turn {
+    Int(stop.memory)
+  } else {
+    0
+  })
+}
+
 // What would be free if the stopped copies that are waiting for their turn still ran.
 spec fn Cluster.unclaimed(self, slot: Slot) -> Int { @free[slot] - released(@stopped[slot]) }
 
@@ -137,6 +146,63 @@ proof fn comes_up(
   claim every slot in 0..machine_count { stops[slot].is_empty() or depends_on(second, slot) }
 }
 
+// `had_its_turn` for the rows that are done, while some stopped copies still wait for their turn.
+spec fn are_told_exactly(
+  machines: Machines,
+  before: [Placement],
+  done: [Placement],
+  stopped: [Stop?],
+  slot: Slot,
+) -> Bool {
+  done.size <= before.size and every row in 0..done.size {
+    if done[row].spots[slot] is :blocked(:no_room(free)) {
+      free
+        == room_without_stops(machines, before, done, row, slot)
+          + stopped_before(row, done[row..], slot)
+          + released_before(row, stopped)
+    }
+  }
+}
+
+// A turn moves the service's own stop from the waiting ones to its row, so each is counted once.
+proof fn stays_exact(
+  machines: Machines,
+  before: [Placement],
+  done: [Placement],
+  next: Placement,
+  stopped: [Stop?],
+  later_stopped: [Stop?],
+  slot: Slot,
+) {
+  require done.size < before.size, are_told_exactly(machines, before, done, stopped, slot)
+  require every entry in stopped {
+    if entry is some(stop) { stop.for_row < done.size }
+  }
+
+  require if next.spots[slot] is :blocked(:no_room(free)) {
+    free
+      == machines[slot].memory
+        - used(done, slot)
+        - used(before[done.size..], slot)
+        + released(stopped)
+  }
+
+  require every turn in 0..=done.size {
+    released_before(turn, later_stopped) + given_before(turn, next, slot)
+      == released_before(turn, stopped)
+  }
+
+  claim are_told_exactly(machines, before, done + [next], later_stopped, slot)
+
+  prove released_before(done.size, stopped) == released(stopped)
+  prove every row in 0..=done.size { (done + [next])[..row] == done[..row] }
+  prove every row in 0..=done.size { (done + [next])[row..] == done[row..] + [next] }
+  prove every row in 0..=done.size {
+    stopped_before(row, (done + [next])[row..], slot)
+      == stopped_before(row, done[row..], slot) + given_before(row, next, slot)
+  }
+}
+
 // Nothing runs before the normal day, so only the rows above a service have taken memory.
 proof fn starts_from_nothing(normal: Scenario, idle: [Placement]) {
   require is_idle(idle), is_replay_of(normal, normal.machines, idle)
@@ -150,5 +216,13 @@ proof fn starts_from_nothing(normal: Scenario, idle: [Placement]) {
 
   prove every row in 0..idle.size {
     every slot in 0..machine_count { used(idle[row..], slot) == 0 }
+  }
+
+  prove every placed in normal.placements {
+    every slot in 0..machine_count { placed.gave_way_to[slot] is none }
+  }
+
+  prove every row in 0..idle.size {
+    every slot in 0..machine_count { stopped_before(row, normal.placements[row..], slot) == 0 }
   }
 }
