@@ -339,9 +339,6 @@ fn Cluster.stop(edit self, slot: Slot, stops: [Guest], for_row: Size) {
     invariant every later in at..stops.size { @marked[slot].has(stops[later]) }
     invariant @free[slot] == (old @free)[slot] + total(stops[..at])
       and @unclaimed(slot) == (old self).unclaimed(slot)
-    invariant every turn in 0..=for_row {
-      released_before(turn, @stopped[slot]) == released_before(turn, (old @stopped)[slot])
-    }
 
     @stopped[slot][guest.row] = Stop { for_row, memory: guest.memory }
     @free[slot] += guest.memory

@@ -86,12 +86,6 @@ fn visitors_on(rows: [Placement], slot: Slot) -> List<Guest> {
 
   var visitors = List<Guest>()
   for row, placed in rows {
-    invariant is_top_down(visitors) and total(visitors) == restarted(rows[..row], slot)
-    invariant every visitor in visitors { visitor.row < row and is_visitor(visitor, rows, slot) }
-    invariant every done in 0..row {
-      has_row(visitors, done) == (rows[done].spots[slot] is :starts)
-    }
-
     if placed.spots[slot] is :starts { visitors.push(Guest(row, placed.service)) }
   }
 

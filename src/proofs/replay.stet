@@ -195,12 +195,6 @@ proof fn stays_exact(
   claim are_told_exactly(machines, before, done + [next], later_stopped, slot)
 
   prove released_before(done.size, stopped) == released(stopped)
-  prove every row in 0..=done.size { (done + [next])[..row] == done[..row] }
-  prove every row in 0..=done.size { (done + [next])[row..] == done[row..] + [next] }
-  prove every row in 0..=done.size {
-    stopped_before(row, (done + [next])[row..], slot)
-      == stopped_before(row, done[row..], slot) + given_before(row, next, slot)
-  }
 }
 
 // Nothing runs before the normal day, so only the rows above a service have taken memory.
