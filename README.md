@@ -31,6 +31,8 @@ Move to a side column to replay that outage in the grid: ● is a copy that runs
 
 Type y under May stop (Stop, on a narrow screen) to let a more important service stop that one in an outage, if it would otherwise be down. The plan lists those stops before the restarts. A service that's down tells you what it could have stopped if you'd marked it. [NOTES.md](NOTES.md) says which copies are chosen.
 
+Each outage's part of the plan ends with the way back: what to stop and start, in order, once the machine is plugged in again. A restarted copy runs until its own service starts at home, unless an earlier row needs its room first.
+
 ## Running it
 
     stet build
@@ -57,10 +59,17 @@ Saving writes failover-sheet.json and a plan to print, [outage-plan.txt](example
 - A service that needs a majority is down exactly when it has half or fewer of its copies. Any other is down exactly when it has none.
 - A service that's short of copies has a true reason for every machine that doesn't run it. One that's refused for room wouldn't fit in what's free at the end either, apart from the room that stops have made. Where the reason is that the copy doesn't run on a normal day, the service does have all its normal copies. That the machine had room for it is only tested.
 - An outage leaves each surviving copy where it was or stops it, and starts a copy only in place of one that was lost or stopped. So no service gets more copies than on a normal day.
-- A copy is stopped only in an outage, only if you marked it, and only for a more important service. That service wouldn't have fitted on the machine with nothing stopped, ends the outage up and running there, and would be down without that copy.
-- The rows are in order of importance. A service that's refused for room was offered all that wasn't held by the rows above it or by copies that were already running. On a machine with no marked copy, the free memory that it's told is exactly that. On the others, the exact amount is only tested.
+- A normal day stops nothing. An outage stops a copy only if you marked it, and only for a more important service. That service wouldn't have fitted on the machine with nothing stopped, ends the outage up and running there, and would be down without that copy.
+- The rows are in order of importance. A service that's refused for room was offered all that wasn't held by the rows above it or by copies that were already running. On every machine, the free memory that it's told is exactly that, plus the memory of its own and lower rows' copies that were stopped there before its turn. That includes one that later goes back.
 
 The step that gives one service free room never passes over a machine for one that you ranked lower, except to put a stopped copy back. That the whole forecast follows your ranking, and how ties are broken, is only tested. So is that a service makes room whenever it can, which copies it stops and where, and that the marks leave the normal day as it was.
+
+**The way back.** For every sheet and each outage:
+- The steps stop each copy that the outage restarted, and start each that it lost or stopped, once each, and do nothing else. So they end with exactly the copies of a normal day, each on its usual machine. A copy that ends the outage where it began gets no step, and none is started where its service already runs.
+- No machine is over its memory after any step.
+- The starts go from the top row down, and a service's own go in the machines' order. Its stop comes before them.
+
+That each stop is as late as it can be, and which ones come early to make room, is only tested. So is putting the steps into the plan's words.
 
 **What you're told.**
 - The text of each side column's cells (DOWN, 2/3, → nas, ok, the free memory and the Down total) and the marks ● ○ □ + say what the forecast says.
@@ -82,8 +91,8 @@ That each key runs the right command, on the right cell, is only tested.
 The proofs cover calls that return, so they don't rule out a panic. They trust the Unicode library to say when two names are the same.
 
 ## What's only tested
-- On drawn sheets of up to 12 services, the screen and the saved plan are read back and compared with a separate, plain model. That covers the side columns, marks and totals, the lines below the grid, and the plan's first lines, sentences and reasons, so the two agree. Whole forecasts are compared with that model on longer sheets too, and on 3,000 crowded ones where services stop each other.
-- That following a plan line by line never overfills a machine or puts two copies together, and ends as the grid shows.
+- On drawn sheets of up to 12 services, the screen and the saved plan are read back and compared with a separate, plain model. That covers the side columns, marks and totals, the lines below the grid, and the plan's first lines, sentences, reasons and ways back, so the two agree. Whole forecasts are compared with that model on longer sheets too, and on 3,000 crowded ones where services stop each other.
+- That following a plan line by line never overfills a machine or puts two copies together, gets to what the grid shows, and then gets back to a normal day.
 - Reading amounts such as 1.5G, on drawn amounts.
 - That a narrow screen only leaves out parts of the grid or marks them as cut, and that an arrow can't be read as another machine.
 - Two windows on one folder, through drawn edits, undos, saves and interruptions: neither replaces the other's work without asking.
