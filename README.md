@@ -57,12 +57,16 @@ Saving writes failover-sheet.json and a plan to print, [outage-plan.txt](example
 - No machine is given more than its memory, and the amount that's worked out as free is exactly the rest.
 - Two copies of a service never share a machine, since the types can't express that. No service has more copies than it asked for, and none runs on a machine that's unplugged, is marked x or lacks any of its hardware.
 - A service that needs a majority is down exactly when it has half or fewer of its copies. Any other is down exactly when it has none.
-- A service that's short of copies has a true reason for every machine that doesn't run it. One that's refused for room wouldn't fit in what's free at the end either, apart from the room that stops have made. Where the reason is that the copy doesn't run on a normal day, the service does have all its normal copies. That the machine had room for it is only tested.
+- A service that's short of copies has a true reason for every machine that doesn't run it. One reason is only partly proved: in "has room at its turn, but this copy doesn't run on a normal day", the room is only tested.
 - An outage leaves each surviving copy where it was or stops it, and starts a copy only in place of one that was lost or stopped. So no service gets more copies than on a normal day.
-- A normal day stops nothing. An outage stops a copy only if you marked it, and only for a more important service. That service wouldn't have fitted on the machine with nothing stopped, ends the outage up and running there, and would be down without that copy.
-- The rows are in order of importance. A service that's refused for room was offered all that wasn't held by the rows above it or by copies that were already running. On every machine, the free memory that it's told is exactly that, plus the memory of its own and lower rows' copies that were stopped there before its turn. That includes one that later goes back.
+- A normal day stops nothing. An outage stops a copy only if you marked it, and only for a more important service. That service wouldn't have fitted on the machine with nothing stopped. It ends the outage up, with a copy there that it can't do without.
+- Services take turns in order of importance. The free memory that a reason quotes is exactly what was free at that service's turn, counting the stops made before it, even of a copy that later goes back.
+- A service that's told a machine has too little memory wouldn't fit there at the end either, unless stops have made room.
 
-The step that gives one service free room never passes over a machine for one that you ranked lower, except to put a stopped copy back. That the whole forecast follows your ranking, and how ties are broken, is only tested. So is that a service makes room whenever it can, which copies it stops and where, and that the marks leave the normal day as it was.
+These parts of the forecast are only tested:
+- That copies go where you ranked them, and how ties are broken. The ranking is proved for placing one service in free room, but not for the whole forecast.
+- That a service makes room whenever it can, which copies it stops and where, and that it stops no more than it needs at its turn. A later stop can make an earlier one needless, and that copy stays stopped if a row above it takes the room first.
+- That May stop never changes the normal day.
 
 **The way back.** For every sheet and each outage:
 - The steps stop each copy that the outage restarted, and start each that it lost or stopped, once each, and do nothing else. So they end with exactly the copies of a normal day, each on its usual machine. A copy that ends the outage where it began gets no step, and none is started where its service already runs.
@@ -75,7 +79,7 @@ That each stop is as late as it can be, and which ones come early to make room, 
 - The text of each side column's cells (DOWN, 2/3, → nas, ok, the free memory and the Down total) and the marks ● ○ □ + say what the forecast says.
 - Each reason's words are true of the machine, the hardware, the amounts and the service that they name. An amount is never rounded to be shown.
 
-These proofs end at the text of one cell or one reason. Putting it in the right place on the screen or in the plan is only tested, and so are the lines about what's stopped or could have been.
+These proofs end at the text of one cell or one reason. Putting it in the right place on the screen or in the plan is only tested. So is every other sentence, including those that say what's down, what restarts where, and what's stopped or could have been.
 
 **Editing.**
 - No two services share a name, and nor do two machines. The sheet refuses a name as taken only if it is.
@@ -86,7 +90,7 @@ These proofs end at the text of one cell or one reason. Putting it in the right 
 
 That each key runs the right command, on the right cell, is only tested.
 
-**Saving.** A save writes only the sheet that it was given and that sheet's plan, each to its own file, and succeeds exactly when both writes did. One that's refused because the sheet changed elsewhere writes neither. Keeping and discarding unsaved changes touch only their own file, and nothing else writes or removes one. When a save has to ask first, when a sheet counts as saved, and what a failing disk leaves behind are only tested.
+**Saving.** A save writes only the sheet that it was given and that sheet's plan, each to its own file, and succeeds exactly when both writes did. One that's refused because the sheet changed elsewhere writes neither. Keeping or discarding unsaved changes touches only unsaved-sheet.json. Nothing else in the program writes or removes a file. When a save has to ask first, when a sheet counts as saved, and what a failing disk leaves behind are only tested.
 
 The proofs cover calls that return, so they don't rule out a panic. They trust the Unicode library to say when two names are the same.
 
