@@ -1,5 +1,32 @@
 # Reviews
 
+## 2027-01-07, a second review, of the program at 903f985
+**One bug found**, in typing an amount. The cases after it follow the rules as written, and are for the owner to decide.
+
+### The bug
+**`.5G` typed on a memory cell is stored as 5G.**
+- **Input:** in the example, move to pi's memory, type `.5G`, and press Enter and `s`.
+- **The right answer:** 512M, or else a refusal. The bottom line says to type an amount there, and the program reads the same `.5G` as 512M if the prompt was opened with Enter first.
+- **What it did:** it dropped the point with no message, showed 5G in the prompt and the cell, and saved `"memory_mb": 5120`. The forecast then restarts films (3G) on pi if nuc is lost, though pi was given half a gigabyte. A service's cell does the same: `.5G` on films makes it 5G, and down on a normal day.
+
+### What I tried
+The review below covered the forecast, so I looked mostly at input, editing and the plan's words. All of it was on the built program, through a terminal.
+- 600 drawn editing sessions against my own model of the keys, with prompts, dialogs, pages, undos and saves, each interrupted and reopened twice. Half had their keys sent in one burst, and half were resized as they ran. Every saved sheet and draft matched.
+- 26 ways to write an amount, both in the prompt and straight on the cell, and 39 function keys, control keys and terminal replies, in the grid and in a prompt.
+- Ctrl-Z followed by `fg`, `bg`, `kill`, leaving the shell or closing the terminal. Also a signal while the terminal is stalled, and 540 closes with keys still waiting, some with SIGHUP ignored. Each kept the unsaved changes. SIGUSR1, SIGUSR2, SIGALRM and SIGXCPU don't, but nothing would normally send those.
+- 24 hand edits of the sheet, such as a repeated key, an unknown key or the same content twice. Also odd folder names, a folder inside another, and one removed or renamed while open.
+- Scrolling through the whole plan on screens from 33 to 200 columns wide, and long names in the lines below the grid.
+
+### For the owner to decide
+Worst first. Each forecast is for the loss of nuc. "On nuc" means that nuc is its first choice, and "marked" that May stop is yes.
+
+1. **Should a service that ends short of copies be called "down until then" too?** nuc has 8G, pi 2G and nas 4G. lights (critical, 1G, x on pi) is on nuc, films (high, 4G, marked) is on nas, and etcd (normal, 3 copies of 2G, majority) runs on nuc and pi. The plan says "etcd keeps its majority with 2 of 3 copies" and "A copy of etcd restarts on nas.". But until that restart etcd has 1 of 3, and is down. Likewise photos in the ticket's case 5 has no copy at all until its restart, and the plan says only that it "is up with 1 of 2 copies". The notes count after the restarts, but a service that gets all its copies back is warned of that gap, so these read as if they had none.
+2. **Should a spare copy be stopped before a service's only one?** Each machine has 4G. lights (critical, 2G, x on pi) is on nuc. Below it, both low and marked, are dns (2 copies of 2G, on pi and nas) and then films (2G, only allowed on nas). films is stopped and stays down, though stopping dns on nas would keep all three up. The notes keep the higher row, and nothing points out the choice.
+3. **Should changing a level and changing it back keep the row's place?** nuc has 8G and nas 4G. photos and then wiki are normal, 3G and on nuc, with an x on pi, so photos restarts and wiki is down. Type `4` and then `3` under photos's importance. Every cell that was typed is as before, but photos is now below wiki, and it's the one that's down. The notes don't say where a row goes when its level changes.
+4. **Should there be a redo, or a question before recovered changes go for good?** Add a service, press Ctrl-C and reopen. One `u` too many drops all of the recovered work, and the title says "saved". No key brings it back, and `q` removes the draft without asking.
+5. **Should a comma in a device's name be refused in the file?** Give pi the hardware `["zigbee, usb"]` by hand, which the notes make one device. The grid shows "zigbee, usb", just as it would for two, while lights is down because "pi has no zigbee". Pressing Enter twice on that cell splits it, and lights comes up.
+6. **Should more amounts be read?** `1.0625G`, which is exactly 1088M, is refused, as are `2Gi` and `512Mi`. Each gets "Type an amount of 1M or more", which doesn't say what's wrong. The notes don't give the limit of three decimal places.
+
 ## 2027-01-07, of the program at 2aa43e7
 **No bug found.** Some cases follow the rules as written but could hurt a user. They're listed below for the owner to decide.
 
