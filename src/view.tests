@@ -203,6 +203,24 @@ test "rounding never makes a service fit" {
   expect desk.row("web").ends_with("│ DOWN DOWN DOWN DOWN")
 }
 
+test "an amount can begin with a point or a sign, typed straight on the cell" {
+  var desk = Desk(household())
+  expect desk.cell("jl.5G\r") == "512M" and desk.row("lights").contains("│ DOWN ")
+  expect desk.cell("{page_down}.5G\r") == "512M" and desk.row("films").starts_with("films 512M ")
+  expect desk.cell("+2G\r") == "2G"
+}
+
+test "one that begins with a comma or a minus is refused" {
+  var desk = Desk(household())
+  expect desk.press("jl{each(",", "-")}5G\r").contains("Type an amount of 1M or more")
+  expect desk.app.prompt is not none and desk.app.sheet == household()
+}
+
+test "a point under Prefers clears the ranking" {
+  var desk = Desk(household())
+  expect desk.cell("jjjlllllllll") == "3" and desk.cell(".") == "·"
+}
+
 table Stroke | keys: Str {
   up         | "k"
   down       | "j"
