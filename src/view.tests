@@ -216,6 +216,24 @@ test "one that begins with a comma or a minus is refused" {
   expect desk.app.prompt is not none and desk.app.sheet == household()
 }
 
+// Some keyboards have their own digits, points, commas and signs.
+const amount_starts = "0123456789.,+-５．，。＋−–±½٫"
+
+test "an amount typed straight on a cell is read or refused just as in the prompt" {
+  set_time_limit(120s)
+  typed = "{each(amount_starts.char_list())}{each("", "5G", ".25 gb", "-5")}\r"
+  to_cell = each("jl", "{page_down}l")
+  var direct = Desk(household()), prompted = Desk(household())
+  expect direct.press("{to_cell}{typed}") == prompted.press("{to_cell}\r{clear}{typed}")
+  expect direct.app.sheet == prompted.app.sheet
+}
+
+test "the commands still work on a memory cell" {
+  var desk = Desk(household())
+  _ = desk.press("jjjl{each("hjkldups?[]".char_list())}")
+  expect desk.app.prompt is none
+}
+
 test "a point under Prefers clears the ranking" {
   var desk = Desk(household())
   expect desk.cell("jjjlllllllll") == "3" and desk.cell(".") == "·"
