@@ -38,6 +38,7 @@ Each has the answer that the program gives today.
 - The way back's starts go from the top row down, and a service's own go in the machines' order. A service's stop comes just before its first start, unless an earlier row's start needs its room, and then it comes just before that one. Stops that come together go from the bottom row up, so the most important service is off for the shortest time.
 - A machine's reason is the first that applies of: it's unplugged, it already has a copy, it stopped the copy for another service, it's marked x, it lacks hardware, it has too little memory, and the copy doesn't run on a normal day. The free memory that a reason quotes is what was free at that service's turn, counting the stops made before it, even of a copy that later goes back.
 - A bare amount is in megabytes, and 1G is 1024M. Part of a megabyte is rounded up for a service and down for a machine. All of a machine's memory is open to services, so leave out what its system uses.
+- On a memory cell, a digit, a point, a comma, a plus or a minus opens the prompt with that key in it. So does any character outside ASCII that isn't a letter, such as − or ½. The prompt then reads or refuses the whole amount.
 - Names are compared without regard to case. Two services can't share one, and nor can two machines. A service needs all the hardware that it lists.
 - A device's name can have a comma in it only in a file that's edited by hand. "gpu, usb" is then one device.
 - Alt and a letter arrive as Esc and that letter, so in a prompt Alt-D cancels it and deletes the service under the cursor, which u undoes.

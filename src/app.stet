@@ -117,7 +117,7 @@ fn App.set_cell(edit self, row: Size, service: Service) {
 
 // Returns false if the key means nothing in this cell.
 pub fn App.type_key(edit self, key: Char) -> Bool {
-  if @cursor.cell() is :memory and key.is_digit() {
+  if @cursor.cell() is :memory and entry.begins_amount(key) {
     @ask_for(:memory, "{key}")
     return true
   }

@@ -95,6 +95,12 @@ table next_preference(preference: Preference) -> Preference {
   :forbidden => :unranked
 }
 
+// Whether the key opens the prompt on a memory cell. That includes signs that the prompt refuses,
+// and other scripts' digits and signs, or the digits after one would be taken for the whole amount.
+pub fn begins_amount(key: Char) -> Bool {
+  key is '0'..='9' | '.' | ',' | '+' | '-' or (key.utf8_size() > 1 and not unicode.is_letter(key))
+}
+
 // The cells that take a line of text. Machines and services both have them.
 pub type Field = name | memory | hardware
 
