@@ -2,6 +2,7 @@
 import sockets { FakeSignals }
 import system { FakeDisk, FakeEnv, FakeLog, FakeStdin, FakeStdout }
 import unix { FakeTerminal }
+import ./household { household }
 import ./sheet { Service, Sheet }
 
 with Env = FakeEnv { vars: Map(), arguments: ["home"] },
@@ -73,6 +74,32 @@ test "changes that can't be kept are printed" {
   Fs.free_bytes = 0
   Stdin.after(1s, "awiki\r512\r\x03")
   expect main() == 1 and Stdout.out.contains(`"name": "wiki"`)
+}
+
+// Runs the program on the example, with a pause before each piece of typing.
+fn run_on_example(pieces: [Str]) -> u8 {
+  run_as_written()
+  io.make_folders("home")
+  io.save("home/failover-sheet.json", encode(household()))
+  for at, keys in pieces { Stdin.after(1s * (at + 1), keys) }
+  main()
+}
+
+test "Alt-D, Alt-B, Alt-F and Alt-Backspace leave a prompt open, and Esc cancels it" {
+  alt = each("\x1bd", "\x1bb", "\x1bf", "\x1b\x7f")
+  expect run_on_example(["jjjjj\r\x1b[H", alt, "nodes", "\x1b", "q"]) == 0
+  expect Folder.open("home").holds(household())
+  expect io.list_names("home") == ["failover-sheet.json"]
+}
+
+test "Alt-D deletes a word in a prompt" {
+  expect run_on_example(["jjjjj\r\x1b[H", "\x1bd", "nodes\rs", "\x03"]) == 130
+  expect Folder.open("home").saved.services[2].name == "nodes"
+}
+
+test "in the grid, Alt-D deletes nothing and Alt-Q doesn't quit" {
+  expect run_on_example(["jjjjj", each("\x1bd", "\x1bq"), "\x03"]) == 130
+  expect io.list_names("home") == ["failover-sheet.json"]
 }
 
 // A run of the program that stays open while the test uses another.
