@@ -102,6 +102,33 @@ test "in the grid, Alt-D deletes nothing and Alt-Q doesn't quit" {
   expect io.list_names("home") == ["failover-sheet.json"]
 }
 
+// The keys that lead to each place, and those that only save wiki from there.
+table Place | way_in: Str   | way_out: Str {
+  grid      | "awiki\r1\r"  | "\r\rs"
+  plan      | "awiki\r1\rp" | "dps"
+  prompt    | "a"           | "wiki\r1\rs"
+  quitting  | "awiki\r1\rq" | "y"
+}
+
+// A terminal sends Alt as an Esc before the key, or as a number in the key's sequence.
+fn alt_keys() -> List<Text> {
+  plain = List.filled_by(128, byte => "{Char(u8(byte))}") + ["é", "\x1b[A", "\x1b[F", "\x1b[3~"]
+  plain.map(key => "\x1b{key}") + ["\x1b[1;3A", "\x1b[1;3C", "\x1b[5;3~", "\x1b[27;3u"]
+}
+
+test "wherever Alt is pressed with any key, it closes nothing and runs no command" {
+  set_time_limit(120s)
+  place = each(Place.all)
+  _ = run_on_example([place.way_in, each(alt_keys()), place.way_out, "\x03"])
+  expect Folder.open("home").holds(household().with_added(Service { name: "wiki", memory: 1 }))
+}
+
+test "nor does it save, or quit" {
+  set_time_limit(120s)
+  expect run_on_example([each(Place.all).way_in, each(alt_keys()), "\x03"]) == 130
+  expect Folder.open("home").holds(household()) and Stdin.scheduled.is_empty()
+}
+
 // A run of the program that stays open while the test uses another.
 type Window {
   state: State,
