@@ -41,7 +41,6 @@ Each has the answer that the program gives today.
 - On a memory cell, a digit, a point, a comma, a plus or a minus opens the prompt with that key in it. So does any character outside ASCII that isn't a letter, such as − or ½. The prompt then reads or refuses the whole amount.
 - Names are compared without regard to case. Two services can't share one, and nor can two machines. A service needs all the hardware that it lists.
 - A device's name can have a comma in it only in a file that's edited by hand. "gpu, usb" is then one device.
-- Alt and a letter arrive as Esc and that letter, so in a prompt Alt-D cancels it and deletes the service under the cursor, which u undoes.
 - An arrow gives the machine's name, or its letter if the name doesn't fit. If any machine is named like another's letter, every arrow gives both, as in → A c.
 - Where there's no room for the full headings, Copies is headed # and May stop is headed Stop.
 - On a narrow screen the hardware column gives way first, if that makes the grid fit. Otherwise whole columns slide under the names to keep the cursor in sight. A cell that's cut short ends in an ellipsis.

@@ -50,6 +50,8 @@ Each outage's part of the plan ends with the way back: what to stop and start, i
 | `p`, `?` | Read the plan, or the help |
 | `s`, `q` | Save, quit |
 
+Esc cancels a prompt or a question. Alt with a key never does, and never runs a command. In a prompt, Alt-B and Alt-F move by a word, and Alt-D and Alt-Backspace delete one. A terminal sends Alt as an Esc before the key, so Esc followed by another key within 50 ms is taken as Alt with that key.
+
 Saving writes failover-sheet.json and a plan to print, [outage-plan.txt](example/outage-plan.txt). The program reads and writes no file outside that folder.
 
 ## What's proved

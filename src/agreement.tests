@@ -69,7 +69,7 @@ fn Desk.new(drawn: Drawn, columns: Int) -> Desk {
 }
 
 fn Desk.frame(edit self, keys: Str) -> tui.Frame {
-  @session.send_keys(keys, uses_alt: false)
+  @session.send_keys(keys)
   @session.render((edit provider) => with ui.View = edit provider {
     view.show(edit @app, edit @folder)
   })

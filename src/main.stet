@@ -7,6 +7,7 @@ import screen_io { ScreenIo }
 import system
 import terminal
 import extra/term_ui as ui
+import ./alt_escape { WithAltEscape }
 import ./app { App }
 import ./folder { Damaged, Folder, encode }
 import ./view
@@ -28,12 +29,13 @@ data State { app: App, folder: Folder }
 
 // Takes over the terminal, runs the view until it ends, and then puts the terminal back.
 fn run_on_screen(edit state: State) -> ui.Ending {
-  // Without these, text couldn't be selected, and a key just after Esc would be read as Alt.
-  options = ui.Options { uses_mouse: false, uses_alt: false }
+  options = ui.Options { uses_mouse: false }  // With the mouse on, text couldn't be selected.
   (ending, received) = terminal.full_screen(time_to_stop, screen => with ScreenIo = screen.io() {
-    ui.run(edit state, options, (edit draft, edit provider) => with ui.View = edit provider {
-      view.show(edit draft.app, edit draft.folder)
-    })
+    with ScreenIo = WithAltEscape {} {
+      ui.run(edit state, options, (edit draft, edit provider) => with ui.View = edit provider {
+        view.show(edit draft.app, edit draft.folder)
+      })
+    }
   })
 
   // If a signal stopped the program, it exits by that signal once main has returned.

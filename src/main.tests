@@ -79,6 +79,7 @@ test "changes that can't be kept are printed" {
 // Runs the program on the example, with a pause before each piece of typing.
 fn run_on_example(pieces: [Str]) -> u8 {
   run_as_written()
+  (Terminal.columns, Terminal.rows) = (30, 8)  // A small screen is quicker to draw.
   io.make_folders("home")
   io.save("home/failover-sheet.json", encode(household()))
   for at, keys in pieces { Stdin.after(1s * (at + 1), keys) }
@@ -92,9 +93,15 @@ test "Alt-D, Alt-B, Alt-F and Alt-Backspace leave a prompt open, and Esc cancels
   expect io.list_names("home") == ["failover-sheet.json"]
 }
 
-test "Alt-D deletes a word in a prompt" {
-  expect run_on_example(["jjjjj\r\x1b[H", "\x1bd", "nodes\rs", "\x03"]) == 130
-  expect Folder.open("home").saved.services[2].name == "nodes"
+test "in a prompt, Alt moves by a word or deletes one" {
+  (keys, name) = each(
+    ("\x1b[H\x1bd", "nodes"),
+    ("\x1b\x7f", "nodes"),
+    ("\x1bb", "nodeslights"),
+    ("\x1b[H\x1bf", "lightsnodes"),
+  )
+  expect run_on_example(["jjjjj\r", keys, "nodes\rs", "\x03"]) == 130
+  expect Folder.open("home").saved.services[2].name == name
 }
 
 test "in the grid, Alt-D deletes nothing and Alt-Q doesn't quit" {
@@ -104,7 +111,7 @@ test "in the grid, Alt-D deletes nothing and Alt-Q doesn't quit" {
 
 // The keys that lead to each place, and those that only save wiki from there.
 table Place | way_in: Str   | way_out: Str {
-  grid      | "awiki\r1\r"  | "\r\rs"
+  grid      | "awik\r1\r"   | "\ri\rs"
   plan      | "awiki\r1\rp" | "dps"
   prompt    | "a"           | "wiki\r1\rs"
   quitting  | "awiki\r1\rq" | "y"
@@ -140,7 +147,7 @@ type Window {
 }
 
 fn Window.press(edit self, keys: Str) -> Text {
-  @session.send_keys(keys, uses_alt: false)
+  @session.send_keys(keys)
   frame = @session.render((edit provider) => with ui.View = edit provider {
     view.show(edit @state.app, edit @state.folder)
   })

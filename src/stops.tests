@@ -55,7 +55,7 @@ fn down(sheet: Sheet) -> List<Text> {
 // Opens the sheet in 80 columns, types the keys, and goes to the column for the loss of nuc.
 fn screen(sheet: Sheet, keys: Str) -> Text {
   var app = App.new(sheet), folder = Folder.open("home"), session = ui.Session.new((80, 24))
-  session.send_keys("{keys}\x1b[Fhh", uses_alt: false)
+  session.send_keys("{keys}\x1b[Fhh")
   frame = session.render((edit provider) => with ui.View = edit provider {
     view.show(edit app, edit folder)
   })

@@ -16,7 +16,7 @@ fn Desk.new(sheet: Sheet, size: (Int, Int) = (80, 24)) -> Desk {
 }
 
 fn Desk.frame(edit self, keys: Str) -> tui.Frame {
-  @session.send_keys(keys, uses_alt: false)
+  @session.send_keys(keys)
   @session.render((edit provider) => with ui.View = edit provider { show(edit @app, edit @folder) })
 }
 
@@ -335,6 +335,14 @@ test "a sheet that was saved from another window is overwritten only on request"
   expect second.press("syy").contains("Something else has changed")
   expect Folder.open("home").holds(household())
   expect second.press("o").contains("(saved)") and Folder.open("home").holds(Sheet.new())
+}
+
+test "Alt with a key neither answers nor closes the question before an overwrite" {
+  var first = Desk(household()), second = Desk(Sheet.new())
+  _ = first.press("s")
+  asked = second.press("s")
+  expect second.press("\x1b{each("o", "s", "q", "\r")}") == asked
+  expect Folder.open("home").holds(household())
 }
 
 test "a sheet that's found to have been replaced no longer counts as saved" {
