@@ -16,9 +16,14 @@ const pi = 1
 const nas = 2
 
 // Amounts are in gigabytes.
-fn cluster(take services: List<Service>, pi_has: Int = 4, nas_has: Int = 4) -> Sheet {
+fn cluster(
+  take services: List<Service>,
+  pi_has: Int = 4,
+  nas_has: Int = 4,
+  nuc_has: Int = 4,
+) -> Sheet {
   machines = [
-    Machine { name: "nuc", memory: 4096 },
+    Machine { name: "nuc", memory: 1024 * nuc_has },
     Machine { name: "pi", memory: 1024 * pi_has },
     Machine { name: "nas", memory: 1024 * nas_has },
   ]
@@ -206,6 +211,41 @@ test "leftover room doesn't start a copy that's down on a normal day" {
   expect down(sheet) == ["photos", "games"] and told(sheet).contains("nas has 3G free of 4G.")
   expect told(sheet)
     .contains("- nas has room at its turn, but this copy doesn't run on a normal day")
+}
+
+// The same screen as one line, since a long sentence wraps.
+fn unwrapped(sheet: Sheet, keys: Str) -> Text { screen(sheet, keys).words().list().join(" ") }
+
+test "a service that only regains its majority by a restart is said to be down until then" {
+  services: List<Service> = [
+    service("lights", :critical, 1, nuc).never_on(pi),
+    service("films", :high, 4, nas).marked(),
+    Service { name: "etcd", memory: 2048, copies: 3, needs_majority: true },
+  ]
+  sheet = cluster(services, pi_has: 2, nuc_has: 8)
+  said = "etcd regains its majority with 2 of 3 copies, on pi and nas, and is down until then."
+  expect told(sheet).contains("""
+    Up, but short of copies:
+      {said}
+        - nuc is unplugged
+        - pi already has a copy
+        - nas already has a copy
+    """)
+  expect told(sheet).contains("\n  A copy of etcd restarts on nas.\n") and down(sheet) == ["films"]
+  expect unwrapped(sheet, "jjjjj").contains(said)
+  expect unwrapped(sheet, "jjjjj").contains("│ 2/3 2/3 DOWN 2/3 Down │ │ 0 1 ")
+}
+
+test "so is one that comes back short of copies" {
+  photos = Service {
+    ..service("photos", :normal, 1, nuc).marked(),
+    copies: 2,
+    preferences: [:first, :second, :unranked],
+  }
+
+  sheet = cluster([service("lights", :critical, 3, nuc).never_on(nas), photos], pi_has: 3)
+  said = "photos comes back with 1 of 2 copies, on nas, and is down until then."
+  expect told(sheet).contains("copies:\n  {said}\n") and screen(sheet, "jjjj").contains(said)
 }
 
 // The steps that end the plan's part for the loss of a machine, or none if it has no such heading.
