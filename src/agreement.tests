@@ -209,10 +209,12 @@ fn Truth.sentence(self, index: Int) -> Text {
   if hosts.is_empty() { return "is down, with nowhere to run" }
   if @is_down(index) { return "is down: it has {share}, and a majority is 2" }
   if @is_short(index) {
-    return if service.needs_majority {
-      "keeps its majority with {share}"
-    } else {
-      "is up with {share}"
+    without_restarts = @running.filter(one => @normal.has(one))
+    return match (service.needs_majority, @drawn.is_down(without_restarts, index)) {
+      (true, true) => "regains its majority with {share}, and is down until then"
+      (false, true) => "comes back with {share}, and is down until then"
+      (true, false) => "keeps its majority with {share}"
+      (false, false) => "is up with {share}"
     }
   }
 

@@ -99,3 +99,28 @@ test "following a plan never overfills a machine or puts two copies together, an
     for outage in whole.outages { follow(sheet, whole.normal, outage) }
   }
 }
+
+// Counts each service's copies once the machine is lost and the plan's stops are made, which is
+// when it has the fewest. Its sentence has to tell of it if those are too few, and only then.
+fn check_gaps(sheet: Sheet, normal: Scenario, outage: Scenario) {
+  written = scenario_lines(outage)
+  for row, hosts in hosts_in(normal) {
+    service = sheet.services[row]
+    stops =
+      written.count(line => line.starts_with("  Stop {service.name} ") and line.contains(" for "))
+    fewest = hosts.count(slot => outage.lost != slot) - stops
+    is_ever_down = fewest == 0 or (service.needs_majority and 2 * fewest <= service.copies)
+    said = written.first_where(line => line.starts_with("  {service.name} "))
+      else panic("every service has a sentence")
+    expect (said.contains(" is down") or said.contains(" has no majority")) == is_ever_down
+  }
+}
+
+test "the plan tells of just the services that are down for any part of an outage" {
+  set_time_limit(120s)
+  for seed in 0..2000 {
+    sheet = crowded(u64(seed)).sheet()
+    whole = forecast(sheet)
+    for outage in whole.outages { check_gaps(sheet, whole.normal, outage) }
+  }
+}
