@@ -17,13 +17,15 @@ Each has the answer that the program gives today.
 9. "May stop" never changes the normal day.
 10. After the last step of the way back, the copies that run are exactly those of a normal day, each on its usual machine.
 11. A copy that ends the outage where it began gets no step on the way back.
+12. What I type for an amount or in a prompt is never silently taken as something else.
+13. I'm told of every service that's down for any part of an outage.
 
 ## Other rules
 - There are four levels of importance: critical, high, normal and low. The grid keeps its rows in that order, and services start from the top down, on a normal day too.
 - A service has one to three copies, and its memory is what each copy needs.
 - A copy goes to the best-ranked machine that can take it, and a machine with no preference comes after the ranked ones. A tie goes to the most free memory, and then to the first machine. Each service takes its pick in turn, and the program doesn't look for an arrangement that fits more. So one that could run anywhere may take the last room on the only machine that a lesser one can use.
 - Each service gets all the copies that it can before the next has its turn, even if they're too few for a majority. Those copies hold their memory, and can keep a lesser service down.
-- A majority is counted after the restarts. A service with two copies that loses one is up if that copy restarts elsewhere, and the plan says that it's down until then.
+- A majority is counted after the restarts. A service that would be down without its restart counts as up, and the plan and the lines below the grid say that it's down, or has no majority, until then. If it ends short of copies, it "regains its majority" or "comes back".
 - Hardware stays with its machine, and any number of services there may use it.
 - Each outage starts from the normal day, and only one machine is lost at a time.
 - "May stop" is no for a new service, and in a sheet or a draft that doesn't have the cell. The plan lists it where it's yes, as it does a majority.

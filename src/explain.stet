@@ -30,6 +30,12 @@ fn restart(placed: Placement) -> Slot? {
   if placed.spots.any(spot => spot.is_displaced()) { placed.spots.find(:starts) } else { none }
 }
 
+// Whether a copy restarts, and the ones that stay are too few to keep the service up until then.
+fn needs_restart(placed: Placement) -> Bool {
+  restart(placed) is not none
+    and placed.spots.count(spot => spot is :stays) < copies_needed(placed.service)
+}
+
 pub fn title(scenario: Scenario) -> Text {
   slot = scenario.lost else return "On a normal day"
   "If {scenario.machines[slot].name} is lost"
@@ -55,6 +61,10 @@ pub fn summary(scenario: Scenario, placed: Placement) -> Text {
   what = match outcome(placed) {
     :down if placed.running() == 0 => "is down, with nowhere to run"
     :down => "is down: it has {share}, on {hosts}, and a majority is {copies_needed(service)}"
+    :reduced if needs_restart(placed) and service.needs_majority =>
+      "regains its majority with {share}, on {hosts}, and is down until then"
+    :reduced if needs_restart(placed) =>
+      "comes back with {share}, on {hosts}, and is down until then"
     :reduced if service.needs_majority => "keeps its majority with {share}, on {hosts}"
     :reduced => "is up with {share}, on {hosts}"
     :moves(slot) => "restarts on {scenario.machines[slot].name}, and {meanwhile(scenario, placed)}"
@@ -67,7 +77,7 @@ pub fn summary(scenario: Scenario, placed: Placement) -> Text {
 
 fn meanwhile(scenario: Scenario, placed: Placement) -> Text {
   survivors = names_where(scenario, placed, spot => spot is :stays)
-  if placed.spots.count(spot => spot is :stays) >= copies_needed(placed.service) {
+  if not needs_restart(placed) {
     "stays up on {survivors} meanwhile"
   } else if placed.spots.has(:stays) {
     "its copy on {survivors} has no majority until then"
