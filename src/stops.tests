@@ -248,6 +248,67 @@ test "so is one that comes back short of copies" {
   expect told(sheet).contains("copies:\n  {said}\n") and screen(sheet, "jjjj").contains(said)
 }
 
+// The plan's one line of advice, which is also below the grid after these keys.
+fn advice(sheet: Sheet, keys: Str = "jjj") -> Text {
+  [line] = told(sheet).lines().filter(one => one.contains("would make room"))
+    else panic("it has none, or several")
+  expect unwrapped(sheet, keys).contains(line.trim())
+  line.trim()
+}
+
+test "advice names a later restart that takes the room it would make" {
+  services = without_pi([
+    service("lights", :critical, 3, nuc),
+    service("photos", :normal, 2, nuc),
+    service("films", :low, 2, nas),
+  ])
+  expect advice(cluster(services, nuc_has: 8))
+    == "Stopping films on nas would make room. "
+      + "After the restarts, photos on nas would have to stop too."
+}
+
+test "each later restart is kept that still leaves enough room" {
+  (lights_needs, more) =
+    each((5, " After the restarts, wiki on nas would have to stop too."), (4, ""))
+  services = without_pi([
+    service("lights", :critical, lights_needs, nuc),
+    service("photos", :normal, 1, nuc),
+    service("wiki", :normal, 1, nuc),
+    service("films", :low, 4, nas),
+  ])
+  expect advice(cluster(services, nas_has: 6, nuc_has: 8))
+    == "Stopping films on nas would make room.{more}"
+}
+
+// lights stops games, and database stops films. games goes back after wiki's turn.
+test "advice names a copy that was stopped before the service's turn, and then goes back" {
+  services = without_pi([
+    service("lights", :critical, 1, nuc),
+    service("database", :high, 2, nuc),
+    service("wiki", :normal, 3, nuc),
+    service("films", :low, 3, nas).marked(),
+    service("games", :low, 1, nas).marked(),
+    service("backups", :low, 2, nas),
+  ])
+  expect told(cluster(services, nas_has: 6, nuc_has: 8)).contains(
+    "Stopping backups on nas would make room. "
+      + "After the restarts, games on nas would have to stop too.\n"
+  )
+}
+
+test "a copy that the advice names frees nothing more if a later row has stopped it" {
+  services = without_pi([
+    service("lights", :critical, 4, nuc),
+    service("photos", :normal, 1, nuc),
+    service("wiki", :normal, 1, nuc),
+    service("backups", :low, 2, nas),
+    service("films", :low, 2, nas).marked(),
+  ])
+  expect advice(cluster(services, nuc_has: 8))
+    == "Stopping backups and films on nas would make room. "
+      + "After the restarts, photos and wiki on nas would have to stop too."
+}
+
 // The steps that end the plan's part for the loss of a machine, or none if it has no such heading.
 fn way_back(sheet: Sheet, lost: Slot = nuc) -> Text? {
   part = plan.text(sheet).split_text("\n\n").list()[2 + lost]
