@@ -280,19 +280,30 @@ fn Truth.story(self, index: Int) -> List<Text> {
     }
   }
 
-  wishes = all_slots.filter_map(slot => {
-    names = @played.wishes
-      .filter(stop => stop.for_service == index and stop.stopped.slot == slot)
-      .map(stop => service_name(stop.stopped.service))
+  wishes = @played.wishes.filter(stop => stop.for_service == index).map(stop => stop.stopped)
+  if wishes.is_empty() { return lines }
+
+  var advice = "  Stopping {by_machine(wishes)} would make room."
+  late = @late_wishes(index)
+  if not late.is_empty() {
+    advice.add(" After the restarts, {by_machine(late)} would have to stop too.")
+  }
+
+  lines + [advice]
+}
+
+fn Truth.late_wishes(self, index: Int) -> List<Running> {
+  all_slots.flat_map(slot => @drawn.late_wishes(@played, index, slot))
+}
+
+fn by_machine(copies: [Running]) -> Text {
+  parts = all_slots.filter_map(slot => {
+    names = copies.filter(one => one.slot == slot).map(one => service_name(one.service))
     if names.is_empty() { return none }
     "{joined(names)} on {machine_names[slot]}"
   })
 
-  if not wishes.is_empty() {
-    lines.push("  Stopping {wishes.join(", and ")} would make room.")
-  }
-
-  lines
+  parts.join(", and ")
 }
 
 fn Truth.partial_restart(self, index: Int) -> List<Text> {
@@ -429,6 +440,20 @@ test "the grid, the lines below it and the plan are the model's on crowded sheet
   check_side_columns(drawn, 80)
   for slot in all_slots { check_below_grid(drawn, slot) }
   check_plan(drawn)
+}
+
+// Few sheets have such a line, so this looks through many for them.
+test "so are they on sheets whose advice has a second sentence" {
+  set_time_limit(120s)
+  for seed in 0..2000 {
+    drawn = crowded(u64(seed))
+    for slot in all_slots {
+      truth = Truth(drawn, slot)
+      if drawn.order().all(index => truth.late_wishes(index).is_empty()) { continue }
+      check_below_grid(drawn, slot)
+      check_plan(drawn)
+    }
+  }
 }
 
 fn Truth.harm(self, index: Int) -> Int {

@@ -213,6 +213,25 @@ fn Drawn.victims(self, running: [Running], index: Int, slot: Slot) -> List<Runni
   stoppable.filter(one => not kept.has(one))
 }
 
+// The copies on a machine that would have to stop after the restarts, as well as the service's
+// wishes. Takes away all that came since its turn, and puts back each that still leaves enough
+// room.
+pub fn Drawn.late_wishes(self, played: Played, index: Int, slot: Slot) -> List<Running> {
+  wished = played.wishes.filter(stop => stop.for_service == index).map(stop => stop.stopped)
+  if not wished.any(one => one.slot == slot) { return [] }
+
+  at_turn = played.at_turn.get(index) else panic("every service has a turn")
+  late = @order()
+    .map(service => Running { service, slot })
+    .filter(one => played.running.has(one) and not at_turn.has(one))
+  var kept = played.running.filter(one => not wished.has(one) and not late.has(one))
+  for one in late {
+    if @free(kept + [one], slot) >= @need(index) { kept.push(one) }
+  }
+
+  late.filter(one => not kept.has(one))
+}
+
 pub fn Drawn.is_down(self, running: [Running], index: Int) -> Bool {
   alive = running.count(one => one.service == index)
   half_or_fewer = F64(alive) <= F64(@services[index].copies) / 2.0

@@ -124,3 +124,67 @@ test "the plan tells of just the services that are down for any part of an outag
     for outage in whole.outages { check_gaps(sheet, whole.normal, outage) }
   }
 }
+
+// The copies in a sentence of advice, as in "s1 and s2 on pi, and s3 on cellar", by row and
+// machine.
+fn copies_in(sentence: Str, sheet: Sheet) -> List<(Size, Slot)> {
+  var copies = List<(Size, Slot)>(), rows = List<Size>()
+  for word in sentence.words().map(one => one.trim_suffix(",")) {
+    if sheet.has_service(word) { rows.push(sheet.row_of(word)) }
+    if machine_names.has(word) {
+      copies += rows.map(row => (row, slot_named(word)))
+      rows.clear()
+    }
+  }
+
+  copies
+}
+
+// Whether the service could come up at the end of the outage, once these copies were stopped.
+fn has_room(sheet: Sheet, outage: Scenario, service_row: Size, stopped: [(Size, Slot)]) -> Bool {
+  hosts = hosts_in(outage)
+  service = sheet.services[service_row]
+  named = all_slots.filter(slot => stopped.any(((_, on)) => on == slot))
+  for slot in named {
+    var used: Int = service.memory
+    for row, other in sheet.services {
+      if hosts[row].has(slot) and not stopped.has((row, slot)) { used += other.memory }
+    }
+
+    if used > sheet.machines[slot].memory or hosts[service_row].has(slot) { return false }
+  }
+
+  copies = hosts[service_row].size + named.size
+  copies > 0 and (not service.needs_majority or 2 * copies > service.copies)
+}
+
+// Returns how many lines of advice have a second sentence.
+fn follow_advice(sheet: Sheet, outage: Scenario) -> Int {
+  written = scenario_lines(outage)
+  var longer = 0
+  for at, line in written {
+    (first, some(second)) = line.cut_text(" would make room.") else continue
+    row = sheet.row_of(written[at - 4].words().first() else panic("it follows three reasons"))
+    also = copies_in(second, sheet)
+    all = copies_in(first, sheet) + also
+    expect has_room(sheet, outage, row, all)
+    for spared in also {
+      expect not has_room(sheet, outage, row, all.filter(one => one != spared))
+    }
+
+    if not also.is_empty() { longer += 1 }
+  }
+
+  longer
+}
+
+test "stopping all that a line of advice names leaves room after the restarts, with none to spare" {
+  set_time_limit(120s)
+  var longer = 0
+  for seed in 0..5000 {
+    sheet = crowded(u64(seed)).sheet()
+    for outage in forecast(sheet).outages { longer += follow_advice(sheet, outage) }
+  }
+
+  expect longer >= 100
+}
