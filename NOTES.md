@@ -19,6 +19,7 @@ Each has the answer that the program gives today.
 11. A copy that ends the outage where it began gets no step on the way back.
 12. What I type for an amount or in a prompt is never silently taken as something else.
 13. I'm told of every service that's down for any part of an outage.
+14. Stopping all that a line of advice names always leaves room once the restarts are done.
 
 ## Other rules
 - There are four levels of importance: critical, high, normal and low. The grid keeps its rows in that order, and services start from the top down, on a normal day too.
@@ -36,6 +37,7 @@ Each has the answer that the program gives today.
 - In an outage, no service gets more copies than it runs on a normal day.
 - The plan lists an outage's stops, from the top row down, just before its restarts. A copy that restarts is listed there even if its service is still short of copies or down.
 - If a service is down, but could have come up at its turn had every lesser one been marked, a line after its reasons names all that it would have stopped, and where. That line takes the machines as they were at the service's turn. Once you mark what it names, an earlier row may use those marks first.
+- If stopping those would leave too little room at the end of the outage, the line has a second sentence: "After the restarts, photos on nas would have to stop too." It goes through the copies that end the outage on that machine and weren't running there at the service's turn, from the top row down, and keeps each that still leaves enough room beside those already kept. It names the rest, whatever their importance. A copy that was stopped before that turn and later goes back is one of those that it goes through.
 - After its memory, each outage's part of the plan lists the way back, under "When nuc is back, in this order:". It stops each copy that the outage restarted, and starts each that it lost or stopped. An outage with no steps has no such heading, and nor has the normal day.
 - The way back's starts go from the top row down, and a service's own go in the machines' order. A service's stop comes just before its first start, unless an earlier row's start needs its room, and then it comes just before that one. Stops that come together go from the bottom row up, so the most important service is off for the shortest time.
 - A machine's reason is the first that applies of: it's unplugged, it already has a copy, it stopped the copy for another service, it's marked x, it lacks hardware, it has too little memory, and the copy doesn't run on a normal day. The free memory that a reason quotes is what was free at that service's turn, counting the stops made before it, even of a copy that later goes back.

@@ -1,4 +1,5 @@
 // The lines below the grid, which explain the row that the cursor is on.
+import ./advice { Arrivals }
 import ./cursor { Cursor }
 import ./explain
 import ./memory
@@ -32,7 +33,7 @@ fn of_service(scenario: Scenario, row: Size) -> Detail {
   placed = scenario.placements[row]
   var lines: List<Text> = [explain.summary(scenario, placed)]
   for reason in explain.reasons(scenario, placed) { lines.push("  - {reason}") }
-  if explain.remedy(scenario, placed) is some(line) { lines.push("  {line}") }
+  if explain.remedy(scenario, Arrivals(scenario), row) is some(line) { lines.push("  {line}") }
   lines += explain.stops(scenario, row)
   if explain.partial_restart(scenario, placed) is some(line) { lines.push(line) }
   Detail { title: explain.title(scenario), lines }

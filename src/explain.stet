@@ -1,8 +1,9 @@
 // Puts what happens to a service into words. The screen and the saved plan both use these.
+import ./advice { Arrivals }
 import ./memory
 import ./placement { Placement, Spot, copies_needed, ran_before }
 import ./replay { Scenario }
-import ./sheet { Slot, all_slots, is_attached, machine_count }
+import ./sheet { Slot, all_slots, is_attached, machine_count, per_machine }
 
 // What a scenario does to a service, from worst to best.
 pub type Outcome = down | reduced | moves(to: Slot) | unaffected
@@ -145,14 +146,25 @@ spec fn is_true_reason(said: Text, scenario: Scenario, placed: Placement, slot: 
 }
 
 // What would have brought the service up, had every lesser one been marked.
-pub fn remedy(scenario: Scenario, placed: Placement) -> Text? {
-  rows = try placed.would_stop
+pub fn remedy(scenario: Scenario, arrivals: Arrivals, row: Size) -> Text? {
+  at_turn = try scenario.placements[row].would_stop
+  late = per_machine(slot => advice.late_stops(scenario, arrivals, row, slot, at_turn[slot]))
+  var line = "Stopping {by_machine(scenario, at_turn)} would make room."
+  if late.any(rows => not rows.is_empty()) {
+    line.add(" After the restarts, {by_machine(scenario, late)} would have to stop too.")
+  }
+
+  line
+}
+
+// Names some rows on each machine, as in "photos and films on pi, and games on nas".
+fn by_machine(scenario: Scenario, rows: [List<Size>; machine_count]) -> Text {
   parts = all_slots.filter(slot => not rows[slot].is_empty()).map(slot => {
     names = rows[slot].map(row => scenario.placements[row].service.name[..])
     "{listed(names)} on {scenario.machines[slot].name}"
   })
 
-  "Stopping {parts.join(", and ")} would make room."
+  parts.join(", and ")
 }
 
 // What the service stops, and where it's stopped itself.

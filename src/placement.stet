@@ -31,7 +31,7 @@ pub data Placement {
   // If it's down, the rows that it would have stopped on each machine had they all been marked.
   would_stop: [List<Size>; machine_count]? = none,
   // On each machine, the row that stopped its copy, even if the copy went back at its own turn.
-  gave_way_to: ProofOnly<[Size?; machine_count]> = proof_only([none, none, none]),
+  gave_way_to: [Size?; machine_count] = [none, none, none],
 }
 
 // A service that's `reduced` is up, with fewer copies than it should have. The cases go from

@@ -1,5 +1,6 @@
 // The plan that the user saves: what to expect on a normal day and in each outage, as plain text.
 import unicode
+import ./advice { Arrivals }
 import ./explain { Outcome }
 import ./memory
 import ./placement { Placement }
@@ -47,8 +48,9 @@ fn at_a_glance(scenario: Scenario) -> Text {
 fn scenario_lines(scenario: Scenario) -> List<Text> {
   var out: List<Text> = [""]
   out += heading(explain.title(scenario), "-")
+  arrivals = Arrivals(scenario)
   for section in Section.all {
-    entries = section_lines(scenario, section)
+    entries = section_lines(scenario, arrivals, section)
     if not entries.is_empty() { out.push("{section.heading}:") }
     out += entries
   }
@@ -75,13 +77,13 @@ fn way_back_lines(scenario: Scenario) -> List<Text> {
   out
 }
 
-fn section_lines(scenario: Scenario, section: Section) -> List<Text> {
+fn section_lines(scenario: Scenario, arrivals: Arrivals, section: Section) -> List<Text> {
   var out = List<Text>()
-  for placed in scenario.placements {
+  for row, placed in scenario.placements {
     if section_of(explain.outcome(placed)) == section {
       out.push("  {explain.summary(scenario, placed)}")
       for reason in explain.reasons(scenario, placed) { out.push("    - {reason}") }
-      if explain.remedy(scenario, placed) is some(line) { out.push("    {line}") }
+      if explain.remedy(scenario, arrivals, row) is some(line) { out.push("    {line}") }
     } else if section is :stops {
       out += stop_lines(scenario, placed)
     } else if section is :moves and explain.partial_restart(scenario, placed) is some(line) {

@@ -181,7 +181,7 @@ fn follow_advice(sheet: Sheet, outage: Scenario) -> Int {
 test "stopping all that a line of advice names leaves room after the restarts, with none to spare" {
   set_time_limit(120s)
   var longer = 0
-  for seed in 0..5000 {
+  for seed in 0..10_000 {
     sheet = crowded(u64(seed)).sheet()
     for outage in forecast(sheet).outages { longer += follow_advice(sheet, outage) }
   }

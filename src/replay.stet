@@ -253,7 +253,7 @@ fn Cluster.take_turn(
     placed.would_stop = per_machine(slot => stops[slot].map(guest => guest.row))
   }
 
-  placed.gave_way_to = proof_only(per_machine(slot => own_stops[slot]?.for_row))
+  placed.gave_way_to = per_machine(slot => own_stops[slot]?.for_row)
   take_memory(placed, own_stops, edit @free)
   placed
 }

@@ -33,6 +33,19 @@ def leftover(row):
     return 16, "critical" if row == 0 else "low", 0, row % 2 == 0
 
 
+def overtaken(row):
+    """A third are down, and would fit if one stopped, but for the last of a third that restart."""
+    if row == 0:
+        return 16, "critical", 0, False
+    if row == 1:
+        return 16 * COUNT, "normal", 2, True
+    if row == 2:
+        return 16 * COUNT, "low", 2, False
+    if row % 3 == 0:
+        return 16 * COUNT * 5 // 3 + 64, "high", 0, False
+    return (16, "normal", 0, False) if row % 3 == 1 else (16, "low", 1, False)
+
+
 def write_sheet(folder, shape):
     services, used = [], [0, 0, 0]
     for row in range(COUNT):
@@ -61,7 +74,7 @@ def press(terminal, keys, expected):
     return time.monotonic() - started
 
 
-for shape in [mixed, stacked, lopsided, leftover]:
+for shape in [mixed, stacked, lopsided, leftover, overtaken]:
     folder = shape.__name__
     write_sheet(folder, shape)
     ours, theirs = pty.openpty()
@@ -84,3 +97,4 @@ for shape in [mixed, stacked, lopsided, leftover]:
         plan = file.read()
     assert "\nStops, before any restart:\n  Stop service" in plan
     assert "\nWhen nuc is back, in this order:\n" in plan
+    assert shape != overtaken or plan.count("would have to stop too.") > COUNT // 4

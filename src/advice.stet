@@ -1,0 +1,72 @@
+// A service that's down is told what would have made room at its turn. Later rows may take that
+// room, so this finds which of them would have to stop too, once the restarts are done.
+import ./placement { Placement }
+import ./replay { Scenario }
+import ./room { Guest, Guests, is_top_down }
+import ./sheet { Slot, machine_count, per_machine }
+
+// The copies that start on each machine at their own turn, including stopped ones that go back.
+// With these, a line of advice needn't look at every row.
+pub type Arrivals { guests: Guests }
+  claim every slot in 0..machine_count { is_top_down(@guests[slot]) }
+
+pub fn Arrivals.new(scenario: Scenario) -> Arrivals {
+  Arrivals { guests: per_machine(slot => arrivals_on(scenario.placements, slot)) }
+}
+
+fn arrivals_on(rows: [Placement], slot: Slot) -> List<Guest> {
+  claim is_top_down(result)
+
+  var guests = List<Guest>()
+  for row, placed in rows {
+    if is_awaited(placed, slot, row) { guests.push(Guest(row, placed.service)) }
+  }
+
+  guests
+}
+
+// Whether the copy ends the outage on this machine, but isn't running there as `turn` begins. That
+// turn is its own or an earlier one.
+fn is_awaited(placed: Placement, slot: Slot, turn: Size) -> Bool {
+  match placed.spots[slot] {
+    :starts => true
+    :stays => placed.gave_way_to[slot] is some(for_row) and for_row < turn
+    :lost | :stopped(_) | :spare | :blocked(_) => false
+  }
+}
+
+// The rows that would have to stop on a machine as well as `named`, for the service in `row` to fit
+// there at the end of the outage.
+pub fn late_stops(
+  scenario: Scenario,
+  arrivals: Arrivals,
+  row: Size,
+  slot: Slot,
+  named: [Size],
+) -> List<Size> {
+  if named.is_empty() { return [] }
+
+  // One that a later row has stopped already has no more room to give.
+  rows = scenario.placements
+  freed =
+    named.sum(at => if rows[at].spots[slot].is_running() { rows[at].service.memory } else { 0 })
+  shortfall = rows[row].service.memory - scenario.free[slot] - freed
+  if shortfall <= 0 { return [] }
+
+  // Once these hold enough, any above them are sure to be kept.
+  var late = List<Guest>(), held = 0
+  for guest in reverse arrivals.guests[slot] {
+    if held >= shortfall or guest.row <= row { break }
+    if is_awaited(rows[guest.row], slot, row) {
+      late.push(guest)
+      held += guest.memory
+    }
+  }
+
+  if held < shortfall {
+    panic("only copies that came after a turn can have taken its room")
+  }
+
+  late.reverse()
+  room.stops_to_free(late, shortfall, _ => true).map(guest => guest.row)
+}
