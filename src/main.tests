@@ -242,3 +242,46 @@ test "changes that come back don't replace a sheet that was saved without them, 
   _ = main()
   expect Folder.open("home").holds(other) and Stdout.out.contains("Something else has changed")
 }
+
+// Adds wiki to the example, presses Ctrl-C, and opens the folder again.
+fn with_wiki_recovered() -> Window {
+  expect run_on_example(["awiki\r512\r\x03"]) == 130
+  Window { state: open("home"), session: ui.Session.new((80, 24)), found: household(), base: 0 }
+}
+
+fn Window.has(self, name: Str) -> Bool { @state.app.sheet.has_service(name) }
+
+const undo_question = "Drop the changes that came back?"
+
+test "an undo asks before it drops changes that came back" {
+  var window = with_wiki_recovered()
+  expect not window.press("agames\r1G\ru").contains(undo_question) and not window.has("games")
+
+  asked = window.press("u")
+  expect asked.contains(undo_question) and window.press("uuu") == asked
+  expect window.press("\x1b{each("y", "n")}") == asked  // with Alt
+  expect not window.press(each("\x1b", "n")).contains(undo_question) and window.has("wiki")
+  expect window.press("uy").contains("(plan not saved)") and not window.has("wiki")
+  expect not window.press("agames\r1G\ru").contains(undo_question) and not window.has("games")
+}
+
+test "it doesn't ask once a save has worked" {
+  var window = with_wiki_recovered()
+  screen = window.press("su")
+  expect not screen.contains(undo_question) and screen.contains("(changes not saved)")
+  expect not window.has("wiki")
+}
+
+test "it still asks after a save that failed or was refused" {
+  var window = with_wiki_recovered()
+  if each(true, false) {
+    Fs.free_bytes = 0
+    expect window.press("s").contains("Not saved: ")
+  } else {
+    io.save("home/failover-sheet.json", encode(Sheet.new()))
+    expect window.press("s").contains("Something else has changed")
+    _ = window.press("\x1b")
+  }
+
+  expect window.press("u").contains(undo_question) and window.has("wiki")
+}
