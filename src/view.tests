@@ -300,6 +300,22 @@ test "s saves the plan that's on the screen, and the title says what isn't saved
 
 type Strokes = List<Stroke> where it.size <= 20
 
+test "whatever is typed but y or a save, undo gets back to recovered changes and stops there" (
+  strokes: Strokes,
+) {
+  set_time_limit(120s)
+  recovered = household().without(0)
+  var desk = Desk(household(), (40, 12))
+  desk.app.recover(recovered)
+  for stroke in strokes {
+    if stroke is not :yes { _ = desk.frame(stroke.keys) }
+  }
+
+  _ = desk.frame("\x1b")
+  _ = desk.frame("u".repeat(2 * strokes.size + 1))
+  expect desk.app.sheet == recovered
+}
+
 test "whatever is typed, s saves the plan that p shows, and the sheet comes back the same" (
   strokes: Strokes,
 ) {
