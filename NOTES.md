@@ -52,6 +52,6 @@ Each has the answer that the program gives today.
 - A new sheet has three machines of 8G and no services. A damaged file is reported and left alone, and the program exits with 1.
 - A save asks before it overwrites a sheet that something else has changed. Once it has found such a change, the sheet counts as unsaved. A save always replaces the plan. The title says so if the plan's file doesn't match the sheet, as after a power cut between the two.
 - A save that fails may still have replaced the sheet. Unless the file is found as it was, the sheet counts as unsaved, even after an undo, until a save works.
-- After Ctrl-C or a signal, unsaved changes go to unsaved-sheet.json, and come back at the next start as one edit that can be undone. If they can't be written there, they're printed.
+- After Ctrl-C or a signal, unsaved changes go to unsaved-sheet.json, and come back at the next start as one edit that can be undone. That undo asks first, unless a save has worked since they came back: y drops them, n or Esc keeps them, and another u does nothing. A save that fails part-way hasn't worked. If they can't be written to that file, they're printed.
 - If two windows on one folder are both closed with unsaved changes, the first one's are kept and the second one's are printed.
 - If the sheet has been saved without the changes that come back, the first save asks before it overwrites, even if those changes were undone and others made. So does one whose draft doesn't say which sheet it was made from.

@@ -14,8 +14,8 @@ pub data Prompt { question: Question, title: Text, typed: Text = "", problem: Te
 
 pub type Page = grid | plan | help
 
-// A yes-or-no question about the user's files.
-pub type Confirmation = quit_unsaved | overwrite
+// A yes-or-no question before work is lost.
+pub type Confirmation = quit_unsaved | overwrite | drop_recovered
 
 data Version { sheet: Frozen<Sheet>, cursor: Cursor }
 
@@ -27,6 +27,8 @@ pub type App {
   pub prompt: Prompt? = none,
   pub confirming: Confirmation? = none,
   history: List<Version> = [],
+  // The entry in `history` from just before recovered changes came back, until a save has worked.
+  before_recovery: Size? = none,
 }
   claim is_on_sheet(@cursor.row, @sheet.services.size)
   // No command harms a service that the cursor isn't on, including commands that are added later.
@@ -46,6 +48,11 @@ pub type App {
     } else {
       is_remembered(old @sheet, old @history, @history)
     }
+  }
+  // Recovered changes stay among the edits until they're saved, or an undo is told to drop them.
+  claim if @before_recovery is some(at) { at < @history.size }
+  claim every pub method except [undo, recover, mark_saved] {
+    @before_recovery == old @before_recovery
   }
 
 // The services are as they were, unless one was added, or the one in `row` was changed or deleted.
@@ -82,17 +89,36 @@ fn App.change(edit self, take changed: Sheet, row: Row) {
 
 // Puts back an interrupted run's changes, as one edit.
 pub fn App.recover(edit self, take draft: Sheet) {
+  claim if draft != old @sheet { @before_recovery == (old @history).size }
+
   if draft == @sheet { return }
 
+  at = @history.size
   @change(draft, @cursor.row)
+  @before_recovery = at
   @notice = :info("Your unsaved changes are back. Press s to save them, or u to drop them.")
 }
 
-pub fn App.undo(edit self) {
-  claim if (old @history).last() is some(version) {
+pub fn App.mark_saved(edit self) { @before_recovery = none }
+
+// There's no redo, so it asks first if the last edit is changes that came back and aren't saved.
+pub fn App.undo(edit self, drops_recovered: Bool = false) {
+  claim drops_recovered or @before_recovery == old @before_recovery
+  claim if old @before_recovery == (old @history).size - 1 and not drops_recovered {
+    @sheet == old @sheet and @history == old @history and @confirming == :drop_recovered
+  } else if (old @history).last() is some(version) {
     @sheet == version.sheet and @history == (old @history)[..(old @history).size - 1]
   } else {
     @sheet == old @sheet and @history.is_empty()
+  }
+
+  if @before_recovery == @history.size - 1 {
+    if not drops_recovered {
+      @confirming = :drop_recovered
+      return
+    }
+
+    @before_recovery = none
   }
 
   version = @history.pop() else {

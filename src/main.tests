@@ -62,7 +62,7 @@ test "changes outlast Ctrl-C and a closed window, until they're saved or discard
   _ = main()
   expect not io.exists("home/failover-sheet.json")
 
-  (keys, is_kept) = each(("sq", true), ("qn", false), ("uq", false))
+  (keys, is_kept) = each(("sq", true), ("qn", false), ("uyq", false))
   Stdin.after(1s, keys)
   expect main() == 0 and Stdout.out.contains("are back")
   expect not io.exists("home/unsaved-sheet.json")
@@ -218,7 +218,7 @@ test "two windows don't replace each other's work unasked, or call a sheet saved
     edit window = windows[if turn.is_second { 1 } else { 0 }]
     match turn.deed {
       :add => _ = window.press("aweb{number}\r1\r")
-      :undo => _ = window.press("u")
+      :undo => _ = window.press("uy")  // The y only counts if it's asked about recovered changes.
       :save | :overwrite => world.save(edit window, overwrites: turn.deed is :overwrite)
       :restart => world.restart(edit window)
     }

@@ -42,6 +42,7 @@ pub fn show(edit app: App, edit folder: Folder) {
   match app.confirming {
     some(:quit_unsaved) => quit_dialog(edit app, edit folder)
     some(:overwrite) => overwrite_dialog(edit app, edit folder)
+    some(:drop_recovered) => drop_dialog(edit app)
     none => {}
   }
 }
@@ -67,6 +68,7 @@ fn save(edit app: App, edit folder: Folder, overwrites: Bool = false) -> Bool {
     return false
   }
 
+  app.mark_saved()
   app.notice = :info("Saved {sheet_file} and {plan_file} in {folder.path.display()}.")
   true
 }
@@ -92,6 +94,22 @@ fn overwrite_dialog(edit app: App, edit folder: Folder) {
     }
 
     if ui.is_pressed(:escape, help: "leave it") { app.confirming = none }
+    ui.key_help()
+  })
+}
+
+fn drop_dialog(edit app: App) {
+  ui.dialog("drop", "Drop the changes that came back?", () => {
+    ui.text("They haven't been saved, and no key can bring them back.")
+    if ui.is_pressed(:char('y'), help: "drop them") {
+      app.confirming = none
+      app.undo(drops_recovered: true)
+    }
+
+    if ui.is_pressed(:char('n'), help: "keep them") or ui.is_pressed(:escape) {
+      app.confirming = none
+    }
+
     ui.key_help()
   })
 }
