@@ -55,7 +55,16 @@ pub fn late_stops(
 
   // Once these hold enough, any above them are sure to be kept.
   var late = List<Guest>(), held = 0
-  for guest in reverse arrivals.guests[slot] {
+  guests = arrivals.guests[slot]
+  for at, guest in reverse guests {
+    invariant every one in late {
+      every above in 0..at { guests[above].row < one.row }
+    }
+
+    invariant every later in 0..late.size {
+      every earlier in 0..later { late[later].row < late[earlier].row }
+    }
+
     if held >= shortfall or guest.row <= row { break }
     if is_awaited(rows[guest.row], slot, row) {
       late.push(guest)
