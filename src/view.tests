@@ -148,6 +148,15 @@ test "a service moves with its importance, and the cursor goes with it" {
   expect desk.cell(" ") == "high"
 }
 
+test "it goes to the top of a lower level, and to the bottom of a higher one" {
+  var desk = Desk(household())
+  expect desk.cell("jjjjjlll3") == "norm"
+  expect desk.names() == "dns etcd passwords database lights backups photos films"
+  expect desk.cell("4") == "low" and desk.names().ends_with("backups photos lights films")
+  expect desk.cell("3") == "norm" and desk.names().ends_with("backups photos lights films")
+  expect desk.cell("2") == "high" and desk.names().contains("passwords database lights backups")
+}
+
 test "brackets reorder services of the same importance" {
   var desk = Desk(household())
   expect desk.cell("jjj]") == "dns" and desk.names().starts_with("etcd dns lights")
