@@ -29,7 +29,7 @@ database is down: it has 1 of 2 copies, on nas, and a majority is 2.
 
 Move to a side column to replay that outage in the grid: ● is a copy that runs, ○ one that's lost, □ one that's stopped and + one that's restarted. # is the number of copies.
 
-Type y under May stop (Stop, on a narrow screen) to let a more important service stop that one in an outage, if it would otherwise be down. The plan lists those stops before the restarts. A service that's down tells you what it could have stopped if you'd marked it. [NOTES.md](NOTES.md) says which copies are chosen.
+Type y under May stop (Stop, on a narrow screen) to let a more important service stop that one in an outage, if it would otherwise be down. The plan lists those stops before the restarts. A service that's down tells you what it could have stopped if you'd marked it, and what else would have to stop once the restarts are done. [NOTES.md](NOTES.md) says which copies are chosen.
 
 Each outage's part of the plan ends with the way back: what to stop and start, in order, once the machine is plugged in again. A restarted copy runs until its own service starts at home, unless an earlier row needs its room first.
 
@@ -45,7 +45,7 @@ Each outage's part of the plan ends with the way back: what to stop and start, i
 | Enter or Space | Edit a name, memory or hardware, or step another cell to its next value |
 | `1` `2` `3`, `x`, `0` | Under Prefers: first, second or third choice, never, or no preference |
 | `y`, `n` | Under Majority or May stop: yes or no |
-| `a`, `d`, `u` | Add a service, delete one, undo |
+| `a`, `d`, `u` | Add a service, delete one, undo. An undo asks before it drops unsaved changes that came back after Ctrl-C |
 | `[` `]` | Start a service earlier or later among those of its importance |
 | `p`, `?` | Read the plan, or the help |
 | `s`, `q` | Save, quit |
@@ -86,7 +86,7 @@ These proofs end at the text of one cell or one reason. Putting it in the right 
 **Editing.**
 - No two services share a name, and nor do two machines. The sheet refuses a name as taken only if it is.
 - A command adds one service, or changes or deletes the one under the cursor, or leaves the services alone. The rest stay unchanged and in order, and so does every machine that the cursor isn't on. Undo and the recovery of unsaved changes are the exceptions, since they put back a whole sheet.
-- Each change to the sheet is remembered, and undo puts back the sheet from just before it.
+- Each change to the sheet is remembered, and undo puts back the sheet from just before it. If that would drop recovered changes that aren't marked as saved, it changes nothing and asks, unless it's told to drop them. That only y tells it so, and that only a save which worked marks them, is only tested.
 - Setting one cell of a service or a machine leaves its other cells alone.
 - Rounding never makes a service fit: its memory is rounded up to the next megabyte, and a machine's is rounded down. Reading the digits and the unit is only tested.
 
@@ -99,7 +99,10 @@ The proofs cover calls that return, so they don't rule out a panic. They trust t
 ## What's only tested
 - On drawn sheets of up to 12 services, the screen and the saved plan are read back and compared with a separate, plain model. That covers the side columns, marks and totals, the lines below the grid, and the plan's first lines, sentences, reasons and ways back, so the two agree. Whole forecasts are compared with that model on longer sheets too, and on 3,000 crowded ones where services stop each other.
 - That following a plan line by line never overfills a machine or puts two copies together, gets to what the grid shows, and then gets back to a normal day.
-- Reading amounts such as 1.5G, on drawn amounts.
+- That the plan tells of just the services that are down for any part of an outage, on 2,000 crowded sheets.
+- That stopping all that a line of advice names leaves room once the restarts are done, on 10,000 crowded sheets.
+- Reading amounts such as 1.5G, on drawn amounts, and that one typed straight on a cell is read as in the prompt.
+- That Alt with a key closes nothing and runs no command. Every ASCII key is tried in the grid, the plan, a prompt and the question before quitting.
 - That a narrow screen only leaves out parts of the grid or marks them as cut, and that an arrow can't be read as another machine.
 - Two windows on one folder, through drawn edits, undos, saves and interruptions: neither replaces the other's work without asking.
 - The keys, the rest of the layout on small screens, and the copy of the sheet that ends the plan. The built program is run on 10,000 services, and answers a key within a second when they fill the machines and half are marked. The plan's keys can take longer if thousands of services that are down each name thousands of others.
