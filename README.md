@@ -86,7 +86,7 @@ These proofs end at the text of one cell or one reason. Putting it in the right 
 **Editing.**
 - No two services share a name, and nor do two machines. The sheet refuses a name as taken only if it is.
 - A command adds one service, or changes or deletes the one under the cursor, or leaves the services alone. The rest stay unchanged and in order, and so does every machine that the cursor isn't on. Undo and the recovery of unsaved changes are the exceptions, since they put back a whole sheet.
-- Each change to the sheet is remembered, and undo puts back the sheet from just before it. If that would drop recovered changes that aren't marked as saved, it changes nothing and asks, unless it's told to drop them. That only y tells it so, and that only a save which worked marks them, is only tested.
+- Each change to the sheet is remembered, and undo puts back the sheet from just before it. The exception is an undo of recovered changes, which changes nothing and asks, until they're saved or you agree. Which keys count as agreeing, and which saves count, is only tested.
 - Setting one cell of a service or a machine leaves its other cells alone.
 - Rounding never makes a service fit: its memory is rounded up to the next megabyte, and a machine's is rounded down. Reading the digits and the unit is only tested.
 

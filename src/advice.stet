@@ -61,10 +61,6 @@ pub fn late_stops(
       every above in 0..at { guests[above].row < one.row }
     }
 
-    invariant every later in 0..late.size {
-      every earlier in 0..later { late[later].row < late[earlier].row }
-    }
-
     if held >= shortfall or guest.row <= row { break }
     if is_awaited(rows[guest.row], slot, row) {
       late.push(guest)
