@@ -2,15 +2,11 @@
 // model. So they agree with each other, and what they say is true.
 import io
 import system { FakeDisk }
-import extra/term_ui as ui
-import extra/tui
-import ./app { App }
-import ./folder { Folder }
+import ./desk { Desk }
 import ./model {
   Drawn, DrawnMachine, DrawnService, Played, Running, crowded, losses, machine_names, service_name,
 }
 import ./sheet { Slot, all_slots }
-import ./view
 
 with Fs, Disk, FileInfo, FileControl = FakeDisk.new()
 
@@ -60,27 +56,10 @@ fn megabytes(amount: Str) -> Int {
   (gigabytes * 1024.0).to_int() else panic("{amount}")
 }
 
-// The program on a screen that's tall enough for every row, even if the lines below them wrap.
-type Desk { app: App, folder: Folder, session: ui.Session }
-
-fn Desk.new(drawn: Drawn, columns: Int) -> Desk {
-  session = ui.Session.new((columns, 2 * drawn.services.size + 24))
-  Desk { app: App.new(drawn.sheet()), folder: Folder.open("home"), session }
+// The screen is tall enough for every row, even if the lines below them wrap.
+fn tall_desk(drawn: Drawn, columns: Int) -> Desk {
+  Desk(drawn.sheet(), (columns, 2 * drawn.services.size + 24))
 }
-
-fn Desk.frame(edit self, keys: Str) -> tui.Frame {
-  @session.send_keys(keys)
-  @session.render((edit provider) => with ui.View = edit provider {
-    view.show(edit @app, edit @folder)
-  })
-}
-
-fn Desk.press(edit self, keys: Str) -> List<Text> {
-  @frame(keys).text().lines().map(line => "{line}")
-}
-
-// What the cell under the cursor says.
-fn Desk.cell(edit self) -> Text { ui.highlighted_text(@frame("")).trim() }
 
 const first_side_column = "\x1b[Fhhh"
 const first_machine_line = 2
@@ -115,7 +94,8 @@ fn Truth.marked_cell(self, index: Int, slot: Slot) -> Text {
 }
 
 // The cursor is in the side column for `truth`, which is number `column` of the four.
-fn check_grid(truth: Truth, screen: [Text], column: Int, is_narrow: Bool) {
+fn check_grid(truth: Truth, shown: Str, column: Int, is_narrow: Bool) {
+  screen = shown.lines()
   drawn = truth.drawn
   heading = cells_in(screen[first_service_line - 1], 2).filter(word => not machine_names.has(word))
   expect heading[column] == if truth.lost is some(slot) { ["A", "B", "C"][slot] } else { "none" }
@@ -145,7 +125,7 @@ fn check_grid(truth: Truth, screen: [Text], column: Int, is_narrow: Bool) {
 }
 
 fn check_side_columns(drawn: Drawn, columns: Int) {
-  var desk = Desk(drawn, columns)
+  var desk = tall_desk(drawn, columns)
   var screen = desk.press(first_side_column)
   for column, lost in losses {
     check_grid(Truth(drawn, lost), screen, column, is_narrow: columns == 80)
@@ -375,7 +355,7 @@ fn Truth.plan_part(self) -> List<Text> {
 }
 
 fn check_plan(drawn: Drawn) {
-  var desk = Desk(drawn, 80)
+  var desk = tall_desk(drawn, 80)
   _ = desk.press("s")
   parts = io.read_text("home/outage-plan.txt")
     .split_text("\n\n")
@@ -394,7 +374,8 @@ test "the saved plan's first lines, sentences and reasons are the model's" (draw
 }
 
 // Returns the title of the lines below the grid, and then those lines. The last two are help.
-fn below_grid(screen: [Text]) -> List<Text> {
+fn below_grid(shown: Str) -> List<Text> {
+  screen = shown.lines()
   top = screen.find_where(line => line.starts_with("── ")) else panic("it has no title")
   var lines: List<Text> = [screen[top].replace("─", "").trim()]
   lines + screen[top + 1..screen.size - 2]
@@ -414,7 +395,7 @@ fn Truth.machine_story(self, slot: Slot) -> List<Text> {
 
 fn check_below_grid(drawn: Drawn, lost: Slot?) {
   truth = Truth(drawn, lost)
-  var desk = Desk(drawn, 200)  // No line wraps.
+  var desk = tall_desk(drawn, 200)  // No line wraps.
   var screen =
     desk.press(first_side_column + "l".repeat(losses.find(lost) else panic("it's listed")))
   stories = all_slots.map(slot => truth.machine_story(slot))
@@ -463,7 +444,7 @@ fn Truth.harm(self, index: Int) -> Int {
 test "away from the side columns, each service's first worst case is explained" (drawn: Household) {
   set_time_limit(120s)
   truths = losses.map(lost => Truth(drawn, lost))
-  var desk = Desk(drawn, 200)
+  var desk = tall_desk(drawn, 200)
   _ = desk.press("jj")
   for index in drawn.order() {
     worst = truths.min_by(truth => -truth.harm(index)) else panic("there are four")
@@ -501,9 +482,9 @@ test "a narrower screen leaves out parts of the grid, and changes none" (
 ) {
   set_time_limit(120s)
   keys = (if is_on_service { "jjj" } else { "" }) + "l".repeat(column)
-  var wide = Desk(drawn, full_width), narrow = Desk(drawn, columns)
-  whole = wide.press(keys)
-  part = narrow.press(keys)
+  var wide = tall_desk(drawn, full_width), narrow = tall_desk(drawn, columns)
+  whole = wide.press(keys).lines()
+  part = narrow.press(keys).lines()
   for line in 0..=first_service_line + drawn.services.size {
     expect is_excerpt(part[line], whole[line])
   }

@@ -2,6 +2,7 @@
 import sockets { FakeSignals }
 import system { FakeDisk, FakeEnv, FakeLog, FakeStdin, FakeStdout }
 import unix { FakeTerminal }
+import ./desk { Desk }
 import ./household { household }
 import ./sheet { Service, Sheet }
 
@@ -136,23 +137,25 @@ test "nor does it save, or quit" {
   expect Folder.open("home").holds(household()) and Stdin.scheduled.is_empty()
 }
 
+// Opens the folder as main does.
+fn start(size: (Int, Int) = (80, 24)) -> Desk {
+  State { app, folder } = open("home")
+  Desk { app, folder, session: ui.Session.new(size) }
+}
+
+// Ends the run as main does.
+fn finish(desk: Desk, ending: ui.Ending) {
+  var state = State { app: desk.app, folder: desk.folder }
+  close(edit state, ending)
+}
+
 // A run of the program that stays open while the test uses another.
 type Window {
-  state: State,
-  session: ui.Session,
+  desk: Desk,
   // What the sheet's file held when this run last had reason to look.
   found: Sheet,
   // The entry in `World.saves` that its sheet was edited from.
   base: Size,
-}
-
-fn Window.press(edit self, keys: Str) -> Text {
-  @session.send_keys(keys)
-  frame = @session.render((edit provider) => with ui.View = edit provider {
-    view.show(edit @state.app, edit @state.folder)
-  })
-
-  frame.text()
 }
 
 // Each sheet that the file has held, as the test sees it, and which one the draft was edited from.
@@ -161,37 +164,37 @@ type World { saves: List<Sheet>, draft_base: Size = 0 }
 fn World.on_disk(self) -> Sheet { @saves[@saves.size - 1] }
 
 fn World.open_window(self) -> Window {
-  state = open("home")
-  base = if state.app.sheet == @on_disk() { @saves.size - 1 } else { @draft_base }
-  Window { state, session: ui.Session.new((60, 12)), found: @on_disk(), base }
+  desk = start((60, 12))
+  base = if desk.app.sheet == @on_disk() { @saves.size - 1 } else { @draft_base }
+  Window { desk, found: @on_disk(), base }
 }
 
 // Ctrl-C, and then the program is started again in the same window.
 fn World.restart(edit self, edit window: Window) {
-  has_changes = not window.state.folder.holds(window.state.app.sheet)
+  has_changes = not window.desk.folder.holds(window.desk.app.sheet)
   is_kept = {
-    close(edit window.state, :interrupted)
+    finish(window.desk, :interrupted)
     true
   } catch io.Error { reason: :changed, .. } {
     false  // The other window has left a draft, so this one's changes are printed.
   }
 
   if has_changes and is_kept { @draft_base = window.base }
-  left = copy window.state.app.sheet
+  left = copy window.desk.app.sheet
   window = @open_window()
-  if has_changes and is_kept { expect window.state.app.sheet == left }
+  if has_changes and is_kept { expect window.desk.app.sheet == left }
 }
 
 // A save has to ask if it would replace a sheet that this one wasn't made from, and mustn't if
 // nobody has saved since.
 fn World.save(edit self, edit window: Window, overwrites: Bool) {
-  sheet = window.state.app.sheet
-  is_asked = window.press("s").contains("Something else has changed")
+  sheet = window.desk.app.sheet
+  is_asked = window.desk.press("s").contains("Something else has changed")
   if @on_disk() != @saves[window.base] and @on_disk() != sheet { expect is_asked }
   if window.base == @saves.size - 1 { expect not is_asked }
 
   if is_asked {
-    _ = window.press(if overwrites { "o" } else { "\x1b" })
+    _ = window.desk.press(if overwrites { "o" } else { "\x1b" })
   }
 
   if overwrites or not is_asked {
@@ -217,15 +220,16 @@ test "two windows don't replace each other's work unasked, or call a sheet saved
   for number, turn in turns {
     edit window = windows[if turn.is_second { 1 } else { 0 }]
     match turn.deed {
-      :add => _ = window.press("aweb{number}\r1\r")
-      :undo => _ = window.press("uy")  // The y only counts if it's asked about recovered changes.
+      :add => _ = window.desk.press("aweb{number}\r1\r")
+      // The y only counts if it's asked about recovered changes.
+      :undo => _ = window.desk.press("uy")
       :save | :overwrite => world.save(edit window, overwrites: turn.deed is :overwrite)
       :restart => world.restart(edit window)
     }
 
     expect Folder.open("home").holds(world.on_disk())
-    if window.state.folder.holds(window.state.app.sheet) {
-      expect window.state.app.sheet == window.found
+    if window.desk.folder.holds(window.desk.app.sheet) {
+      expect window.desk.app.sheet == window.found
     }
   }
 }
@@ -244,44 +248,42 @@ test "changes that come back don't replace a sheet that was saved without them, 
 }
 
 // Adds wiki to the example, presses Ctrl-C, and opens the folder again.
-fn with_wiki_recovered() -> Window {
+fn with_wiki_recovered() -> Desk {
   expect run_on_example(["awiki\r512\r\x03"]) == 130
-  Window { state: open("home"), session: ui.Session.new((80, 24)), found: household(), base: 0 }
+  start()
 }
-
-fn Window.has(self, name: Str) -> Bool { @state.app.sheet.has_service(name) }
 
 const undo_question = "Drop the changes that came back?"
 
 test "an undo asks before it drops changes that came back" {
-  var window = with_wiki_recovered()
-  expect not window.press("agames\r1G\ru").contains(undo_question) and not window.has("games")
+  var desk = with_wiki_recovered()
+  expect not desk.press("agames\r1G\ru").contains(undo_question) and not desk.has("games")
 
-  asked = window.press("u")
-  expect asked.contains(undo_question) and window.press("uuu") == asked
-  expect window.press("\x1b{each("y", "n")}") == asked  // with Alt
-  expect not window.press(each("\x1b", "n")).contains(undo_question) and window.has("wiki")
-  expect window.press("uy").contains("(plan not saved)") and not window.has("wiki")
-  expect not window.press("agames\r1G\ru").contains(undo_question) and not window.has("games")
+  asked = desk.press("u")
+  expect asked.contains(undo_question) and desk.press("uuu") == asked
+  expect desk.press("\x1b{each("y", "n")}") == asked  // with Alt
+  expect not desk.press(each("\x1b", "n")).contains(undo_question) and desk.has("wiki")
+  expect desk.press("uy").contains("(plan not saved)") and not desk.has("wiki")
+  expect not desk.press("agames\r1G\ru").contains(undo_question) and not desk.has("games")
 }
 
 test "it doesn't ask once a save has worked" {
-  var window = with_wiki_recovered()
-  screen = window.press("su")
+  var desk = with_wiki_recovered()
+  screen = desk.press("su")
   expect not screen.contains(undo_question) and screen.contains("(changes not saved)")
-  expect not window.has("wiki")
+  expect not desk.has("wiki")
 }
 
 test "it still asks after a save that failed or was refused" {
-  var window = with_wiki_recovered()
+  var desk = with_wiki_recovered()
   if each(true, false) {
     Fs.free_bytes = 0
-    expect window.press("s").contains("Not saved: ")
+    expect desk.press("s").contains("Not saved: ")
   } else {
     io.save("home/failover-sheet.json", encode(Sheet.new()))
-    expect window.press("s").contains("Something else has changed")
-    _ = window.press("\x1b")
+    expect desk.press("s").contains("Something else has changed")
+    _ = desk.press("\x1b")
   }
 
-  expect window.press("u").contains(undo_question) and window.has("wiki")
+  expect desk.press("u").contains(undo_question) and desk.has("wiki")
 }

@@ -1,13 +1,11 @@
 // The owner's own cases of making room, and of the way back. Each result is for the loss of nuc,
 // unless it says otherwise.
 import system { FakeDisk }
-import extra/term_ui as ui
-import ./app { App }
+import ./desk { Desk }
 import ./folder { Folder }
 import ./plan
 import ./replay { Scenario, forecast }
 import ./sheet { Importance, Machine, Name, Preference, Service, Sheet, Slot }
-import ./view
 
 with Fs, Disk, FileInfo, FileControl = FakeDisk.new()
 
@@ -58,14 +56,10 @@ fn down(sheet: Sheet) -> List<Text> {
 }
 
 // Opens the sheet in 80 columns, types the keys, and goes to the column for the loss of nuc.
-fn screen(sheet: Sheet, keys: Str) -> Text {
-  var app = App.new(sheet), folder = Folder.open("home"), session = ui.Session.new((80, 24))
-  session.send_keys("{keys}\x1b[Fhh")
-  frame = session.render((edit provider) => with ui.View = edit provider {
-    view.show(edit app, edit folder)
-  })
-
-  frame.text()
+fn after(sheet: Sheet, keys: Str) -> Desk {
+  var desk = Desk(sheet)
+  _ = desk.press("{keys}\x1b[Fhh")
+  desk
 }
 
 fn lights_and_films(films_is: Importance = :low) -> Sheet {
@@ -74,7 +68,7 @@ fn lights_and_films(films_is: Importance = :low) -> Sheet {
 
 test "a service that isn't marked keeps running, and is named as what would make room" {
   expect down(lights_and_films()) == ["lights"]
-  expect screen(lights_and_films(), "jjj").contains("""
+  expect after(lights_and_films(), "jjj").screen().contains("""
     lights is down, with nowhere to run.
       - nuc is unplugged
       - pi has only 2G in all, and it needs 3G
@@ -85,9 +79,9 @@ test "a service that isn't marked keeps running, and is named as what would make
 }
 
 test "once it's marked it's stopped, and still is after a save and a new start" {
-  _ = screen(lights_and_films(), "jjjjllllllys")
+  _ = after(lights_and_films(), "jjjjllllllys").screen()
   sheet: Sheet = Folder.open("home").saved
-  expect screen(sheet, "jjjj").contains("""
+  expect after(sheet, "jjjj").screen().contains("""
     C nas           4G                                     │ 1G    1G    1G    off
                                                 │ Prefers  │ If this is lost
     Service     Memory Hardware Imp. # Maj Stop │ A  B  C  │ none  A nuc B pi  C nas
@@ -95,14 +89,14 @@ test "once it's marked it's stopped, and still is after a save and a new start" 
     films           3G          low  1 no  yes  │ ·  ·  1□ │ ok    DOWN  ok    DOWN
     Down                                        │          │ 0     1     0     1
     """)
-  expect screen(sheet, "jjjj").contains("""
+  expect after(sheet, "jjjj").screen().contains("""
     films is down, with nowhere to run.
       - nuc is unplugged
       - pi has only 2G in all, and it needs 3G
       - nas stopped it for lights
     It's stopped on nas for lights.
     """)
-  expect screen(sheet, "jjj").contains("is down until then.\nIt stops films on nas.")
+  expect after(sheet, "jjj").screen().contains("is down until then.\nIt stops films on nas.")
 }
 
 test "a service of the same importance is neither stopped nor named" {
@@ -156,7 +150,7 @@ test "nothing stops for a spare copy, but it does for a majority" {
 
   films = service("films", :low, 4, nas).marked()
   spare = cluster([database, films])
-  expect down(spare).is_empty() and screen(spare, "").contains("│ ok    1/2 ")
+  expect down(spare).is_empty() and after(spare, "").screen().contains("│ ok    1/2 ")
 
   quorum = cluster([Service { ..database, needs_majority: true }, films])
   expect down(quorum) == ["films"] and told(quorum).contains("database restarts on nas")
@@ -197,9 +191,10 @@ test "a copy that ends where it began was never stopped" {
   sheet = cluster(services, nas_has: 5)
   expect told(sheet).contains("restart:\n  Stop films on nas for database.\nRestarts")
   expect told(sheet).contains("games stays on nas.") and told(sheet).contains("nas has 1G free of")
-  expect screen(sheet, "")
+  expect after(sheet, "")
+    .screen()
     .contains("games           1G          low  1 no  yes  │ ·  x  1● │ ok    ok ")
-  expect not screen(sheet, "jjj").contains("It stops")
+  expect not after(sheet, "jjj").screen().contains("It stops")
 }
 
 test "leftover room doesn't start a copy that's down on a normal day" {
@@ -212,9 +207,6 @@ test "leftover room doesn't start a copy that's down on a normal day" {
   expect told(sheet)
     .contains("- nas has room at its turn, but this copy doesn't run on a normal day")
 }
-
-// The same screen as one line, since a long sentence wraps.
-fn unwrapped(sheet: Sheet, keys: Str) -> Text { screen(sheet, keys).words().list().join(" ") }
 
 test "a service that only regains its majority by a restart is said to be down until then" {
   services: List<Service> = [
@@ -232,8 +224,8 @@ test "a service that only regains its majority by a restart is said to be down u
         - nas already has a copy
     """)
   expect told(sheet).contains("\n  A copy of etcd restarts on nas.\n") and down(sheet) == ["films"]
-  expect unwrapped(sheet, "jjjjj").contains(said)
-  expect unwrapped(sheet, "jjjjj").contains("│ 2/3 2/3 DOWN 2/3 Down │ │ 0 1 ")
+  expect after(sheet, "jjjjj").unwrapped().contains(said)
+  expect after(sheet, "jjjjj").unwrapped().contains("│ 2/3 2/3 DOWN 2/3 Down │ │ 0 1 ")
 }
 
 test "so is one that comes back short of copies" {
@@ -245,14 +237,15 @@ test "so is one that comes back short of copies" {
 
   sheet = cluster([service("lights", :critical, 3, nuc).never_on(nas), photos], pi_has: 3)
   said = "photos comes back with 1 of 2 copies, on nas, and is down until then."
-  expect told(sheet).contains("copies:\n  {said}\n") and screen(sheet, "jjjj").contains(said)
+  expect told(sheet).contains("copies:\n  {said}\n")
+    and after(sheet, "jjjj").screen().contains(said)
 }
 
 // The plan's one line of advice, which is also below the grid after these keys.
 fn advice(sheet: Sheet, keys: Str = "jjj") -> Text {
   [line] = told(sheet).lines().filter(one => one.contains("would make room"))
     else panic("it has none, or several")
-  expect unwrapped(sheet, keys).contains(line.trim())
+  expect after(sheet, keys).unwrapped().contains(line.trim())
   line.trim()
 }
 

@@ -1,5 +1,5 @@
 import system { FakeDisk }
-import extra/tui
+import ./desk { Desk }
 import ./household { household }
 import ./sheet { Machine, Preference, Service, Sheet, Slot, all_slots, per_machine }
 
@@ -8,27 +8,9 @@ with Fs, Disk, FileInfo, FileControl = FakeDisk.new()
 const end = "\x1b[F"
 const page_down = "\x1b[6~"
 
-// The program on a screen with no terminal.
-type Desk { app: App, folder: Folder, session: ui.Session }
-
-fn Desk.new(sheet: Sheet, size: (Int, Int) = (80, 24)) -> Desk {
-  Desk { app: App.new(sheet), folder: Folder.open("home"), session: ui.Session.new(size) }
-}
-
-fn Desk.frame(edit self, keys: Str) -> tui.Frame {
-  @session.send_keys(keys)
-  @session.render((edit provider) => with ui.View = edit provider { show(edit @app, edit @folder) })
-}
-
-// Returns the text on the screen after these keys.
-fn Desk.press(edit self, keys: Str) -> Text { @frame(keys).text() }
-
-// Returns the cell under the cursor after these keys.
-fn Desk.cell(edit self, keys: Str) -> Text { ui.highlighted_text(@frame(keys)).trim() }
-
 test "the grid fits in 80 columns" {
   var desk = Desk(household())
-  expect desk.press("").lines()[..16].join("\n") == """
+  expect desk.screen().lines()[..16].join("\n") == """
     Failover sheet (changes not saved)                     │ Free if this is lost
     Machine     Memory Hardware                            │ none  A nuc B pi  C nas
     A nuc           8G gpu                                 │ 1.5G  off   1.5G  1.5G
@@ -50,7 +32,7 @@ test "the grid fits in 80 columns" {
 
 test "the cursor moves over machines, services and outages" {
   var desk = Desk(household())
-  expect desk.cell("") == "A nuc" and desk.cell("jl") == "2G"
+  expect desk.cell() == "A nuc" and desk.cell("jl") == "2G"
   expect desk.cell("jjjjh") == "lights"
   expect desk.cell("{end}h") == "DOWN"
 }
@@ -63,14 +45,14 @@ test "an outage's column shows in the grid where the copies go" {
 
 test "a wide screen spells out names" {
   var desk = Desk(household(), (120, 24))
-  expect desk.press("").contains("Importance Copies Majority May stop │ A nuc B pi  C nas │")
+  expect desk.screen().contains("Importance Copies Majority May stop │ A nuc B pi  C nas │")
 }
 
 test "a long sheet and a narrow screen scroll to the cursor" {
   services = List.filled_by(40, row => Service { name: "service{row}", memory: 1 })
   var desk = Desk(Sheet.of(household().machines, services), (50, 24))
   expect desk.cell(page_down.repeat(5)) == "service39"
-  expect desk.press("").contains("to 40 of 40")
+  expect desk.screen().contains("to 40 of 40")
   expect desk.cell(end) == "ok"
 }
 
@@ -98,17 +80,6 @@ test "a machine says what it runs, or what goes down with it" {
   expect desk.press("j")
     .contains("pi has 256M free of 2G.\nIt runs dns 256M, etcd 512M, lights 1G.")
   expect desk.press("{end}h").contains("1 service is down (lights).")
-}
-
-fn Desk.names(self) -> Text {
-  @app.sheet.services.map(service => service.name[..]).join(" ")
-}
-
-// Returns a service's line of the grid, with single spaces.
-fn Desk.row(edit self, name: Str) -> Text {
-  line =
-    @press("").lines().first_where(each => each.starts_with("{name} ")) else panic("it isn't shown")
-  line.words().list().join(" ")
 }
 
 test "a preference is typed with one key, and the outages follow at once" {
@@ -299,7 +270,7 @@ test "all of the help fits on the screen" {
 
 test "s saves the plan that's on the screen, and the title says what isn't saved" {
   var desk = Desk(Sheet.new(), (100, 70))
-  expect desk.press("").contains("(plan not saved)")
+  expect desk.screen().contains("(plan not saved)")
   expect desk.press("aweb\r9G\r").contains("(changes not saved)")
   screen = desk.press("s")
   expect screen.contains("(saved)") and screen.contains("and outage-plan.txt in home.")
@@ -396,7 +367,7 @@ test "a narrow screen doesn't cut an amount or the title into something else" {
   expect desk.press(end).starts_with("Failover sheet (changes not ")
 
   desk = Desk(household(), (66, 24))
-  expect desk.press("").lines()[3].ends_with("│ 256M  25…")
+  expect desk.screen().lines()[3].ends_with("│ 256M  25…")
 }
 
 test "a rule that the screen's edge cuts doesn't mark the cell before it as cut" {
