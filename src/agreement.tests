@@ -6,7 +6,7 @@ import ./desk { Desk }
 import ./model {
   Drawn, DrawnMachine, DrawnService, Played, Running, crowded, losses, machine_names, service_name,
 }
-import ./sheet { Slot, all_slots }
+import ./sheet { Slot, all_slots, machine_count }
 
 with Fs, Disk, FileInfo, FileControl = FakeDisk.new()
 
@@ -61,7 +61,6 @@ fn tall_desk(drawn: Drawn, columns: Int) -> Desk {
   Desk(drawn.sheet(), (columns, 2 * drawn.services.size + 24))
 }
 
-const first_side_column = "\x1b[Fhhh"
 const first_machine_line = 2
 const first_service_line = 7
 
@@ -126,10 +125,9 @@ fn check_grid(truth: Truth, shown: Str, column: Int, is_narrow: Bool) {
 
 fn check_side_columns(drawn: Drawn, columns: Int) {
   var desk = tall_desk(drawn, columns)
-  var screen = desk.press(first_side_column)
   for column, lost in losses {
+    screen = desk.at("nuc", :outcome(lost)).screen()
     check_grid(Truth(drawn, lost), screen, column, is_narrow: columns == 80)
-    screen = desk.press("l")
   }
 }
 
@@ -396,8 +394,7 @@ fn Truth.machine_story(self, slot: Slot) -> List<Text> {
 fn check_below_grid(drawn: Drawn, lost: Slot?) {
   truth = Truth(drawn, lost)
   var desk = tall_desk(drawn, 200)  // No line wraps.
-  var screen =
-    desk.press(first_side_column + "l".repeat(losses.find(lost) else panic("it's listed")))
+  var screen = desk.at("nuc", :outcome(lost)).screen()
   stories = all_slots.map(slot => truth.machine_story(slot))
     + drawn.order().map(index => truth.screen_story(index))
   for story in stories {
@@ -445,10 +442,9 @@ test "away from the side columns, each service's first worst case is explained" 
   set_time_limit(120s)
   truths = losses.map(lost => Truth(drawn, lost))
   var desk = tall_desk(drawn, 200)
-  _ = desk.press("jj")
   for index in drawn.order() {
     worst = truths.min_by(truth => -truth.harm(index)) else panic("there are four")
-    shown = below_grid(desk.press("j"))
+    shown = below_grid(desk.at(service_name(index)).screen())
     expect shown[0] == worst.title() and shown[1..] == worst.screen_story(index)
   }
 }
@@ -481,7 +477,7 @@ test "a narrower screen leaves out parts of the grid, and changes none" (
   is_on_service: Bool,
 ) {
   set_time_limit(120s)
-  keys = (if is_on_service { "jjj" } else { "" }) + "l".repeat(column)
+  keys = "j".repeat(if is_on_service { machine_count } else { 0 }) + "l".repeat(column)
   var wide = tall_desk(drawn, full_width), narrow = tall_desk(drawn, columns)
   whole = wide.press(keys).lines()
   part = narrow.press(keys).lines()

@@ -2,7 +2,7 @@
 import sockets { FakeSignals }
 import system { FakeDisk, FakeEnv, FakeLog, FakeStdin, FakeStdout }
 import unix { FakeTerminal }
-import ./desk { Desk }
+import ./desk { Desk, escape, home, keys_to }
 import ./household { household }
 import ./sheet { Service, Sheet }
 
@@ -45,7 +45,7 @@ test "a sheet is typed in and saved, and is there the next time" {
   Stdin.after(1s, "awiki\r512\rsq")
   expect main() == 0 and io.read_text("home/outage-plan.txt").contains("wiki restarts on two")
 
-  Stdin.after(1s, "jjjllll3qy")
+  Stdin.after(1s, keys_to(Folder.open("home").saved, "wiki", :copies) + "3qy")
   expect main() == 0 and io.read_text("home/outage-plan.txt").contains("wiki is up with 2 of 3")
 }
 
@@ -77,6 +77,8 @@ test "changes that can't be kept are printed" {
   expect main() == 1 and Stdout.out.contains(`"name": "wiki"`)
 }
 
+fn to_lights() -> Text { keys_to(household(), "lights") }
+
 // Runs the program on the example, with a pause before each piece of typing.
 fn run_on_example(pieces: [Str]) -> u8 {
   run_as_written()
@@ -89,24 +91,24 @@ fn run_on_example(pieces: [Str]) -> u8 {
 
 test "Alt-D, Alt-B, Alt-F and Alt-Backspace leave a prompt open, and Esc cancels it" {
   alt = each("\x1bd", "\x1bb", "\x1bf", "\x1b\x7f")
-  expect run_on_example(["jjjjj\r\x1b[H", alt, "nodes", "\x1b", "q"]) == 0
+  expect run_on_example(["{to_lights()}\r{home}", alt, "nodes", escape, "q"]) == 0
   expect Folder.open("home").holds(household())
   expect io.list_names("home") == ["failover-sheet.json"]
 }
 
 test "in a prompt, Alt moves by a word or deletes one" {
   (keys, name) = each(
-    ("\x1b[H\x1bd", "nodes"),
+    ("{home}\x1bd", "nodes"),
     ("\x1b\x7f", "nodes"),
     ("\x1bb", "nodeslights"),
-    ("\x1b[H\x1bf", "lightsnodes"),
+    ("{home}\x1bf", "lightsnodes"),
   )
-  expect run_on_example(["jjjjj\r", keys, "nodes\rs", "\x03"]) == 130
+  expect run_on_example(["{to_lights()}\r", keys, "nodes\rs", "\x03"]) == 130
   expect Folder.open("home").saved.services[2].name == name
 }
 
 test "in the grid, Alt-D deletes nothing and Alt-Q doesn't quit" {
-  expect run_on_example(["jjjjj", each("\x1bd", "\x1bq"), "\x03"]) == 130
+  expect run_on_example([to_lights(), each("\x1bd", "\x1bq"), "\x03"]) == 130
   expect io.list_names("home") == ["failover-sheet.json"]
 }
 
@@ -194,7 +196,7 @@ fn World.save(edit self, edit window: Window, overwrites: Bool) {
   if window.base == @saves.size - 1 { expect not is_asked }
 
   if is_asked {
-    _ = window.desk.press(if overwrites { "o" } else { "\x1b" })
+    _ = window.desk.press(if overwrites { "o" } else { escape })
   }
 
   if overwrites or not is_asked {
@@ -262,7 +264,7 @@ test "an undo asks before it drops changes that came back" {
   asked = desk.press("u")
   expect asked.contains(undo_question) and desk.press("uuu") == asked
   expect desk.press("\x1b{each("y", "n")}") == asked  // with Alt
-  expect not desk.press(each("\x1b", "n")).contains(undo_question) and desk.has("wiki")
+  expect not desk.press(each(escape, "n")).contains(undo_question) and desk.has("wiki")
   expect desk.press("uy").contains("(plan not saved)") and not desk.has("wiki")
   expect not desk.press("agames\r1G\ru").contains(undo_question) and not desk.has("games")
 }
@@ -282,7 +284,7 @@ test "it still asks after a save that failed or was refused" {
   } else {
     io.save("home/failover-sheet.json", encode(Sheet.new()))
     expect desk.press("s").contains("Something else has changed")
-    _ = desk.press("\x1b")
+    _ = desk.press(escape)
   }
 
   expect desk.press("u").contains(undo_question) and desk.has("wiki")

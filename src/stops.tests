@@ -55,11 +55,10 @@ fn down(sheet: Sheet) -> List<Text> {
     .map(placed => "{placed.service.name}")
 }
 
-// Opens the sheet in 80 columns, types the keys, and goes to the column for the loss of nuc.
-fn after(sheet: Sheet, keys: Str) -> Desk {
+// Opens the sheet in 80 columns, on this row of the column for the loss of nuc.
+fn desk_on(sheet: Sheet, name: Str) -> Desk {
   var desk = Desk(sheet)
-  _ = desk.press("{keys}\x1b[Fhh")
-  desk
+  desk.at(name, :outcome(nuc))
 }
 
 fn lights_and_films(films_is: Importance = :low) -> Sheet {
@@ -68,7 +67,7 @@ fn lights_and_films(films_is: Importance = :low) -> Sheet {
 
 test "a service that isn't marked keeps running, and is named as what would make room" {
   expect down(lights_and_films()) == ["lights"]
-  expect after(lights_and_films(), "jjj").screen().contains("""
+  expect desk_on(lights_and_films(), "lights").screen().contains("""
     lights is down, with nowhere to run.
       - nuc is unplugged
       - pi has only 2G in all, and it needs 3G
@@ -79,9 +78,10 @@ test "a service that isn't marked keeps running, and is named as what would make
 }
 
 test "once it's marked it's stopped, and still is after a save and a new start" {
-  _ = after(lights_and_films(), "jjjjllllllys").screen()
+  var desk = Desk(lights_and_films())
+  _ = desk.at("films", :may_stop).press("ys")
   sheet: Sheet = Folder.open("home").saved
-  expect after(sheet, "jjjj").screen().contains("""
+  expect desk_on(sheet, "films").screen().contains("""
     C nas           4G                                     │ 1G    1G    1G    off
                                                 │ Prefers  │ If this is lost
     Service     Memory Hardware Imp. # Maj Stop │ A  B  C  │ none  A nuc B pi  C nas
@@ -89,14 +89,14 @@ test "once it's marked it's stopped, and still is after a save and a new start" 
     films           3G          low  1 no  yes  │ ·  ·  1□ │ ok    DOWN  ok    DOWN
     Down                                        │          │ 0     1     0     1
     """)
-  expect after(sheet, "jjjj").screen().contains("""
+  expect desk_on(sheet, "films").screen().contains("""
     films is down, with nowhere to run.
       - nuc is unplugged
       - pi has only 2G in all, and it needs 3G
       - nas stopped it for lights
     It's stopped on nas for lights.
     """)
-  expect after(sheet, "jjj").screen().contains("is down until then.\nIt stops films on nas.")
+  expect desk_on(sheet, "lights").screen().contains("is down until then.\nIt stops films on nas.")
 }
 
 test "a service of the same importance is neither stopped nor named" {
@@ -150,7 +150,7 @@ test "nothing stops for a spare copy, but it does for a majority" {
 
   films = service("films", :low, 4, nas).marked()
   spare = cluster([database, films])
-  expect down(spare).is_empty() and after(spare, "").screen().contains("│ ok    1/2 ")
+  expect down(spare).is_empty() and desk_on(spare, "nuc").screen().contains("│ ok    1/2 ")
 
   quorum = cluster([Service { ..database, needs_majority: true }, films])
   expect down(quorum) == ["films"] and told(quorum).contains("database restarts on nas")
@@ -191,10 +191,10 @@ test "a copy that ends where it began was never stopped" {
   sheet = cluster(services, nas_has: 5)
   expect told(sheet).contains("restart:\n  Stop films on nas for database.\nRestarts")
   expect told(sheet).contains("games stays on nas.") and told(sheet).contains("nas has 1G free of")
-  expect after(sheet, "")
+  expect desk_on(sheet, "nuc")
     .screen()
     .contains("games           1G          low  1 no  yes  │ ·  x  1● │ ok    ok ")
-  expect not after(sheet, "jjj").screen().contains("It stops")
+  expect not desk_on(sheet, "lights").screen().contains("It stops")
 }
 
 test "leftover room doesn't start a copy that's down on a normal day" {
@@ -224,8 +224,8 @@ test "a service that only regains its majority by a restart is said to be down u
         - nas already has a copy
     """)
   expect told(sheet).contains("\n  A copy of etcd restarts on nas.\n") and down(sheet) == ["films"]
-  expect after(sheet, "jjjjj").unwrapped().contains(said)
-  expect after(sheet, "jjjjj").unwrapped().contains("│ 2/3 2/3 DOWN 2/3 Down │ │ 0 1 ")
+  expect desk_on(sheet, "etcd").unwrapped().contains(said)
+  expect desk_on(sheet, "etcd").unwrapped().contains("│ 2/3 2/3 DOWN 2/3 Down │ │ 0 1 ")
 }
 
 test "so is one that comes back short of copies" {
@@ -238,14 +238,14 @@ test "so is one that comes back short of copies" {
   sheet = cluster([service("lights", :critical, 3, nuc).never_on(nas), photos], pi_has: 3)
   said = "photos comes back with 1 of 2 copies, on nas, and is down until then."
   expect told(sheet).contains("copies:\n  {said}\n")
-    and after(sheet, "jjjj").screen().contains(said)
+    and desk_on(sheet, "photos").screen().contains(said)
 }
 
-// The plan's one line of advice, which is also below the grid after these keys.
-fn advice(sheet: Sheet, keys: Str = "jjj") -> Text {
+// The plan's one line of advice, which is also below the grid on the row of lights.
+fn advice(sheet: Sheet) -> Text {
   [line] = told(sheet).lines().filter(one => one.contains("would make room"))
     else panic("it has none, or several")
-  expect after(sheet, keys).unwrapped().contains(line.trim())
+  expect desk_on(sheet, "lights").unwrapped().contains(line.trim())
   line.trim()
 }
 

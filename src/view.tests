@@ -1,12 +1,9 @@
 import system { FakeDisk }
-import ./desk { Desk }
+import ./desk { Desk, clear, end, escape, page_down }
 import ./household { household }
 import ./sheet { Machine, Preference, Service, Sheet, Slot, all_slots, per_machine }
 
 with Fs, Disk, FileInfo, FileControl = FakeDisk.new()
-
-const end = "\x1b[F"
-const page_down = "\x1b[6~"
 
 test "the grid fits in 80 columns" {
   var desk = Desk(household())
@@ -32,15 +29,16 @@ test "the grid fits in 80 columns" {
 
 test "the cursor moves over machines, services and outages" {
   var desk = Desk(household())
-  expect desk.cell() == "A nuc" and desk.cell("jl") == "2G"
-  expect desk.cell("jjjjh") == "lights"
-  expect desk.cell("{end}h") == "DOWN"
+  expect desk.cell() == "A nuc" and desk.cell("j") == "B pi" and desk.cell("l") == "2G"
+  expect desk.cell("j".repeat(4)) == "1G" and desk.cell("h") == "lights"
+  expect desk.cell(end) == "ok" and desk.cell("h") == "DOWN"
+  expect desk.cell(page_down) == "ok" and desk.app.cursor.row == :service(7)
 }
 
 test "an outage's column shows in the grid where the copies go" {
   var desk = Desk(household())
-  expect desk.press("jjj").contains("│ 2● 1● 3  │")
-  expect desk.press("{end}hh").contains("│ 2○ 1● 3+ │")
+  expect desk.at("dns").screen().contains("│ 2● 1● 3  │")
+  expect desk.at("dns", :outcome(0)).screen().contains("│ 2○ 1● 3+ │")
 }
 
 test "a wide screen spells out names" {
@@ -58,51 +56,56 @@ test "a long sheet and a narrow screen scroll to the cursor" {
 
 test "the reasons for a stranded service are on the screen" {
   var desk = Desk(household())
-  screen = desk.press("{page_down}{end}hh")
+  screen = desk.at("films", :outcome(0)).screen()
   expect screen.contains("── If nuc is lost ─") and screen.contains("""
     films is down, with nowhere to run.
       - nuc is unplugged
       - pi has only 2G in all, and it needs 3G
       - nas has 0M free at its turn, and it needs 3G
     """)
-  expect desk.press("l").contains("films stays on nuc.")
+  expect desk.at("films", :outcome(1)).screen().contains("films stays on nuc.")
 }
 
 test "away from the outages' columns, a service's worst case is explained" {
   var desk = Desk(household())
-  expect desk.press("jjj").contains("── On a normal day ─")
-  screen = desk.press("jj")
+  expect desk.at("dns").screen().contains("── On a normal day ─")
+  screen = desk.at("lights").screen()
   expect screen.contains("── If pi is lost ─") and screen.contains("nuc has no zigbee")
 }
 
 test "a machine says what it runs, or what goes down with it" {
   var desk = Desk(household())
-  expect desk.press("j")
+  expect desk.at("pi")
+    .screen()
     .contains("pi has 256M free of 2G.\nIt runs dns 256M, etcd 512M, lights 1G.")
-  expect desk.press("{end}h").contains("1 service is down (lights).")
+  expect desk.at("pi", :outcome(1)).screen().contains("1 service is down (lights).")
 }
 
 test "a preference is typed with one key, and the outages follow at once" {
   var desk = Desk(household())
-  _ = desk.press("{page_down}kllllllllll")
+  _ = desk.at("photos", :outcome(none)).screen()
   expect desk.row("photos") == "photos 1.5G norm 1 no no │ 1● · 2 │ ok → nas ok ok"
-  _ = desk.press("hx")
+  _ = desk.at("photos", :preference(2)).press("x")
   expect desk.row("photos") == "photos 1.5G norm 1 no no │ 1● · x │ ok DOWN ok ok"
-  _ = desk.press("1hh0")
+  _ = desk.press("1")
+  _ = desk.at("photos", :preference(0)).press("0")
   expect desk.row("photos") == "photos 1.5G norm 1 no no │ · · 1● │ ok ok ok → nuc"
 }
 
 test "copies and a majority are typed, or stepped through" {
   var desk = Desk(household())
-  expect desk.cell("jjjllll3") == "3" and desk.cell(" ") == "1" and desk.cell("\r") == "2"
+  expect desk.at("dns", :copies).cell("3") == "3"
+    and desk.cell(" ") == "1"
+    and desk.cell("\r") == "2"
   expect desk.cell(each("0", "4", "x")) == "2"
-  expect desk.cell("ly") == "yes" and desk.cell("n") == "no" and desk.cell(" ") == "yes"
-  expect desk.cell("lll ") == "2●"
+  expect desk.at("dns", :majority).cell("y") == "yes"
+  expect desk.cell("n") == "no" and desk.cell(" ") == "yes"
+  expect desk.at("dns", :preference(1)).cell(" ") == "2●"
 }
 
 test "May stop is typed or stepped through, listed in the plan, saved and undone" {
   var desk = Desk(household())
-  expect desk.cell("{page_down}llllll") == "no" and desk.cell("y") == "yes"
+  expect desk.at("films", :may_stop).cell() == "no" and desk.cell("y") == "yes"
   expect desk.cell("n") == "no" and desk.cell(each("1", "x")) == "no" and desk.cell(" ") == "yes"
   expect desk.app.sheet.services.map(service => service.may_stop).find(true) == 7
 
@@ -114,14 +117,14 @@ test "May stop is typed or stepped through, listed in the plan, saved and undone
 
 test "a service moves with its importance, and the cursor goes with it" {
   var desk = Desk(household())
-  expect desk.cell("{page_down}lll1") == "crit" and desk.app.cursor.row == :service(2)
+  expect desk.at("films", :importance).cell("1") == "crit" and desk.app.cursor.row == :service(2)
   expect desk.names() == "dns etcd films lights passwords database backups photos"
   expect desk.cell(" ") == "high"
 }
 
 test "it goes to the top of a lower level, and to the bottom of a higher one" {
   var desk = Desk(household())
-  expect desk.cell("jjjjjlll3") == "norm"
+  expect desk.at("lights", :importance).cell("3") == "norm"
   expect desk.names() == "dns etcd passwords database lights backups photos films"
   expect desk.cell("4") == "low" and desk.names().ends_with("backups photos lights films")
   expect desk.cell("3") == "norm" and desk.names().ends_with("backups photos lights films")
@@ -130,7 +133,7 @@ test "it goes to the top of a lower level, and to the bottom of a higher one" {
 
 test "brackets reorder services of the same importance" {
   var desk = Desk(household())
-  expect desk.cell("jjj]") == "dns" and desk.names().starts_with("etcd dns lights")
+  expect desk.at("dns").cell("]") == "dns" and desk.names().starts_with("etcd dns lights")
   expect desk.press("]").contains("same importance") and desk.names().starts_with("etcd dns lights")
   expect not desk.press("[").contains("same importance") and desk.app.sheet == household()
 }
@@ -138,13 +141,12 @@ test "brackets reorder services of the same importance" {
 test "services are deleted, and each edit is undone in turn" {
   var desk = Desk(household())
   expect desk.press("d").contains("always three machines")
-  expect desk.press("{page_down}lll1{page_down}d").contains("Deleted photos.")
+  _ = desk.at("films", :importance).press("1")
+  expect desk.at("photos", :importance).press("d").contains("Deleted photos.")
   expect desk.press("ddddddd").contains("No services yet") and desk.app.cursor.row == :machine(2)
   expect desk.cell("uuuuuuuuu") == "low" and desk.app.sheet == household()
   expect desk.press("u").contains("nothing to undo")
 }
-
-const clear = "\x15"
 
 test "a service is added by its name and its memory" {
   var desk = Desk(Sheet.new())
@@ -159,40 +161,44 @@ test "a bad answer is refused with a reason, and Esc leaves the sheet alone" {
   expect desk.press("a\r").contains("Type a name.")
   expect desk.press("DNS\r").contains("That name is taken.")
   expect desk.press("2\rlots\r").contains("Type an amount of 1M or more")
-  expect not desk.press("\x1b").contains("Esc cancels")
+  expect not desk.press(escape).contains("Esc cancels")
   expect desk.press("\r{clear}pi\r").contains("That name is taken.")
-  expect desk.cell("\x1b") == "A nuc" and desk.app.sheet == household()
+  expect desk.cell(escape) == "A nuc" and desk.app.sheet == household()
 }
 
 test "names, memory and hardware are edited in place" {
   var desk = Desk(household())
-  expect desk.cell("\r2\r") == "A nuc2" and desk.cell("l16G\r") == "16G"
-  expect desk.cell("l\r, Zigbee,, GPU \r") == "gpu, Zigbee"
+  expect desk.cell("\r2\r") == "A nuc2" and desk.at("nuc2", :memory).cell("16G\r") == "16G"
+  expect desk.at("nuc2", :hardware).cell("\r, Zigbee,, GPU \r") == "gpu, Zigbee"
   expect desk.app.sheet.machines[0].hardware == ["gpu", "Zigbee"]
-  expect desk.cell("jjjjj\r{clear}\r") == "" and desk.app.sheet.services[2].hardware == []
+  expect desk.at("lights", :hardware).cell("\r{clear}\r") == ""
+  expect desk.app.sheet.services[2].hardware == []
 }
 
 test "rounding never makes a service fit" {
   var desk = Desk(Sheet.new())
-  _ = desk.press("l1.2G\raweb\r1.2G\r")
+  _ = desk.at("one", :memory).press("1.2G\raweb\r1.2G\r")
   expect desk.app.sheet.machines[0].memory == 1228 and desk.app.sheet.services[0].memory == 1229
 
   // The same amount, typed over a service's cell and for every machine.
   expect desk.cell("1\r1.2G\r") == "1229M"
-  expect desk.press("k1.2G\rk1.2G\rjj").contains("one has only 1228M in all, and it needs 1229M")
+  for machine in ["three", "two"] { _ = desk.at(machine, :memory).press("1.2G\r") }
+  expect desk.at("web", :memory).screen().contains("one has only 1228M in all, and it needs 1229M")
   expect desk.row("web").ends_with("│ DOWN DOWN DOWN DOWN")
 }
 
 test "an amount can begin with a point or a sign, typed straight on the cell" {
   var desk = Desk(household())
-  expect desk.cell("jl.5G\r") == "512M" and desk.row("lights").contains("│ DOWN ")
-  expect desk.cell("{page_down}.5G\r") == "512M" and desk.row("films").starts_with("films 512M ")
+  expect desk.at("pi", :memory).cell(".5G\r") == "512M" and desk.row("lights").contains("│ DOWN ")
+  expect desk.at("films", :memory).cell(".5G\r") == "512M"
+  expect desk.row("films").starts_with("films 512M ")
   expect desk.cell("+2G\r") == "2G"
 }
 
 test "one that begins with a comma or a minus is refused" {
   var desk = Desk(household())
-  expect desk.press("jl{each(",", "-")}5G\r").contains("Type an amount of 1M or more")
+  screen = desk.at("pi", :memory).press("{each(",", "-")}5G\r")
+  expect screen.contains("Type an amount of 1M or more")
   expect desk.app.prompt is not none and desk.app.sheet == household()
 }
 
@@ -202,21 +208,22 @@ const amount_starts = "0123456789.,+-５．，。＋−–±½٫"
 test "an amount typed straight on a cell is read or refused just as in the prompt" {
   set_time_limit(120s)
   typed = "{each(amount_starts.char_list())}{each("", "5G", ".25 gb", "-5")}\r"
-  to_cell = each("jl", "{page_down}l")
+  name = each("pi", "films")
   var direct = Desk(household()), prompted = Desk(household())
-  expect direct.press("{to_cell}{typed}") == prompted.press("{to_cell}\r{clear}{typed}")
+  expect direct.at(name, :memory).press(typed)
+    == prompted.at(name, :memory).press("\r{clear}{typed}")
   expect direct.app.sheet == prompted.app.sheet
 }
 
 test "the commands still work on a memory cell" {
   var desk = Desk(household())
-  _ = desk.press("jjjl{each("hjkldups?[]".char_list())}")
+  _ = desk.at("dns", :memory).press("{each("hjkldups?[]".char_list())}")
   expect desk.app.prompt is none
 }
 
 test "a point under Prefers clears the ranking" {
   var desk = Desk(household())
-  expect desk.cell("jjjlllllllll") == "3" and desk.cell(".") == "·"
+  expect desk.at("dns", :preference(2)).cell() == "3" and desk.cell(".") == "·"
 }
 
 table Stroke | keys: Str {
@@ -249,16 +256,16 @@ test "whatever is typed on a screen of any size, undo gets back to the start" (
   set_time_limit(120s)
   var desk = Desk(household(), (Int(columns) % 130, Int(rows) % 40))
   for stroke in strokes { _ = desk.frame(stroke.keys) }
-  _ = desk.frame("\x1b")
+  _ = desk.frame(escape)
   for _ in 0..2 * strokes.size { desk.app.undo() }
   expect desk.app.sheet == household()
 }
 
 test "the plan is read on the screen, where keys don't edit the sheet" {
   var desk = Desk(household())
-  expect desk.press("jjjp").contains("If pi is lost: 1 service is down (lights).")
+  expect desk.at("dns").press("p").contains("If pi is lost: 1 service is down (lights).")
   expect desk.press("d{end}").contains("films: low, 1 copy of 3G")
-  expect desk.cell("\x1b") == "dns" and desk.app.sheet == household()
+  expect desk.cell(escape) == "dns" and desk.app.sheet == household()
 }
 
 test "all of the help fits on the screen" {
@@ -291,7 +298,7 @@ test "whatever is typed but y or a save, undo gets back to recovered changes and
     if stroke is not :yes { _ = desk.frame(stroke.keys) }
   }
 
-  _ = desk.frame("\x1b")
+  _ = desk.frame(escape)
   _ = desk.frame("u".repeat(2 * strokes.size + 1))
   expect desk.app.sheet == recovered
 }
@@ -302,7 +309,7 @@ test "whatever is typed, s saves the plan that p shows, and the sheet comes back
   set_time_limit(120s)
   var desk = Desk(household())
   for stroke in strokes { _ = desk.frame(stroke.keys) }
-  _ = desk.frame("\x1b")
+  _ = desk.frame(escape)
   desk.session = ui.Session.new((200, 400))  // The whole plan fits, but this is slow to draw.
   expect desk.press("s").contains("(saved)")
   expect desk.press("p").starts_with(io.read_text("home/outage-plan.txt"))
@@ -312,7 +319,7 @@ test "whatever is typed, s saves the plan that p shows, and the sheet comes back
 test "quitting with changes asks first" {
   var desk = Desk(household())
   expect desk.press("q").contains("Save your changes first?")
-  expect not desk.press("\x1b").contains("Save your changes") and not desk.session.has_quit()
+  expect not desk.press(escape).contains("Save your changes") and not desk.session.has_quit()
 
   answer = each("y", "n")
   _ = desk.press("q{answer}")
@@ -347,13 +354,13 @@ test "a sheet that's found to have been replaced no longer counts as saved" {
   var second = Desk(Sheet.new())
   _ = second.press("s")
   expect first.press("s").contains("Something else has changed")
-  expect first.press("\x1b").contains("(changes not saved)")
+  expect first.press(escape).contains("(changes not saved)")
   expect first.press("q").contains("Save your changes first?")
 }
 
 test "a small screen keeps the cursor's row and its name in sight" {
   var desk = Desk(household(), (60, each(8..17)))
-  expect desk.cell("jjjjjjj{end}") == "DOWN"
+  expect desk.at("database", :outcome(2)).cell() == "DOWN"
   expect desk.row("database").ends_with("│ ok DOWN ok DOWN")
 }
 
@@ -374,18 +381,23 @@ test "a rule that the screen's edge cuts doesn't mark the cell before it as cut"
   var desk = Desk(household(), (44, 24))
   expect desk.row("dns") == "dns 256M crit 2 no no"
   desk = Desk(household(), (34, 24))
-  expect desk.press("jjjllllllll").lines()[0] == "Failover sheet (changes not save…"
+  expect desk.at("dns", :preference(1)).screen().lines()[0] == "Failover sheet (changes not save…"
 }
 
 test "with a machine of 32G, all three outages still fit in 80 columns" {
   var desk = Desk(household())
-  expect desk.press("l32G\rjjj100\r").lines()[2].ends_with("│ 26268M off    26268M 26268M")
+  _ = desk.at("nuc", :memory).press("32G\r")
+  expect desk.at("dns", :memory)
+    .press("100\r")
+    .lines()[2]
+    .ends_with("│ 26268M off    26268M 26268M")
   expect desk.row("database").ends_with("│ ok DOWN ok DOWN")
 }
 
 test "an arrow isn't taken for a machine that's named like another's letter" {
   var desk = Desk(household())
-  _ = desk.press("\r{clear}C\rjj\r{clear}cellar\r")
+  _ = desk.at("nuc").press("\r{clear}C\r")
+  _ = desk.at("nas").press("\r{clear}cellar\r")
   expect desk.row("passwords").ends_with("│ ok → C … ok ok")
 }
 
@@ -418,7 +430,7 @@ test "whatever the machines are named, an arrow can only be read as the right on
   }
 
   var desk = Desk(sheet, (each(80, 120), 16))
-  arrow = desk.cell("jjj{end}" + "h".repeat(2 - from))
+  arrow = desk.at("web", :outcome(from)).cell()
   expect readings(arrow.strip_prefix("→ ") else panic("it moves"), names) == [to]
 }
 
