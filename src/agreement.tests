@@ -11,7 +11,7 @@ import ./sheet { Slot, all_slots, machine_count }
 with Fs, Disk, FileInfo, FileControl = FakeDisk.new()
 
 // Each run draws many screens, so these sheets are short. One test below has a long one.
-type Household = Drawn where it.services.size <= 12
+type ShortDrawn = Drawn where it.services.size <= 12
 
 // The model's answer for a normal day, or for one outage.
 type Truth {
@@ -131,7 +131,7 @@ fn check_side_columns(drawn: Drawn, columns: Int) {
   }
 }
 
-test "the grid's side columns, marks and totals are the model's" (drawn: Household) {
+test "the grid's side columns, marks and totals are the model's" (drawn: ShortDrawn) {
   set_time_limit(120s)
   check_side_columns(drawn, each(80, 160))
 }
@@ -366,7 +366,7 @@ fn check_plan(drawn: Drawn) {
   }
 }
 
-test "the saved plan's first lines, sentences and reasons are the model's" (drawn: Household) {
+test "the saved plan's first lines, sentences and reasons are the model's" (drawn: ShortDrawn) {
   set_time_limit(120s)
   check_plan(drawn)
 }
@@ -405,7 +405,7 @@ fn check_below_grid(drawn: Drawn, lost: Slot?) {
 }
 
 test "the lines below the grid are the model's, for every row of a side column" (
-  drawn: Household,
+  drawn: ShortDrawn,
   lost: Slot?,
 ) {
   set_time_limit(120s)
@@ -438,7 +438,9 @@ fn Truth.harm(self, index: Int) -> Int {
   if @is_down(index) { 2 } else if @is_short(index) { 1 } else { 0 }
 }
 
-test "away from the side columns, each service's first worst case is explained" (drawn: Household) {
+test "away from the side columns, each service's first worst case is explained" (
+  drawn: ShortDrawn,
+) {
   set_time_limit(120s)
   truths = losses.map(lost => Truth(drawn, lost))
   var desk = tall_desk(drawn, 200)
@@ -471,7 +473,7 @@ fn is_excerpt(part: Str, whole: Str) -> Bool {
 const full_width = 84
 
 test "a narrower screen leaves out parts of the grid, and changes none" (
-  drawn: Household,
+  drawn: ShortDrawn,
   columns: NarrowWidth,
   column: ColumnNumber,
   is_on_service: Bool,

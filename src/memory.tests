@@ -8,14 +8,14 @@ test "part of a megabyte is rounded the way that's asked" {
   expect parse("1.2G", :down) == 1228
 }
 
-table Unit | spelling: Str | megabytes: Int {
-  bare     | ""            | 1
-  m        | "M"           | 1
-  mb       | " mb"         | 1
-  mib      | "MiB"         | 1
-  g        | "g"           | 1024
-  gb       | " GB "        | 1024
-  gib      | "GiB"         | 1024
+table Suffix | spelling: Str | megabytes: Int {
+  bare       | ""            | 1
+  m          | "M"           | 1
+  mb         | " mb"         | 1
+  mib        | "MiB"         | 1
+  g          | "g"           | 1024
+  gb         | " GB "        | 1024
+  gib        | "GiB"         | 1024
 }
 
 type Thousandths = Int where 0 <= it < 1000
@@ -24,7 +24,7 @@ type Thousandths = Int where 0 <= it < 1000
 test "any amount is read exactly, and then rounded" (
   whole: u32,
   fraction: Thousandths,
-  unit: Unit,
+  unit: Suffix,
 ) {
   in_full = "{whole}.{fraction.zero_pad(3)}"
   digits = each(in_full, "{whole}.{fraction.zero_pad(3)}0", shortest(in_full))

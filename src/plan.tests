@@ -1,3 +1,4 @@
+import ./cases { hosts_in }
 import ./household { household }
 import ./model { crowded, machine_names }
 import ./sheet { Slot }
@@ -36,10 +37,6 @@ test "every scenario tells of each service once, with three reasons if it's shor
 fn slot_named(word: Str) -> Slot {
   all_slots.first_where(slot => machine_names[slot] == word.trim_chars(ascii_set(",.")))
     else panic("{word} isn't a machine")
-}
-
-fn hosts_in(scenario: Scenario) -> List<List<Slot>> {
-  scenario.placements.map(placed => all_slots.filter(slot => placed.spots[slot].is_running()))
 }
 
 // Does what an outage's lines say, in their order, knowing nothing of how they were chosen.

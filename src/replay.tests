@@ -1,7 +1,7 @@
 import ./model { Drawn, Running, crowded, losses, service_name }
 import ./sheet { Machine, Preference, Service, all_slots }
 
-fn cluster(memories: [Int; 3], take services: List<Service>) -> Sheet {
+fn sheet_in_megabytes(memories: [Int; 3], take services: List<Service>) -> Sheet {
   machines = per_machine(slot => Machine { name: "m{slot}", memory: memories[slot] })
   Sheet.of(machines, services)
 }
@@ -10,7 +10,7 @@ const on_first: [Preference; 3] = [:first, :second, :forbidden]
 const on_second: [Preference; 3] = [:second, :first, :forbidden]
 
 test "the more important of two displaced services gets the last room" {
-  sheet = cluster(
+  sheet = sheet_in_megabytes(
     [200, 150, 900],
     [
       Service { name: "films", memory: 100, importance: :low, preferences: on_first },
@@ -25,7 +25,7 @@ test "the more important of two displaced services gets the last room" {
 }
 
 test "a survivor that isn't marked isn't pushed out, even for something critical" {
-  sheet = cluster(
+  sheet = sheet_in_megabytes(
     [100, 100, 900],
     [
       Service { name: "dns", memory: 100, importance: :critical, preferences: on_first },
@@ -36,7 +36,7 @@ test "a survivor that isn't marked isn't pushed out, even for something critical
 }
 
 test "a small service still starts after a large one didn't fit" {
-  sheet = cluster(
+  sheet = sheet_in_megabytes(
     [300, 150, 900],
     [
       Service { name: "photos", memory: 200, importance: :high, preferences: on_first },
@@ -48,8 +48,8 @@ test "a small service still starts after a large one didn't fit" {
 
 test "a pair that needs a majority is down unless its lost copy restarts" {
   pair = Service { name: "db", memory: 100, copies: 2, needs_majority: true }
-  expect forecast(cluster([100, 100, 100], [pair])).outages[0].down_count() == 0
-  expect forecast(cluster([100, 100, 99], [pair])).outages[0].down_count() == 1
+  expect forecast(sheet_in_megabytes([100, 100, 100], [pair])).outages[0].down_count() == 0
+  expect forecast(sheet_in_megabytes([100, 100, 99], [pair])).outages[0].down_count() == 1
 }
 
 // Crowded sheets don't reach this. On each machine, the first two services stop the database and
@@ -65,7 +65,7 @@ test "a majority that's stopped on both machines makes room on both, and counts 
   }
 
   on_third: [Preference; 3] = [:first, :forbidden, :second]
-  sheet = cluster(
+  sheet = sheet_in_megabytes(
     [10, 8, 8],
     [
       Service { name: "lights", memory: 2, importance: :critical, preferences: on_first },
@@ -86,7 +86,7 @@ test "a majority that's stopped on both machines makes room on both, and counts 
 
 test "the largest amounts don't overflow when one is stopped for another" {
   huge = Int.max_value()
-  sheet = cluster(
+  sheet = sheet_in_megabytes(
     [huge, huge, huge],
     [
       Service { name: "a", memory: huge, importance: :high, preferences: on_first },

@@ -1,34 +1,34 @@
-fn service(name: Name, importance: Importance) -> Service {
+fn named(name: Name, importance: Importance) -> Service {
   Service { name, memory: 100, importance }
 }
 
 fn Sheet.names(self) -> Text { @services.map(service => service.name[..]).join(" ") }
 
-fn household() -> Sheet {
+fn three_rows() -> Sheet {
   Sheet.of(Sheet.new().machines, [
-    service("films", :low),
-    service("dns", :critical),
-    service("wiki", :low),
+    named("films", :low),
+    named("dns", :critical),
+    named("wiki", :low),
   ])
 }
 
 test "services are kept in order of importance, and then in the order they came" {
-  expect household().names() == "dns films wiki"
-  expect household().with_added(service("vpn", :critical)).names() == "dns vpn films wiki"
-  expect household().with_service(2, service("wiki", :high)).names() == "dns wiki films"
-  expect household().without(1).names() == "dns wiki"
+  expect three_rows().names() == "dns films wiki"
+  expect three_rows().with_added(named("vpn", :critical)).names() == "dns vpn films wiki"
+  expect three_rows().with_service(2, named("wiki", :high)).names() == "dns wiki films"
+  expect three_rows().without(1).names() == "dns wiki"
 }
 
 test "only services of the same importance change places" {
-  expect household().with_swapped(1, 2)?.names() == "dns wiki films"
-  expect household().with_swapped(0, each(-1, 1, 3)) is none
+  expect three_rows().with_swapped(1, 2)?.names() == "dns wiki films"
+  expect three_rows().with_swapped(0, each(-1, 1, 3)) is none
 }
 
 test "a name can't be used twice, however it's capitalized" {
-  expect household().with_added(service("DNS", :low)) fails NameTaken { name: "DNS" }
-  expect household().with_service(1, service("wiki", :low)) fails NameTaken { .. }
-  expect household().with_machine(0, Machine { name: "Two", memory: 1 }) fails NameTaken { .. }
-  expect household().with_service(0, service("DNS", :critical)).names() == "DNS films wiki"
+  expect three_rows().with_added(named("DNS", :low)) fails NameTaken { name: "DNS" }
+  expect three_rows().with_service(1, named("wiki", :low)) fails NameTaken { .. }
+  expect three_rows().with_machine(0, Machine { name: "Two", memory: 1 }) fails NameTaken { .. }
+  expect three_rows().with_service(0, named("DNS", :critical)).names() == "DNS films wiki"
 }
 
 test "a name is one line that isn't blank" {
