@@ -1,53 +1,21 @@
 // Reads the screen and the saved plan as a user would, on drawn sheets, and holds both to the
-// model. So they agree with each other, and what they say is true.
+// words in truth.tests. So they agree with each other, and what they say is true.
 import io
 import system { FakeDisk }
 import ./desk { Desk }
-import ./model {
-  Drawn, DrawnMachine, DrawnService, Played, Running, crowded, losses, machine_names, service_name,
-}
+import ./model { Drawn, DrawnMachine, DrawnService, crowded, losses, machine_names, service_name }
 import ./sheet { Slot, all_slots, machine_count }
+import ./truth { Truth }
 
 with Fs, Disk, FileInfo, FileControl = FakeDisk.new()
 
 // Each run draws many screens, so these sheets are short. One test below has a long one.
 type ShortDrawn = Drawn where it.services.size <= 12
 
-// The model's answer for a normal day, or for one outage.
-type Truth {
-  drawn: Drawn,
-  lost: Slot?,
-  normal: List<Running>,
-  running: List<Running>,
-  played: Played,
+// The screen is tall enough for every row, even if the lines below them wrap.
+fn tall_desk(drawn: Drawn, columns: Int) -> Desk {
+  Desk(drawn.sheet(), (columns, 2 * drawn.services.size + 24))
 }
-
-fn Truth.new(drawn: Drawn, lost: Slot?) -> Truth {
-  played = drawn.play(lost)
-  Truth { drawn, lost, normal: drawn.running(none), running: played.running, played }
-}
-
-fn Truth.hosts(self, index: Int) -> List<Slot> {
-  all_slots.filter(slot => @running.has(Running { service: index, slot }))
-}
-
-fn Truth.had_copy(self, index: Int, slot: Slot) -> Bool {
-  @normal.has(Running { service: index, slot })
-}
-
-fn Truth.restarts_on(self, index: Int) -> Slot? {
-  @hosts(index).filter(slot => not @had_copy(index, slot)).first()
-}
-
-fn Truth.stopped_for(self, index: Int, slot: Slot) -> Int? {
-  @played.stops.first_where(stop => stop.stopped == Running { service: index, slot })?.for_service
-}
-
-fn Truth.is_down(self, index: Int) -> Bool { @drawn.is_down(@running, index) }
-
-fn Truth.is_short(self, index: Int) -> Bool { @hosts(index).size < @drawn.services[index].copies }
-
-fn Truth.down(self) -> List<Int> { @drawn.order().filter(index => @is_down(index)) }
 
 // Reads 512M or 1.25G, without the program's help.
 fn megabytes(amount: Str) -> Int {
@@ -56,9 +24,17 @@ fn megabytes(amount: Str) -> Int {
   (gigabytes * 1024.0).to_int() else panic("{amount}")
 }
 
-// The screen is tall enough for every row, even if the lines below them wrap.
-fn tall_desk(drawn: Drawn, columns: Int) -> Desk {
-  Desk(drawn.sheet(), (columns, 2 * drawn.services.size + 24))
+// Puts each amount in a line into megabytes, as in "has 1536 free".
+fn in_megabytes(line: Str) -> Text {
+  line.split(' ')
+    .map(word => {
+      amount = word.trim_suffix(".").trim_suffix(",")
+      is_amount = amount.size > 1
+        and amount[0].is_digit()
+        and (amount.ends_with("M") or amount.ends_with("G"))
+      if is_amount { "{megabytes(amount)}{word[amount.size..]}" } else { "{word}" }
+    })
+    .join(" ")
 }
 
 const first_machine_line = 2
@@ -68,28 +44,6 @@ const first_service_line = 7
 fn cells_in(line: Str, part: Int) -> List<Text> {
   parts = line.split_text("│").list()
   parts[part].replace("→ ", "→").words().map(word => "{word}")
-}
-
-fn Truth.side_cell(self, index: Int, is_narrow: Bool) -> Text {
-  if @is_down(index) { return "DOWN" }
-  if @is_short(index) {
-    return "{@hosts(index).size}/{@drawn.services[index].copies}"
-  }
-
-  slot = @restarts_on(index) else return "ok"
-  if is_narrow and slot == 2 { "→C" } else { "→{machine_names[slot]}" }
-}
-
-fn Truth.marked_cell(self, index: Int, slot: Slot) -> Text {
-  choice = ["1", "2", "3", "·", "x"][Int(@drawn.services[index].preferences[slot])]
-  mark = match (@had_copy(index, slot), @hosts(index).has(slot)) {
-    (true, true) => "●"
-    (true, false) => if @lost == slot { "○" } else { "□" }
-    (false, true) => "+"
-    (false, false) => ""
-  }
-
-  "{choice}{mark}"
 }
 
 // The cursor is in the side column for `truth`, which is number `column` of the four.
@@ -155,203 +109,6 @@ test "so are those of a long sheet" {
   check_side_columns(Drawn { unit: :eighth, machines, services: List.filled(150, service) }, 80)
 }
 
-fn Truth.title(self) -> Text {
-  if @lost is some(slot) { "If {machine_names[slot]} is lost" } else { "On a normal day" }
-}
-
-fn Truth.losses(self) -> Text {
-  names = @down().map(index => service_name(index))
-  match names.size {
-    0 => "Nothing is down."
-    1 => "1 service is down ({names[0]})."
-    else => "{names.size} services are down ({names.join(", ")})."
-  }
-}
-
-fn Truth.section(self, index: Int) -> Text {
-  if @is_down(index) { return "Down:" }
-  if @is_short(index) { return "Up, but short of copies:" }
-  if @restarts_on(index) is none { "Runs as usual:" } else { "Restarts, in this order:" }
-}
-
-fn joined(names: [Text]) -> Text {
-  if names.size <= 2 { names.join(" and ") } else { "{names[0]}, {joined(names[1..])}" }
-}
-
-fn listed(slots: [Slot]) -> Text { joined(slots.map(slot => "{machine_names[slot]}")) }
-
-fn Truth.sentence(self, index: Int) -> Text {
-  service = @drawn.services[index]
-  hosts = @hosts(index)
-  share = "{hosts.size} of {service.copies} copies, on {listed(hosts)}"
-  if hosts.is_empty() { return "is down, with nowhere to run" }
-  if @is_down(index) { return "is down: it has {share}, and a majority is 2" }
-  if @is_short(index) {
-    without_restarts = @running.filter(one => @normal.has(one))
-    return match (service.needs_majority, @drawn.is_down(without_restarts, index)) {
-      (true, true) => "regains its majority with {share}, and is down until then"
-      (false, true) => "comes back with {share}, and is down until then"
-      (true, false) => "keeps its majority with {share}"
-      (false, false) => "is up with {share}"
-    }
-  }
-
-  slot = @restarts_on(index)
-    else return "{if @lost is none { "runs" } else { "stays" }} on {listed(hosts)}"
-  restarts = "restarts on {machine_names[slot]}, and"
-  survivors = hosts.filter(host => host != slot)
-  if survivors.is_empty() { return "{restarts} is down until then" }
-  if @drawn.is_down(@normal.filter(one => @lost != one.slot), index) {
-    "{restarts} its copy on {listed(survivors)} has no majority until then"
-  } else {
-    "{restarts} stays up on {listed(survivors)} meanwhile"
-  }
-}
-
-fn Truth.free_at_turn(self, index: Int, slot: Slot) -> Int {
-  @drawn.free(@played.at_turn.get(index) else panic("every service has a turn"), slot)
-}
-
-// Puts each amount in a line into megabytes, as in "has 1536 free".
-fn in_megabytes(line: Str) -> Text {
-  line.split(' ')
-    .map(word => {
-      amount = word.trim_suffix(".").trim_suffix(",")
-      is_amount = amount.size > 1
-        and amount[0].is_digit()
-        and (amount.ends_with("M") or amount.ends_with("G"))
-      if is_amount { "{megabytes(amount)}{word[amount.size..]}" } else { "{word}" }
-    })
-    .join(" ")
-}
-
-// The first reason that applies, in the order that NOTES.md gives.
-fn Truth.reason(self, index: Int, slot: Slot) -> Text {
-  service = @drawn.services[index]
-  if @lost == slot { return "is unplugged" }
-  if @hosts(index).has(slot) { return "already has a copy" }
-  if @stopped_for(index, slot) is some(other) { return "stopped it for {service_name(other)}" }
-  if service.preferences[slot] == :forbidden { return "is ruled out by an x" }
-  for device in service.hardware {
-    if not @drawn.machines[slot].hardware.has(device) { return "has no {device.on_service}" }
-  }
-
-  needs = @drawn.need(index)
-  if @free_at_turn(index, slot) >= needs {
-    expect @hosts(index).size == @normal.count(one => one.service == index)
-    return "has room at its turn, but this copy doesn't run on a normal day"
-  }
-
-  if @drawn.capacity(slot) < needs {
-    "has only {@drawn.capacity(slot)} in all, and it needs {needs}"
-  } else {
-    "has {@free_at_turn(index, slot)} free at its turn, and it needs {needs}"
-  }
-}
-
-// What the screen first says of a service below the grid. The plan indents the same lines.
-fn Truth.story(self, index: Int) -> List<Text> {
-  var lines: List<Text> = ["{service_name(index)} {@sentence(index)}."]
-  if @is_short(index) {
-    for slot in all_slots {
-      lines.push("  - {machine_names[slot]} {@reason(index, slot)}")
-    }
-  }
-
-  wishes = @played.wishes.filter(stop => stop.for_service == index).map(stop => stop.stopped)
-  if wishes.is_empty() { return lines }
-
-  var advice = "  Stopping {by_machine(wishes)} would make room."
-  late = @late_wishes(index)
-  if not late.is_empty() {
-    advice.add(" After the restarts, {by_machine(late)} would have to stop too.")
-  }
-
-  lines + [advice]
-}
-
-fn Truth.late_wishes(self, index: Int) -> List<Running> {
-  all_slots.flat_map(slot => @drawn.late_wishes(@played, index, slot))
-}
-
-fn by_machine(copies: [Running]) -> Text {
-  parts = all_slots.filter_map(slot => {
-    names = copies.filter(one => one.slot == slot).map(one => service_name(one.service))
-    if names.is_empty() { return none }
-    "{joined(names)} on {machine_names[slot]}"
-  })
-
-  parts.join(", and ")
-}
-
-fn Truth.partial_restart(self, index: Int) -> List<Text> {
-  slot = @restarts_on(index) else return []
-  if not @is_short(index) { return [] }
-  ["A copy of {service_name(index)} restarts on {machine_names[slot]}."]
-}
-
-fn Truth.screen_story(self, index: Int) -> List<Text> {
-  var lines = @story(index)
-  for slot, machine in machine_names {
-    if @stopped_for(index, slot) is some(other) {
-      lines.push("It's stopped on {machine} for {service_name(other)}.")
-    }
-
-    stopped = @drawn.order().filter(other => @stopped_for(other, slot) == index)
-    if not stopped.is_empty() {
-      lines.push("It stops {joined(stopped.map(other => service_name(other)))} on {machine}.")
-    }
-  }
-
-  lines + @partial_restart(index)
-}
-
-fn Truth.entry(self, index: Int, section: Str) -> List<Text> {
-  if section == @section(index) { return @story(index) }
-  if section == "Restarts, in this order:" { return @partial_restart(index) }
-  if section != "Stops, before any restart:" { return [] }
-  all_slots.filter_map(slot => {
-    other = try @stopped_for(index, slot)
-    "Stop {service_name(index)} on {machine_names[slot]} for {service_name(other)}."
-  })
-}
-
-fn Truth.free_memory(self, slot: Slot) -> Text {
-  "{machine_names[slot]} has {@drawn.free(@running, slot)} free of {@drawn.capacity(slot)}."
-}
-
-fn Truth.plan_part(self) -> List<Text> {
-  var lines: List<Text> = [@title(), "-".repeat(@title().size)]
-  for section in [
-    "Down:",
-    "Up, but short of copies:",
-    "Stops, before any restart:",
-    "Restarts, in this order:",
-    "Runs as usual:",
-  ] {
-    entries = @drawn.order().flat_map(index => @entry(index, section))
-    if not entries.is_empty() { lines.push(section) }
-    lines += entries.map(line => "  {line}")
-  }
-
-  lines.push("Memory:")
-  for slot in all_slots {
-    if @lost != slot { lines.push("  {@free_memory(slot)}") }
-  }
-
-  moves = @drawn.way_back(@lost)
-  if @lost is some(slot) and not moves.is_empty() {
-    lines.push("When {machine_names[slot]} is back, in this order:")
-  }
-
-  for move in moves {
-    verb = if move.is_start { "Start" } else { "Stop" }
-    lines.push("  {verb} {service_name(move.moved.service)} on {machine_names[move.moved.slot]}.")
-  }
-
-  lines
-}
-
 fn check_plan(drawn: Drawn) {
   var desk = tall_desk(drawn, 80)
   _ = desk.press("s")
@@ -379,16 +136,6 @@ fn below_grid(shown: Str) -> List<Text> {
   lines + screen[top + 1..screen.size - 2]
     .filter(line => not line.is_blank())
     .map(line => in_megabytes(line))
-}
-
-fn Truth.machine_story(self, slot: Slot) -> List<Text> {
-  if @lost == slot { return [@losses()] }
-  guests = @drawn.order()
-    .filter(index => @hosts(index).has(slot))
-    .map(index => "{service_name(index)} {@drawn.need(index)}")
-  var lines: List<Text> = [@free_memory(slot)]
-  if not guests.is_empty() { lines.push("It runs {guests.join(", ")}.") }
-  lines
 }
 
 fn check_below_grid(drawn: Drawn, lost: Slot?) {
@@ -432,10 +179,6 @@ test "so are they on sheets whose advice has a second sentence" {
       check_plan(drawn)
     }
   }
-}
-
-fn Truth.harm(self, index: Int) -> Int {
-  if @is_down(index) { 2 } else if @is_short(index) { 1 } else { 0 }
 }
 
 test "away from the side columns, each service's first worst case is explained" (
