@@ -39,7 +39,7 @@ test "advice names a later restart that takes the room it would make" {
       + "After the restarts, photos on nas would have to stop too."
 }
 
-test "each later restart is kept that still leaves enough room" {
+test "advice leaves out each later restart that still leaves enough room" {
   (lights_needs, more) =
     each((5, " After the restarts, wiki on nas would have to stop too."), (4, ""))
   services = without_pi([

@@ -90,7 +90,7 @@ test "the grid's side columns, marks and totals are the model's" (drawn: ShortDr
   check_side_columns(drawn, each(80, 160))
 }
 
-test "so are those of a long sheet" {
+test "a long sheet's side columns, marks and totals are the model's" {
   machines = [
     DrawnMachine { memory: 2, hardware: [:camera] },
     DrawnMachine { memory: 1, hardware: [] },
@@ -159,7 +159,7 @@ test "the lines below the grid are the model's, for every row of a side column" 
   check_below_grid(drawn, lost)
 }
 
-test "the grid, the lines below it and the plan are the model's on crowded sheets too" {
+test "the grid, the lines below it and the plan are the model's on crowded sheets" {
   set_time_limit(120s)
   drawn = crowded(u64(each(0..60)))
   check_side_columns(drawn, 80)
@@ -168,7 +168,7 @@ test "the grid, the lines below it and the plan are the model's on crowded sheet
 }
 
 // Few sheets have such a line, so this looks through many for them.
-test "so are they on sheets whose advice has a second sentence" {
+test "the lines below the grid and the plan are the model's where advice has a second sentence" {
   set_time_limit(120s)
   for seed in 0..2000 {
     drawn = crowded(u64(seed))

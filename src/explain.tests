@@ -37,7 +37,7 @@ test "a stranded service has a reason for each machine" {
       + " / pi has only 2G in all, and it needs 3G / nas has 0M free at its turn, and it needs 3G"
 }
 
-test "a majority is counted" {
+test "a service that needs a majority is told how many copies it has" {
   expect explained(household(), "database", 0)
     == "database is down: it has 1 of 2 copies, on nas, and a majority is 2."
       + " / nuc is unplugged / pi is ruled out by an x / nas already has a copy"
@@ -73,7 +73,7 @@ test "a service that only regains its majority by a restart is said to be down u
   expect desk_on(sheet, "etcd").unwrapped().contains("│ 2/3 2/3 DOWN 2/3 Down │ │ 0 1 ")
 }
 
-test "so is one that comes back short of copies" {
+test "a service that comes back short of copies is said to be down until then" {
   photos = Service {
     ..service("photos", :normal, 1, nuc, may_stop: true),
     copies: 2,

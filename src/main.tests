@@ -35,7 +35,7 @@ test "the terminal is put back after SIGTERM" {
   expect Terminal.mode is :normal and Signals.exit_signal == :term
 }
 
-test "it says so if there's no terminal" {
+test "the program says so if there's no terminal" {
   Terminal.attached = false
   expect main() == 1 and Log.lines.any(line => line.contains("can't use the terminal"))
 }
@@ -133,7 +133,7 @@ test "wherever Alt is pressed with any key, it closes nothing and runs no comman
   expect Folder.open("home").holds(household().with_added(Service { name: "wiki", memory: 1 }))
 }
 
-test "nor does it save, or quit" {
+test "wherever Alt is pressed with any key, it neither saves nor quits" {
   set_time_limit(120s)
   expect run_on_example([each(Place.all).way_in, each(alt_keys()), "\x03"]) == 130
   expect Folder.open("home").holds(household()) and Stdin.scheduled.is_empty()
@@ -269,14 +269,14 @@ test "an undo asks before it drops changes that came back" {
   expect not desk.press("agames\r1G\ru").contains(undo_question) and not desk.has("games")
 }
 
-test "it doesn't ask once a save has worked" {
+test "an undo of changes that came back doesn't ask once a save has worked" {
   var desk = with_wiki_recovered()
   screen = desk.press("su")
   expect not screen.contains(undo_question) and screen.contains("(changes not saved)")
   expect not desk.has("wiki")
 }
 
-test "it still asks after a save that failed or was refused" {
+test "an undo of changes that came back still asks after a save that failed or was refused" {
   var desk = with_wiki_recovered()
   if each(true, false) {
     Fs.free_bytes = 0

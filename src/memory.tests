@@ -58,10 +58,12 @@ test "gigabytes are shown only when they're exact" {
     == "0M 512M 1G 1229M 1.25G 1.5G 16G"
 }
 
-test "what's shown reads back the same" (amount: u32, rounding: Rounding) {
+test "an amount that's shown reads back the same" (amount: u32, rounding: Rounding) {
   megabytes = Int(amount) + 1
   expect parse(text(megabytes), rounding) == megabytes
   expect parse(text(megabytes * 256), rounding) == megabytes * 256
 }
 
-test "any text is read or refused" (typed: Text, rounding: Rounding) { _ = parse(typed, rounding) }
+test "any text is read as an amount or refused" (typed: Text, rounding: Rounding) {
+  _ = parse(typed, rounding)
+}

@@ -137,7 +137,7 @@ fn check_against_model(drawn: Drawn) {
 
 test "every scenario matches the model" (drawn: Drawn) { check_against_model(drawn) }
 
-test "so does every scenario of a crowded sheet" {
+test "every scenario of a crowded sheet matches the model" {
   set_time_limit(120s)
   for seed in 0..3000 { check_against_model(crowded(u64(seed))) }
 }

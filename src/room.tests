@@ -41,7 +41,7 @@ fn chosen(
   all_slots.filter(slot => not stops[slot].is_empty())
 }
 
-test "the lowest level decides, then the ranking, the least memory and the first machine" {
+test "room is made by the lowest level, then the ranking, the least memory and the first machine" {
   prefers_second = Service { ..lights, preferences: [:first, :second, :third] }
   expect chosen(prefers_second, (:normal, 3), (:low, 4)) == [2]
   expect chosen(prefers_second, (:low, 4), (:low, 3)) == [1]

@@ -9,7 +9,7 @@ import ./sheet { Service, Sheet }
 
 with Fs, Disk, FileInfo, FileControl = FakeDisk.new()
 
-test "once it's marked it's stopped, and still is after a save and a new start" {
+test "a service that's marked on the screen is stopped, after a save and a new start" {
   var desk = Desk(lights_and_films())
   _ = desk.at("films", :may_stop).press("ys")
   sheet: Sheet = Folder.open("home").saved
@@ -36,7 +36,7 @@ test "a service of the same importance is neither stopped nor named" {
   expect down(sheet) == ["lights"] and not outage_plan(sheet).contains("Stop")
 }
 
-test "each copy is kept that still leaves enough room" {
+test "an outage stops no marked copy that still leaves enough room" {
   photos = service("photos", :normal, 1, nas)
   lesser: List<Service> = [
     service("films", :low, 2, nas, may_stop: true),

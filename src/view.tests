@@ -122,7 +122,7 @@ test "a service moves with its importance, and the cursor goes with it" {
   expect desk.cell(" ") == "high"
 }
 
-test "it goes to the top of a lower level, and to the bottom of a higher one" {
+test "a service goes to the top of a lower level, and to the bottom of a higher one" {
   var desk = Desk(household())
   expect desk.at("lights", :importance).cell("3") == "norm"
   expect desk.names() == "dns etcd passwords database lights backups photos films"
@@ -195,7 +195,7 @@ test "an amount can begin with a point or a sign, typed straight on the cell" {
   expect desk.cell("+2G\r") == "2G"
 }
 
-test "one that begins with a comma or a minus is refused" {
+test "an amount that begins with a comma or a minus is refused" {
   var desk = Desk(household())
   screen = desk.at("pi", :memory).press("{each(",", "-")}5G\r")
   expect screen.contains("Type an amount of 1M or more")

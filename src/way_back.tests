@@ -55,14 +55,14 @@ test "the way back ends as a normal day, overfills no machine, and has each stop
   _ = check_way_back(drawn.sheet())
 }
 
-test "so does a crowded sheet's, where some stops have to come early" {
+test "a crowded sheet's way back works, with each stop as late as can be, though some come early" {
   set_time_limit(120s)
   var early_count = 0
   for seed in 0..3000 { early_count += check_way_back(crowded(u64(seed)).sheet()) }
   expect early_count > 0
 }
 
-test "a crowded sheet's steps are the model's" {
+test "a crowded sheet's way back is the model's" {
   set_time_limit(120s)
   for seed in 0..1000 {
     drawn = crowded(u64(seed))
@@ -105,7 +105,7 @@ test "a service's stop comes before all its starts, which go in the machines' or
       + "Stop photos on nas. Start photos on nuc. Start photos on pi."
 }
 
-test "a copy that ends where it began gets no step" {
+test "a copy that ends where it began gets no step on the way back" {
   services = without_pi([
     service("lights", :critical, 1, nuc),
     service("database", :high, 2, nuc),
@@ -117,7 +117,7 @@ test "a copy that ends where it began gets no step" {
       + "Start films on nas."
 }
 
-test "nor does a service that's down on a normal day" {
+test "a service that's down on a normal day gets no step on the way back" {
   sheet = cluster([
     Service { ..service("lights", :critical, 1, nuc), preferences: [:first, :second, :unranked] },
     Service { name: "games", memory: 5 * 1024, importance: :low },
@@ -127,7 +127,7 @@ test "nor does a service that's down on a normal day" {
 }
 
 // lights stops photos, and the last three restart in the room that's left over.
-test "a stop comes early if an earlier row's start needs its room" {
+test "a stop on the way back comes early if an earlier row's start needs its room" {
   services = without_pi([
     service("lights", :critical, 1, nuc),
     service("photos", :normal, 4, nas, may_stop: true),
@@ -141,7 +141,7 @@ test "a stop comes early if an earlier row's start needs its room" {
       + "Start wiki on nuc. Start films on nuc. Start games on nuc."
 }
 
-test "only as many come early as have to, and the more important stay on" {
+test "the way back makes only the early stops that it has to, and the more important stay on" {
   services = without_pi([
     service("lights", :critical, 2, nuc),
     service("photos", :normal, 4, nas, may_stop: true),
