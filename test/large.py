@@ -1,6 +1,8 @@
 #!/usr/bin/env python3
 """Opens a sheet of 10,000 services in the built program, edits it and saves its plan."""
-import fcntl, json, os, pty, re, select, struct, subprocess, termios, time
+import re
+
+from harness import Terminal, read_plan, write_sheet
 
 COUNT = 10_000
 MACHINE_MEMORY = 400_000
@@ -20,38 +22,16 @@ machines = [
     {"name": name, "memory_mb": MACHINE_MEMORY, "hardware": [] if name == "pi" else ["gpu"]}
     for name in ["nuc", "pi", "nas"]
 ]
-os.mkdir("home")
-with open("home/failover-sheet.json", "w") as file:
-    json.dump({"machines": machines, "services": services}, file)
+write_sheet("home", machines, services)
 
-ours, theirs = pty.openpty()
-fcntl.ioctl(theirs, termios.TIOCSWINSZ, struct.pack("HHHH", 24, 100, 0, 0))
-program = subprocess.Popen([os.environ["PROGRAM"], "home"], stdin=theirs, stdout=theirs)
-
-
-def press(keys, expected):
-    """Types the keys, and reads until the program has drawn the expected word."""
-    started, drawn = time.monotonic(), b""
-    os.write(ours, keys)
-    while expected not in drawn:
-        assert select.select([ours], [], [], 60)[0], f"it didn't show {expected}"
-        drawn += os.read(ours, 65536)
-    print(f"{keys} took {time.monotonic() - started:.2f} s")
-
-
-try:
-    press(b"", b"quit")
-    press(b"jjjd", b"Deleted")
-    press(b"p", b"Outage")
-    press(b"s", b"Saved")
-    os.write(ours, b"q")
-    assert program.wait(60) == 0
-finally:
-    program.kill()
+with Terminal("home") as terminal:
+    terminal.go_to_first_service()
+    for key, word in [(b"d", b"Deleted"), (b"p", b"Outage"), (b"s", b"Saved")]:
+        print(f"{key} took {terminal.press(key, word):.2f} s")
+    terminal.quit()
 
 # Adds up what the plan's own sentences put on each machine, and compares that with what it calls free.
-with open("home/outage-plan.txt") as file:
-    scenarios = file.read().split("\n\n")[1:5]
+scenarios = read_plan("home").split("\n\n")[1:5]
 memory = {service["name"]: service["memory_mb"] for service in services}
 for scenario in scenarios:
     sentences = re.findall(r"^  (service\d+) (.*)$", scenario, re.M)

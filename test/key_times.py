@@ -1,6 +1,6 @@
 #!/usr/bin/env python3
 """Times the built program's keys on 10,000 services that fill the machines, half of them marked."""
-import fcntl, json, os, pty, select, struct, subprocess, termios, time
+from harness import Terminal, read_plan, write_sheet
 
 COUNT = 10_000
 LEVELS = ["critical", "high", "normal", "low"]
@@ -46,7 +46,7 @@ def overtaken(row):
     return (16, "normal", 0, False) if row % 3 == 1 else (16, "low", 1, False)
 
 
-def write_sheet(folder, shape):
+def sheet_of(shape):
     services, used = [], [0, 0, 0]
     for row in range(COUNT):
         memory, importance, slot, may_stop = shape(row)
@@ -59,42 +59,22 @@ def write_sheet(folder, shape):
             "preferences": ["first" if other == slot else "unranked" for other in range(3)],
         })
     machines = [{"name": name, "memory_mb": max(size, 1)} for name, size in zip(["nuc", "pi", "nas"], used)]
-    os.mkdir(folder)
-    with open(f"{folder}/failover-sheet.json", "w") as file:
-        json.dump({"machines": machines, "services": services}, file)
-
-
-def press(terminal, keys, expected):
-    """Types the keys, and returns how long the program takes to draw the expected word."""
-    started, drawn = time.monotonic(), b""
-    os.write(terminal, keys)
-    while expected not in drawn:
-        assert select.select([terminal], [], [], 60)[0], f"it didn't show {expected}"
-        drawn += os.read(terminal, 65536)
-    return time.monotonic() - started
+    return machines, services
 
 
 for shape in [mixed, stacked, lopsided, leftover, overtaken]:
     folder = shape.__name__
-    write_sheet(folder, shape)
-    ours, theirs = pty.openpty()
-    fcntl.ioctl(theirs, termios.TIOCSWINSZ, struct.pack("HHHH", 24, 100, 0, 0))
-    program = subprocess.Popen([os.environ["PROGRAM"], folder], stdin=theirs, stdout=theirs)
-    try:
-        press(ours, b"", b"quit")
-        os.write(ours, b"jjj")
+    write_sheet(folder, *sheet_of(shape))
+    with Terminal(folder) as terminal:
+        terminal.go_to_first_service()
         # Each key's best of three counts, since a busy machine can hold up any one of them.
-        rounds = [[press(ours, key, word) for key, word in KEYS] for _ in range(3)]
+        rounds = [[terminal.press(key, word) for key, word in KEYS] for _ in range(3)]
         for (key, _), times in zip(KEYS, zip(*rounds)):
             print(f"{folder}: {key} took {min(times):.2f} s")
             assert min(times) < 1
-        os.write(ours, b"q")
-        assert program.wait(60) == 0
-    finally:
-        program.kill()
+        terminal.quit()
 
-    with open(f"{folder}/outage-plan.txt") as file:
-        plan = file.read()
+    plan = read_plan(folder)
     assert "\nStops, before any restart:\n  Stop service" in plan
     assert "\nWhen nuc is back, in this order:\n" in plan
     assert shape != overtaken or plan.count("would have to stop too.") > COUNT // 4
