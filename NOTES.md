@@ -53,7 +53,7 @@ There are no open questions about the spec.
 - Away from the side columns, the lines below the grid explain the service's worst case, going by how each outage ends. A tie goes to the normal day and then the first machine. So they can show a case with no gap, though the plan and an outage's own column tell of one.
 - An arrow gives the machine's name, or its letter if the name doesn't fit. If any machine is named like another's letter, every arrow gives both, as in → A c.
 - Spare width goes first to names and hardware. Then each of these is spelled out if it still fits: the side columns' machines, Copies (#), the machines under Prefers, Importance (Imp.), and Majority (Maj) with May stop (Stop).
-- On a narrow screen the hardware column gives way first, if that makes the grid fit. Otherwise whole columns slide under the names to keep the cursor in sight. A cell that's cut short ends in an ellipsis.
+- On a narrow screen the hardware column gives way first, if that makes the grid fit. Otherwise whole columns slide under the names to keep the cursor in sight. The lines below the grid get at most a third of the screen. Whatever is cut short ends in an ellipsis.
 
 ### Typing
 - A bare amount is in megabytes, and 1G is 1024M. The units are M, MB, MiB, G, GB and GiB, in either case, so 2Gi is refused.

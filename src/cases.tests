@@ -60,8 +60,8 @@ pub fn hosts_in(scenario: Scenario) -> List<List<Slot>> {
 }
 
 // Opens the sheet in 80 columns, on this row of the column for the loss of nuc.
-pub fn desk_on(sheet: Sheet, name: Str) -> Desk {
-  var desk = Desk(sheet)
+pub fn desk_on(sheet: Sheet, name: Str, rows: Int = 24) -> Desk {
+  var desk = Desk(sheet, (80, rows))
   desk.at(name, :outcome(nuc))
 }
 

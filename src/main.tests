@@ -1,4 +1,5 @@
 // These tests run the real main on a fake terminal. Time is simulated, so waiting takes no time.
+import json
 import sockets { FakeSignals }
 import system { FakeDisk, FakeEnv, FakeLog, FakeStdin, FakeStdout }
 import unix { FakeTerminal }
@@ -288,4 +289,66 @@ test "an undo of changes that came back still asks after a save that failed or w
   }
 
   expect desk.press("u").contains(undo_question) and desk.has("wiki")
+}
+
+// The folder as the example has it, with both the sheet and its plan.
+fn save_example() {
+  var folder = Folder.open("home")
+  folder.save(household())
+}
+
+test "changes from two interrupted runs come back as one edit, and dropping it leaves no draft" {
+  run_as_written()
+  save_example()
+  for name in ["wiki", "games"] {
+    Stdin.after(1s, "a{name}\r512\r\x03")
+    expect main() == 130
+  }
+
+  var desk = start()
+  expect desk.press("u").contains(undo_question) and desk.has("wiki") and desk.has("games")
+  expect desk.press("y").contains("(saved)") and desk.app.sheet == household()
+  _ = desk.press("q")
+  expect desk.session.has_quit()
+  finish(desk, :quit)
+  expect not io.exists("home/unsaved-sheet.json")
+}
+
+test "a draft that matches the sheet brings nothing back, and quitting removes it" {
+  save_example()
+  io.copy_file("home/failover-sheet.json", "home/unsaved-sheet.json")
+  var desk = start()
+  expect not desk.screen().contains("are back") and desk.screen().contains("(saved)")
+  undone = desk.press("u")
+  expect not undone.contains(undo_question) and undone.contains("There's nothing to undo.")
+  _ = desk.press("q")
+  expect desk.session.has_quit()
+  finish(desk, :quit)
+  expect not io.exists("home/unsaved-sheet.json")
+}
+
+test "an amount that's entered again in any form isn't an edit, unlike a new one" {
+  save_example()
+  var desk = start()
+  expect desk.at("pi", :memory).cell("\r\r2048\r") == "2G" and desk.screen().contains("(saved)")
+  expect desk.press("u").contains("There's nothing to undo.")
+  expect desk.press("{each("2Gi", "1.0625G")}\r").contains("Type an amount of 1M or more")
+  expect desk.cell(escape) == "2G" and desk.cell("1.50000G\r") == "1.5G"
+  expect desk.screen().contains("(changes not saved)")
+}
+
+test "services that are reordered in the file open by importance, and then in the file's order" {
+  save_example()
+  sheet = household()
+  io.save(
+    "home/failover-sheet.json",
+    `{"machines":`
+      + json.encode(sheet.machines)
+      + `,"services":`
+      + json.encode(sheet.services.reversed())
+      + "}",
+  )
+  var desk = start()
+  expect desk.names() == "etcd dns database passwords lights photos backups films"
+  expect desk.screen().contains("(plan not saved)")
 }

@@ -46,6 +46,19 @@ test "a wide screen spells out names" {
   expect desk.screen().contains("Importance Copies Majority May stop │ A nuc B pi  C nas │")
 }
 
+test "each heading is spelled out from the width at which it fits" {
+  (columns, headings) = each(
+    (84, "Imp. # Maj Stop │ A  B  C  │"),
+    (85, "Imp. Copies Maj Stop │ A  B  C  │"),
+    (93, "Importance Copies Maj Stop │ A  B  C  │"),
+    (94, "Imp. Copies Maj Stop │ A nuc B pi  C nas │"),
+    (108, "Importance Copies Maj Stop │ A nuc B pi  C nas │"),
+    (109, "Importance Copies Majority May stop │ A nuc B pi  C nas │"),
+  )
+  var desk = Desk(household(), (columns, 24))
+  expect desk.screen().contains(" Hardware {headings} none ")
+}
+
 test "a long sheet and a narrow screen scroll to the cursor" {
   services = List.filled_by(40, row => Service { name: "service{row}", memory: 1 })
   var desk = Desk(Sheet.of(household().machines, services), (50, 24))
@@ -71,6 +84,14 @@ test "away from the outages' columns, a service's worst case is explained" {
   expect desk.at("dns").screen().contains("── On a normal day ─")
   screen = desk.at("lights").screen()
   expect screen.contains("── If pi is lost ─") and screen.contains("nuc has no zigbee")
+}
+
+test "a gap before a restart isn't a worst case, and is told of in its outage's column" {
+  var desk = Desk(household())
+  usual = desk.at("passwords").screen()
+  expect usual.contains("── On a normal day ─") and usual.contains("\npasswords runs on nuc.\n")
+  outage = desk.at("passwords", :outcome(0)).screen()
+  expect outage.contains("\npasswords restarts on nas, and is down until then.\n")
 }
 
 test "a machine says what it runs, or what goes down with it" {
