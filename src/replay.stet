@@ -3,7 +3,7 @@ part proofs/replay
 
 import ./memory { Megabytes }
 import ./placement { Placement, Site, copies_needed, is_down, place, ran_before }
-import ./room { Guest, Guests, are_lesser, is_top_down, total }
+import ./room { Guest, Guests, are_lesser, is_guest_of, is_top_down, total }
 import ./sheet { Machines, Service, Sheet, Slot, is_attached, machine_count, per_machine }
 
 // The cluster once everything that can start has started. It has a placement for each of the
@@ -181,20 +181,9 @@ fn Cluster.new(before: [Placement], free: [Int; machine_count]) -> Cluster {
   claim every lost: Slot? { result.is_in_step(before, lost, 0) }
   claim every slot in 0..machine_count { result.unclaimed(slot) == free[slot] }
 
-  guests = per_machine(slot => guests_on(before, slot))
+  guests = per_machine(slot => room.guests_on(before, slot, spot => spot.is_running()))
   marked = per_machine(slot => room.marked_among(guests[slot]))
   Cluster { free, guests, marked, stopped: per_machine(_ => List.filled(before.size, none)) }
-}
-
-fn guests_on(rows: [Placement], slot: Slot) -> List<Guest> {
-  claim is_top_down(result) and every guest in result { is_guest_of(guest, rows, slot) }
-
-  var guests = List<Guest>()
-  for row, placed in rows {
-    if placed.spots[slot].is_running() { guests.push(Guest(row, placed.service)) }
-  }
-
-  guests
 }
 
 // The service takes the free room that it can, and then makes room if it would still be down.

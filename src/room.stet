@@ -1,6 +1,6 @@
 // Which copies a service would stop in an outage, and where, so that it can come up.
 import ./memory { Megabytes }
-import ./placement { Placement, copies_needed, is_down, ran_before }
+import ./placement { Placement, Spot, copies_needed, is_down, ran_before }
 import ./sheet { Importance, Service, Slot, all_slots, machine_count, per_machine }
 
 // A copy that's running on a machine.
@@ -13,6 +13,28 @@ pub fn Guest.new(row: Size, service: Service) -> Guest {
 
 // Some of each machine's copies, from the top row down.
 pub type Guests = [List<Guest>; machine_count]
+
+// The rows' copies on one machine, wherever the row's spot there is wanted.
+pub fn guests_on(rows: [Placement], slot: Slot, is_wanted: fn(Spot) -> Bool) -> List<Guest> {
+  claim is_top_down(result)
+  claim every guest in result {
+    is_guest_of(guest, rows) and is_wanted(rows[guest.row].spots[slot])
+  }
+
+  claim every row, placed in rows { has_row(result, row) == is_wanted(placed.spots[slot]) }
+  claim total(result) == rows.sum(placed => if is_wanted(placed.spots[slot]) {
+    Int(placed.service.memory)
+  } else {
+    0
+  })
+
+  var guests = List<Guest>()
+  for row, placed in rows {
+    if is_wanted(placed.spots[slot]) { guests.push(Guest(row, placed.service)) }
+  }
+
+  guests
+}
 
 // `placed` has taken the free room that it can. Returns which of the guests it would stop, or none
 // if it's up already or can't come up that way.
@@ -131,6 +153,17 @@ pub fn remove(edit guests: List<Guest>, gone: Guest) {
 }
 
 pub spec fn total(guests: [Guest]) -> Int { guests.sum(guest => Int(guest.memory)) }
+
+pub spec fn has_row(guests: [Guest], row: Int) -> Bool {
+  any guest in guests { guest.row == row }
+}
+
+pub spec fn is_guest_of(guest: Guest, rows: [Placement]) -> Bool {
+  guest.row < rows.size
+    and guest.importance == rows[guest.row].service.importance
+    and guest.memory == rows[guest.row].service.memory
+    and guest.may_stop == rows[guest.row].service.may_stop
+}
 
 pub spec fn is_top_down(guests: [Guest]) -> Bool {
   every later in 0..guests.size {

@@ -3,7 +3,7 @@ part proofs/way_back
 
 import ./placement { Placement }
 import ./replay { Scenario, forecast, restarts_only_what_it_lost, used, used_before }
-import ./room { Guest, Guests, is_top_down, total }
+import ./room { Guest, Guests, has_row, is_top_down, total }
 import ./sheet { Sheet, Slot, machine_count, per_machine }
 
 pub table Action | verb: Str {
@@ -36,7 +36,8 @@ pub fn steps(outage: Scenario) -> List<Step> {
   }
 
   rows = outage.placements
-  var way = Way { free: outage.free, visitors: per_machine(slot => visitors_on(rows, slot)) }
+  visitors = per_machine(slot => room.guests_on(rows, slot, spot => spot is :starts))
+  var way = Way { free: outage.free, visitors }
   proof room_for_all(rows)
   for row, placed in rows {
     invariant way.is_true_to(outage) and way.has_reached(rows, row, 0)
@@ -77,19 +78,6 @@ type Way {
   steps: List<Step> = [],
   free: [Int; machine_count],
   visitors: Guests,  // the restarted copies that still run
-}
-
-fn visitors_on(rows: [Placement], slot: Slot) -> List<Guest> {
-  claim is_top_down(result) and total(result) == restarted(rows, slot)
-  claim every visitor in result { is_visitor(visitor, rows, slot) }
-  claim every row, placed in rows { has_row(result, row) == (placed.spots[slot] is :starts) }
-
-  var visitors = List<Guest>()
-  for row, placed in rows {
-    if placed.spots[slot] is :starts { visitors.push(Guest(row, placed.service)) }
-  }
-
-  visitors
 }
 
 // The stops go from the bottom row up, so that the most important service is off most briefly.

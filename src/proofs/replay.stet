@@ -33,14 +33,6 @@ spec fn released_before(turn: Int, stopped: [Stop?]) -> Int {
 // What would be free if the stopped copies that are waiting for their turn still ran.
 spec fn Cluster.unclaimed(self, slot: Slot) -> Int { @free[slot] - released(@stopped[slot]) }
 
-spec fn is_guest_of(guest: Guest, rows: [Placement], slot: Slot) -> Bool {
-  guest.row < rows.size
-    and rows[guest.row].spots[slot] is :stays | :starts
-    and guest.importance == rows[guest.row].service.importance
-    and guest.memory == rows[guest.row].service.memory
-    and guest.may_stop == rows[guest.row].service.may_stop
-}
-
 // A machine's lists agree with each other.
 spec fn Cluster.is_tidy(self, slot: Slot) -> Bool {
   is_top_down(@guests[slot]) and is_top_down(@marked[slot]) and every guest in @marked[slot] {
@@ -57,7 +49,9 @@ spec fn Cluster.is_in_step(self, before: [Placement], lost: Slot?, turn: Int) ->
     @is_tidy(slot)
       and @free[slot] >= 0
       and @stopped[slot].size == before.size
-      and (every guest in @marked[slot] { is_guest_of(guest, before, slot) })
+      and (every guest in @marked[slot] {
+        is_guest_of(guest, before) and before[guest.row].spots[slot] is :stays | :starts
+      })
       and every row in 0..before.size {
         if @stopped[slot][row] is some(stop) {
           stop.for_row < turn <= row

@@ -24,10 +24,6 @@ proof fn room_for_all(rows: [Placement]) {
 // What would be free if every restarted copy were stopped.
 spec fn Way.room(self, slot: Slot) -> Int { @free[slot] + total(@visitors[slot]) }
 
-spec fn has_row(guests: [Guest], row: Int) -> Bool {
-  any guest in guests { guest.row == row }
-}
-
 spec fn is_visitor(guest: Guest, rows: [Placement], slot: Slot) -> Bool {
   guest.row < rows.size
     and rows[guest.row].spots[slot] is :starts
