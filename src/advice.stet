@@ -1,6 +1,6 @@
 // A service that's down is told what would have made room at its turn. Later rows may take that
 // room, so this finds which of them would have to stop too, once the restarts are done.
-import ./placement { Placement }
+import ./placement { Spot }
 import ./replay { Scenario }
 import ./room { Guest, Guests, is_top_down }
 import ./sheet { Slot, machine_count, per_machine }
@@ -11,28 +11,15 @@ pub type Arrivals { guests: Guests }
   claim every slot in 0..machine_count { is_top_down(@guests[slot]) }
 
 pub fn Arrivals.new(scenario: Scenario) -> Arrivals {
-  Arrivals { guests: per_machine(slot => arrivals_on(scenario.placements, slot)) }
+  rows = scenario.placements
+  guests =
+    per_machine(slot => room.guests_on(rows, slot, spot => spot is :starts | :stays(some(_))))
+  Arrivals { guests }
 }
 
-fn arrivals_on(rows: [Placement], slot: Slot) -> List<Guest> {
-  claim is_top_down(result)
-
-  var guests = List<Guest>()
-  for row, placed in rows {
-    if is_awaited(placed, slot, row) { guests.push(Guest(row, placed.service)) }
-  }
-
-  guests
-}
-
-// Whether the copy ends the outage on this machine, but isn't running there as `turn` begins. That
-// turn is its own or an earlier one.
-fn is_awaited(placed: Placement, slot: Slot, turn: Size) -> Bool {
-  match placed.spots[slot] {
-    :starts => true
-    :stays => placed.gave_way_to[slot] is some(for_row) and for_row < turn
-    :lost | :stopped(_) | :spare | :blocked(_) => false
-  }
+// Whether an arrival in a lower row was running as this turn began, and was only stopped later.
+fn was_running(arrival: Spot, turn: Size) -> Bool {
+  arrival is :stays(some(paused_for)) and paused_for >= turn
 }
 
 // The rows that would have to stop on a machine as well as `named`, for the service in `row` to fit
@@ -62,7 +49,7 @@ pub fn late_stops(
     }
 
     if held >= shortfall or guest.row <= row { break }
-    if is_awaited(rows[guest.row], slot, row) {
+    if not was_running(rows[guest.row].spots[slot], row) {
       late.push(guest)
       held += guest.memory
     }

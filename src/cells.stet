@@ -78,7 +78,7 @@ pub fn of_service(forecast: Forecast, row: Size, column: Column, viewed: Slot?) 
       mark = service.preferences[slot].mark
       match placed.spots[slot] {
         :starts if viewed is not none => Cell { text: "{mark}+", style: Style { color: :cyan } }
-        :stays | :starts => Cell { text: "{mark}●", style: good }
+        :stays(_) | :starts => Cell { text: "{mark}●", style: good }
         :lost => Cell { text: "{mark}○", style: Style { color: :red } }
         :stopped(_) => Cell { text: "{mark}□", style: Style { color: :magenta } }
         :spare | :blocked(_) => Cell { text: mark, style: muted }
@@ -146,7 +146,7 @@ pub fn of_total(forecast: Forecast, column: Column) -> Cell {
 
 spec fn tells_outcome(cell: Cell, scenario: Scenario, row: Size) -> Bool {
   placed = scenario.placements[row]
-  running = placed.spots.count(spot => spot is :stays | :starts)
+  running = placed.spots.count(spot => spot is :stays(_) | :starts)
   if is_down(placed) {
     cell.text == "DOWN" and cell.brief is none
   } else if running < placed.service.copies {
@@ -170,7 +170,7 @@ spec fn marks_copy(cell: Cell, placed: Placement, slot: Slot, is_outage: Bool) -
   choice = placed.service.preferences[slot].mark
   cell.brief is none and match placed.spots[slot] {
     :starts if is_outage => cell.text == "{choice}+"
-    :stays | :starts => cell.text == "{choice}●"
+    :stays(_) | :starts => cell.text == "{choice}●"
     :lost => cell.text == "{choice}○"
     :stopped(_) => cell.text == "{choice}□"
     :spare | :blocked(_) => cell.text == choice

@@ -34,7 +34,7 @@ fn restart(placed: Placement) -> Slot? {
 // Whether a copy restarts, and the ones that stay are too few to keep the service up until then.
 fn needs_restart(placed: Placement) -> Bool {
   restart(placed) is not none
-    and placed.spots.count(spot => spot is :stays) < copies_needed(placed.service)
+    and placed.spots.count(spot => spot is :stays(_)) < copies_needed(placed.service)
 }
 
 pub fn title(scenario: Scenario) -> Text {
@@ -77,10 +77,10 @@ pub fn summary(scenario: Scenario, placed: Placement) -> Text {
 }
 
 fn meanwhile(scenario: Scenario, placed: Placement) -> Text {
-  survivors = names_where(scenario, placed, spot => spot is :stays)
+  survivors = names_where(scenario, placed, spot => spot is :stays(_))
   if not needs_restart(placed) {
     "stays up on {survivors} meanwhile"
-  } else if placed.spots.has(:stays) {
+  } else if placed.spots.any(spot => spot is :stays(_)) {
     "its copy on {survivors} has no majority until then"
   } else {
     "is down until then"
@@ -105,7 +105,7 @@ fn reason(scenario: Scenario, placed: Placement, slot: Slot) -> Text {
   machine = scenario.machines[slot]
   needed = memory.text(placed.service.memory)
   why = match placed.spots[slot] {
-    :stays | :starts => "already has a copy"
+    :stays(_) | :starts => "already has a copy"
     :lost | :blocked(:unplugged) => "is unplugged"
     :blocked(:forbidden) => "is ruled out by an x"
     :blocked(:lacks(device)) => "has no {device}"
@@ -125,7 +125,7 @@ spec fn is_true_reason(said: Text, scenario: Scenario, placed: Placement, slot: 
   total = scenario.machines[slot].memory
   service = placed.service
   needs = memory.text(service.memory)
-  (said == "{name} already has a copy" and placed.spots[slot] is :stays | :starts)
+  (said == "{name} already has a copy" and placed.spots[slot] is :stays(_) | :starts)
     or (said == "{name} is unplugged" and scenario.lost == slot)
     or (said == "{name} is ruled out by an x" and service.preferences[slot] is :forbidden)
     or (any device in service.hardware {

@@ -10,14 +10,16 @@ pub type Obstacle =
 
 // What one machine does for one service. There's no way to say that it runs two copies.
 pub type Spot =
-  | stays  // It was running a copy, and still is.
+  // It was running a copy, and still is. One that was stopped for a row, and went back at its own
+  // turn, counts as never stopped, but its memory was free in between.
+  | stays(paused_for: Size?)
   | starts
   | lost                    // It was running a copy when it was unplugged.
   | stopped(for_row: Size)  // It was running a copy, and stopped it to make room.
   | spare                   // It could take a copy, but the service has all that it may.
   | blocked(Obstacle)
 
-pub fn Spot.is_running(self) -> Bool { self is :stays | :starts }
+pub fn Spot.is_running(self) -> Bool { self is :stays(_) | :starts }
 
 // Whether the copy that it was running has gone, and may be restarted on another machine.
 pub fn Spot.is_displaced(self) -> Bool { self is :lost | :stopped(_) }
@@ -30,8 +32,6 @@ pub data Placement {
   spots: [Spot; machine_count],
   // If it's down, the rows that it would have stopped on each machine had they all been marked.
   would_stop: [List<Size>; machine_count]? = none,
-  // On each machine, the row that stopped its copy, even if the copy went back at its own turn.
-  gave_way_to: [Size?; machine_count] = [none, none, none],
 }
 
 // A service that's `reduced` is up, with fewer copies than it should have. The cases go from
@@ -39,7 +39,7 @@ pub data Placement {
 pub type Health = whole | reduced | down
 
 pub fn Placement.running(self) -> Int {
-  claim result == @spots.count(spot => spot is :stays | :starts)
+  claim result == @spots.count(spot => spot is :stays(_) | :starts)
 
   @spots.count(spot => spot.is_running())
 }
@@ -48,11 +48,11 @@ pub fn Placement.running(self) -> Int {
 pub fn Placement.copies_before(self) -> Int {
   claim result == ran_before(@spots)
 
-  @spots.count(spot => spot is :stays | :lost | :stopped(_))
+  @spots.count(spot => spot is :stays(_) | :lost | :stopped(_))
 }
 
 pub spec fn ran_before(spots: [Spot; machine_count]) -> Int {
-  spots.count(spot => spot is :stays | :lost | :stopped(_))
+  spots.count(spot => spot is :stays(_) | :lost | :stopped(_))
 }
 
 pub fn Placement.health(self) -> Health {
@@ -71,7 +71,7 @@ pub fn Placement.health(self) -> Health {
 
 // The spec's rule, for the claims about what the user is shown.
 pub spec fn is_down(placed: Placement) -> Bool {
-  running = placed.spots.count(spot => spot is :stays | :starts)
+  running = placed.spots.count(spot => spot is :stays(_) | :starts)
   running == 0 or (placed.service.needs_majority and 2 * running <= placed.service.copies)
 }
 
@@ -99,8 +99,9 @@ spec fn suits(site: Site, service: Service, slot: Slot) -> Bool {
 // Whether what a spot says about a machine is so.
 pub spec fn is_truthful(spot: Spot, site: Site, service: Service, slot: Slot) -> Bool {
   match spot {
-    :stays => site.had_copy
+    :stays(paused_for) => site.had_copy
       and not site.is_unplugged
+      and site.stopped_for == paused_for
       and (site.stopped_for is none or service.memory <= site.free)
     :stopped(row) => site.had_copy
       and not site.is_unplugged
@@ -138,11 +139,11 @@ pub fn place(service: Service, sites: [Site; machine_count]) -> [Spot; machine_c
 
   // It starts no copy too many, and passes over no machine while it's short of one.
   claim if result.has(:starts) {
-    result.count(spot => spot is :stays | :starts) <= allowance(service, sites)
+    result.count(spot => spot is :stays(_) | :starts) <= allowance(service, sites)
   }
 
   claim if result.has(:spare) {
-    result.count(spot => spot is :stays | :starts) >= allowance(service, sites)
+    result.count(spot => spot is :stays(_) | :starts) >= allowance(service, sites)
   }
 
   // No machine is passed over for one that the user likes less.
@@ -157,7 +158,7 @@ pub fn place(service: Service, sites: [Site; machine_count]) -> [Spot; machine_c
   found = per_machine(slot => survey(service, sites[slot], slot))
   is_outage = sites.any(site => site.is_unplugged)
   allowed = if is_outage { sites.count(site => site.had_copy) } else { service.copies }
-  missing = allowed - found.count(spot => spot is :stays)
+  missing = allowed - found.count(spot => spot is :stays(_))
   var spots = found
   for slot in 0..machine_count {
     better =
@@ -175,7 +176,7 @@ fn survey(service: Service, site: Site, slot: Slot) -> Spot {
   if site.had_copy {
     if site.is_unplugged { return :lost }
     if site.stopped_for is some(row) and site.free < service.memory { return :stopped(row) }
-    return :stays
+    return :stays(site.stopped_for)
   }
 
   if site.is_unplugged { return :blocked(:unplugged) }

@@ -38,7 +38,7 @@ test "a lost copy restarts beside neither a survivor nor itself" {
   lost = Site { ..site(900), had_copy: true, is_unplugged: true }
   survivor = Site { ..site(900), had_copy: true }
   expect place(Service { ..web, copies: 2 }, [lost, survivor, site(100)])
-    == [:lost, :stays, :starts]
+    == [:lost, :stays(none), :starts]
 }
 
 test "the reason is the first of unplugged, marked x, hardware and memory" {
@@ -51,7 +51,7 @@ test "the reason is the first of unplugged, marked x, hardware and memory" {
 fn health_by_running(copies: Copies, needs_majority: Bool) -> List<Health> {
   List.filled_by(copies + 1, running => {
     var spots: [Spot; machine_count] = [:lost, :lost, :lost]
-    for slot in 0..running { spots[slot] = :stays }
+    for slot in 0..running { spots[slot] = :stays(none) }
     Placement { service: Service { ..web, copies, needs_majority }, spots }.health()
   })
 }

@@ -2,7 +2,7 @@
 part proofs/replay
 
 import ./memory { Megabytes }
-import ./placement { Placement, Site, copies_needed, is_down, place, ran_before }
+import ./placement { Placement, Site, Spot, copies_needed, is_down, place, ran_before }
 import ./room { Guest, Guests, are_lesser, is_guest_of, is_top_down, total }
 import ./sheet { Machines, Service, Sheet, Slot, is_attached, machine_count, per_machine }
 
@@ -207,8 +207,7 @@ fn Cluster.take_turn(
 
   claim every slot in 0..machine_count {
     (if result.spots[slot] is :blocked(:no_room(offered)) { offered == (old @free)[slot] })
-      and result.gave_way_to[slot] == (old @stopped)[slot][row]?.for_row
-      and if result.spots[slot] is :stopped(for_row) { result.gave_way_to[slot] == for_row }
+      and gave_way_to(result.spots[slot]) == (old @stopped)[slot][row]?.for_row
   }
 
   // The stops that it makes change nothing that an earlier turn counted.
@@ -242,8 +241,7 @@ fn Cluster.take_turn(
     placed.would_stop = per_machine(slot => stops[slot].map(guest => guest.row))
   }
 
-  placed.gave_way_to = per_machine(slot => own_stops[slot]?.for_row)
-  take_memory(placed, own_stops, edit @free)
+  take_memory(placed, edit @free)
   placed
 }
 
@@ -336,16 +334,11 @@ fn Cluster.stop(edit self, slot: Slot, stops: [Guest], for_row: Size) {
   }
 }
 
-fn take_memory(
-  placed: Placement,
-  own_stops: [Stop?; machine_count],
-  edit free: [Int; machine_count],
-) {
+fn take_memory(placed: Placement, edit free: [Int; machine_count]) {
   claim every slot in 0..machine_count {
     free[slot]
       == (old free)[slot] + match placed.spots[slot] {
-        :starts => -placed.service.memory
-        :stays if own_stops[slot] is not none => -placed.service.memory
+        :starts | :stays(some(_)) => -placed.service.memory
         :lost => placed.service.memory
         else => 0
       }
@@ -353,10 +346,9 @@ fn take_memory(
 
   for slot in 0..machine_count {
     match placed.spots[slot] {
-      :starts => free[slot] -= placed.service.memory
-      :stays => if own_stops[slot] is not none { free[slot] -= placed.service.memory }
+      :starts | :stays(some(_)) => free[slot] -= placed.service.memory
       :lost => free[slot] += placed.service.memory
-      :stopped(_) | :spare | :blocked(_) => {}
+      :stays(none) | :stopped(_) | :spare | :blocked(_) => {}
     }
   }
 }
@@ -364,7 +356,7 @@ fn take_memory(
 // The rest of this file defines the terms that the claims use.
 
 spec fn held(placed: Placement, slot: Slot) -> Int {
-  if placed.spots[slot] is :stays | :starts { placed.service.memory } else { 0 }
+  if placed.spots[slot] is :stays(_) | :starts { placed.service.memory } else { 0 }
 }
 
 pub spec fn used(placements: [Placement], slot: Slot) -> Int {
@@ -373,7 +365,7 @@ pub spec fn used(placements: [Placement], slot: Slot) -> Int {
 
 // In an outage, the memory that was in use on a normal day.
 pub spec fn used_before(placements: [Placement], slot: Slot) -> Int {
-  placements.sum(placed => if placed.spots[slot] is :stays | :lost | :stopped(_) {
+  placements.sum(placed => if placed.spots[slot] is :stays(_) | :lost | :stopped(_) {
     Int(placed.service.memory)
   } else {
     0
@@ -383,7 +375,7 @@ pub spec fn used_before(placements: [Placement], slot: Slot) -> Int {
 // The service has no copy too many, and none on a machine that's marked x or lacks its hardware.
 spec fn is_allowed(placed: Placement, machines: Machines) -> Bool {
   placed.running() <= placed.service.copies and every slot in 0..machine_count {
-    if placed.spots[slot] is :stays | :starts {
+    if placed.spots[slot] is :stays(_) | :starts {
       placed.service.preferences[slot] is not :forbidden
         and every device in placed.service.hardware { is_attached(machines[slot], device) }
     }
@@ -395,7 +387,7 @@ spec fn is_allowed(placed: Placement, machines: Machines) -> Bool {
 spec fn is_explained(placed: Placement, machines: Machines, lost: Slot?) -> Bool {
   every slot in 0..machine_count {
     match placed.spots[slot] {
-      :stays | :starts => lost != slot
+      :stays(_) | :starts => lost != slot
       :stopped(_) => lost is not none and lost != slot
       :spare => lost != slot
         and placed.running()
@@ -440,7 +432,8 @@ spec fn is_replay_of(after: Scenario, machines: Machines, before: [Placement]) -
 // stopped.
 spec fn keeps_survivors(before: Placement, after: Placement) -> Bool {
   after.service == before.service and every slot in 0..machine_count {
-    (after.spots[slot] is :stays | :lost | :stopped(_)) == (before.spots[slot] is :stays | :starts)
+    (after.spots[slot] is :stays(_) | :lost | :stopped(_))
+      == (before.spots[slot] is :stays(_) | :starts)
   }
 }
 
@@ -472,13 +465,22 @@ spec fn had_its_turn(
   }
 }
 
+// The row that a copy was stopped for, even if it went back at its own turn.
+spec fn gave_way_to(spot: Spot) -> Size? {
+  match spot {
+    :stopped(for_row) => for_row
+    :stays(paused_for) => paused_for
+    else => none
+  }
+}
+
 // The memory of those rows' copies on a machine that were stopped before this turn.
 spec fn stopped_before(turn: Int, rows: [Placement], slot: Slot) -> Int {
   rows.sum(placed => given_before(turn, placed, slot))
 }
 
 spec fn given_before(turn: Int, placed: Placement, slot: Slot) -> Int {
-  if placed.gave_way_to[slot] is some(for_row) and for_row < turn {
+  if gave_way_to(placed.spots[slot]) is some(for_row) and for_row < turn {
     placed.service.memory
   } else {
     0
@@ -494,13 +496,11 @@ spec fn is_stopped_fairly(
   row: Int,
 ) -> Bool {
   every slot in 0..machine_count {
-    (if after[row].spots[slot] is :stopped(for_row) { after[row].gave_way_to[slot] == for_row })
-      and if after[row].gave_way_to[slot] is some(for_row) {
-        for_row < row
-          and after[row].spots[slot] is :stopped(_) | :stays
-          and yields_to(before[row].service, before[for_row].service)
-          and needed_room(machines, before, after, for_row, slot)
-      }
+    if gave_way_to(after[row].spots[slot]) is some(for_row) {
+      for_row < row
+        and yields_to(before[row].service, before[for_row].service)
+        and needed_room(machines, before, after, for_row, slot)
+    }
   }
 }
 
@@ -521,8 +521,8 @@ spec fn needed_room(
 
 // The service is up, and would be down without its copy on this machine. No other had free room.
 spec fn depends_on(placed: Placement, slot: Slot) -> Bool {
-  others = placed.spots.count(spot => spot is :stays | :starts) - 1
-  placed.spots[slot] is :stays | :starts
+  others = placed.spots.count(spot => spot is :stays(_) | :starts) - 1
+  placed.spots[slot] is :stays(_) | :starts
     and not is_down(placed)
     and (others == 0 or (placed.service.needs_majority and 2 * others <= placed.service.copies))
     and not placed.spots.has(:spare)

@@ -79,7 +79,7 @@ test "a majority that's stopped on both machines makes room on both, and counts 
   )
   outage = forecast(sheet).outages[0]
   expect outage.placements[4].spots == [:blocked(:unplugged), :stopped(2), :stopped(3)]
-  expect outage.placements[5].spots == [:blocked(:unplugged), :stays, :stays]
+  expect outage.placements[5].spots == [:blocked(:unplugged), :stays(some(0)), :stays(some(1))]
   expect outage.placements[6].spots == [:blocked(:unplugged), :stopped(5), :stopped(5)]
   expect outage.free == [10, 0, 0]
 }

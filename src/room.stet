@@ -6,7 +6,7 @@ import ./sheet { Importance, Service, Slot, all_slots, machine_count, per_machin
 // A copy that's running on a machine.
 pub data Guest { row: Size, importance: Importance, memory: Megabytes, may_stop: Bool }
 
-pub fn Guest.new(row: Size, service: Service) -> Guest {
+fn Guest.new(row: Size, service: Service) -> Guest {
   Service { importance, memory, may_stop, .. } = service
   Guest { row, importance, memory, may_stop }
 }

@@ -58,9 +58,12 @@ test "no room is made for a spare copy, or for one that doesn't run on a normal 
   films: Guests = [[], [], guests([(:low, 3)])]
   pair = Service { ..lights, copies: 2 }
   quorum = Service { ..pair, needs_majority: true }
-  expect stops_for(Placement { service: quorum, spots: [:lost, :stays, full] }, [0, 0, 0], films)
-    == films
+  expect stops_for(
+    Placement { service: quorum, spots: [:lost, :stays(none), full] },
+    [0, 0, 0],
+    films,
+  ) == films
   (service, spots): (Service, [Spot; 3]) =
-    each((pair, [:lost, :stays, full]), (quorum, [:blocked(:unplugged), :stays, full]))
+    each((pair, [:lost, :stays(none), full]), (quorum, [:blocked(:unplugged), :stays(none), full]))
   expect stops_for(Placement { service, spots }, [0, 0, 0], films) is none
 }

@@ -155,8 +155,8 @@ fn Way.stop(edit self, visitor: Guest, slot: Slot, outage: ProofOnly<Scenario>) 
 spec fn leads_to(normal: Scenario, outage: Scenario, taken: [Step]) -> Bool {
   normal.placements.size == outage.placements.size and every row, placed in outage.placements {
     every slot in 0..machine_count {
-      runs = placed.spots[slot] is :stays | :starts
-      usually_runs = normal.placements[row].spots[slot] is :stays | :starts
+      runs = placed.spots[slot] is :stays(_) | :starts
+      usually_runs = normal.placements[row].spots[slot] is :stays(_) | :starts
       times(taken, :stop, row, slot) == one_if(runs and not usually_runs)
         and times(taken, :start, row, slot) == one_if(usually_runs and not runs)
     }

@@ -34,7 +34,7 @@ fn check_way_back(sheet: Sheet) -> Int {
       .map(step => (step.row, step.slot))
       .is_sorted()
     for at, step in order {
-      expect outage.placements[step.row].spots[step.slot] is not :stays
+      expect outage.placements[step.row].spots[step.slot] is not :stays(_)
       if step.action is :start { continue }
 
       // No stop could have waited until after the next start.

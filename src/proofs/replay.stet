@@ -50,13 +50,13 @@ spec fn Cluster.is_in_step(self, before: [Placement], lost: Slot?, turn: Int) ->
       and @free[slot] >= 0
       and @stopped[slot].size == before.size
       and (every guest in @marked[slot] {
-        is_guest_of(guest, before) and before[guest.row].spots[slot] is :stays | :starts
+        is_guest_of(guest, before) and before[guest.row].spots[slot] is :stays(_) | :starts
       })
       and every row in 0..before.size {
         if @stopped[slot][row] is some(stop) {
           stop.for_row < turn <= row
             and lost != slot
-            and before[row].spots[slot] is :stays | :starts
+            and before[row].spots[slot] is :stays(_) | :starts
             and stop.memory == before[row].service.memory
             and yields_to(before[row].service, before[stop.for_row].service)
         }
@@ -96,7 +96,8 @@ spec fn is_turn(
     and every slot in 0..machine_count {
       fits = placed.service.memory <= free[slot]
       match placed.spots[slot] {
-        :stays => own_stops[slot] is none or fits
+        :stays(paused_for) =>
+          own_stops[slot]?.for_row == paused_for and (paused_for is none or fits)
         :stopped(row) => own_stops[slot]?.for_row == row and not fits
         :starts | :spare => fits and is_open(placed.service, machines, slot)
         :blocked(:no_room(offered)) =>
@@ -207,7 +208,7 @@ proof fn starts_from_nothing(normal: Scenario, idle: [Placement]) {
   }
 
   prove every placed in normal.placements {
-    every slot in 0..machine_count { placed.gave_way_to[slot] is none }
+    every slot in 0..machine_count { gave_way_to(placed.spots[slot]) is none }
   }
 
   prove every row in 0..idle.size {
