@@ -60,5 +60,5 @@ pub fn late_stops(
   }
 
   late.reverse()
-  room.stops_to_free(late, shortfall, _ => true).map(guest => guest.row)
+  room.choose_stops(late, held - shortfall).map(guest => guest.row)
 }

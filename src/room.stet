@@ -39,7 +39,10 @@ pub fn guests_on(rows: [Placement], slot: Slot, is_wanted: fn(Spot) -> Bool) -> 
 // `placed` has taken the free room that it can. Returns which of the guests it would stop, or none
 // if it's up already or can't come up that way.
 pub fn stops_for(placed: Placement, free: [Int; machine_count], guests: Guests) -> Guests? {
-  proved require every slot in 0..machine_count { is_top_down(guests[slot]) }
+  proved require every slot in 0..machine_count {
+    is_top_down(guests[slot]) and has_lesser_last(guests[slot])
+  }
+
   proved require every slot in 0..machine_count {
     if placed.spots[slot].lacks_room() { 0 <= free[slot] < placed.service.memory }
   }
@@ -84,45 +87,49 @@ pub fn stops_for(placed: Placement, free: [Int; machine_count], guests: Guests) 
 
 // Only the lesser guests may stop.
 fn stops_on(guests: [Guest], importance: Importance, shortfall: Int) -> List<Guest> {
-  proved require is_top_down(guests) and shortfall > 0
+  proved require is_top_down(guests) and has_lesser_last(guests) and shortfall > 0
   claim are_lesser(result, guests, importance)
   claim result.is_empty() or total(result) >= shortfall
 
-  stops_to_free(guests, shortfall, guest => guest.importance.rank > importance.rank)
+  first_lesser = guests.partition_point(guest => guest.importance.rank <= importance.rank)
+  stops_to_free(guests[first_lesser..], shortfall)
 }
 
-// Goes down the guests that can stop, which have to be the last ones, and keeps each that still
-// lets `shortfall` be freed. Returns the rest, or no guests if stopping them all wouldn't be
-// enough.
-pub fn stops_to_free(guests: [Guest], shortfall: Int, can_stop: fn(Guest) -> Bool) -> List<Guest> {
+// Chooses stops that free `shortfall`, or no guests if stopping them all wouldn't be enough.
+pub fn stops_to_free(guests: [Guest], shortfall: Int) -> List<Guest> {
   proved require is_top_down(guests) and shortfall > 0
-  claim is_top_down(result) and every stop in result { guests.has(stop) and can_stop(stop) }
-  claim result.is_empty() or total(result) >= shortfall
-  claim if result.is_empty() {
-    total(guests) < shortfall or any guest in guests { not can_stop(guest) }
-  }
+  claim is_top_down(result) and every stop in result { guests.has(stop) }
+  claim if result.is_empty() { total(guests) < shortfall } else { total(result) >= shortfall }
 
   // A guest is sure to be kept if those below it can free enough. So start at the last that isn't,
   // or each turn would have to go through a long sheet.
   var first = guests.size, slack = -shortfall
   while slack < 0 {
     invariant 0 <= first <= guests.size and slack == total(guests[first..]) - shortfall
-    invariant every at in first..guests.size { can_stop(guests[at]) }
 
-    if first == 0 or not can_stop(guests[first - 1]) { return [] }
+    if first == 0 { return [] }
     first -= 1
     slack += guests[first].memory
   }
 
-  var stops = List<Guest>()
-  for at in first..guests.size {
-    invariant slack >= 0 and total(stops) + total(guests[at..]) == shortfall + slack
+  choose_stops(guests[first..], slack)
+}
+
+// Goes down the guests, and keeps each that fits in `slack` beside those already kept. Returns the
+// rest.
+pub fn choose_stops(guests: [Guest], slack: Int) -> List<Guest> {
+  proved require is_top_down(guests) and slack >= 0
+  claim is_top_down(result) and every stop in result { guests.has(stop) }
+  claim total(guests) - total(result) <= slack
+
+  var stops = List<Guest>(), left = slack
+  for at, guest in guests {
+    invariant left >= 0 and total(guests[..at]) - total(stops) == slack - left
     invariant every stop in stops {
       every later in at..guests.size { stop.row < guests[later].row }
     }
 
-    guest = guests[at]
-    if guest.memory <= slack { slack -= guest.memory } else { stops.push(guest) }
+    if guest.memory <= left { left -= guest.memory } else { stops.push(guest) }
   }
 
   stops
@@ -168,6 +175,14 @@ pub spec fn is_guest_of(guest: Guest, rows: [Placement]) -> Bool {
 pub spec fn is_top_down(guests: [Guest]) -> Bool {
   every later in 0..guests.size {
     every earlier in 0..later { guests[earlier].row < guests[later].row }
+  }
+}
+
+pub spec fn has_lesser_last(guests: [Guest]) -> Bool {
+  every later in 0..guests.size {
+    every earlier in 0..later {
+      guests[earlier].importance.rank <= guests[later].importance.rank
+    }
   }
 }
 

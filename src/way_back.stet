@@ -96,7 +96,7 @@ fn Way.bring_home(edit self, outage: Scenario, row: Size, slot: Slot) {
 
   memory = outage.placements[row].service.memory
   if @free[slot] < memory {
-    in_the_way = room.stops_to_free(@visitors[slot], memory - @free[slot], _ => true)
+    in_the_way = room.stops_to_free(@visitors[slot], memory - @free[slot])
     for at, visitor in reverse in_the_way {
       invariant @is_true_to(outage) and @follows(old self)
       invariant @free[slot] == (old @free)[slot] + total(in_the_way[at..])
