@@ -174,7 +174,7 @@ test "the lines below the grid and the plan are the model's where advice has a s
     drawn = crowded(u64(seed))
     for slot in all_slots {
       truth = Truth(drawn, slot)
-      if drawn.order().all(index => truth.late_wishes(index).is_empty()) { continue }
+      if drawn.order().all(index => truth.advice_after_restarts(index).is_empty()) { continue }
       check_below_grid(drawn, slot)
       check_plan(drawn)
     }

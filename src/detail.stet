@@ -1,5 +1,4 @@
 // The lines below the grid, which explain the row that the cursor is on.
-import ./advice { Arrivals }
 import ./cursor { Cursor }
 import ./explain
 import ./memory
@@ -31,10 +30,7 @@ fn worst_loss(forecast: Forecast, row: Size) -> Slot? {
 
 fn of_service(scenario: Scenario, row: Size) -> Detail {
   placed = scenario.placements[row]
-  var lines: List<Text> = [explain.summary(scenario, placed)]
-  for reason in explain.reasons(scenario, placed) { lines.push("  - {reason}") }
-  if explain.remedy(scenario, Arrivals(scenario), row) is some(line) { lines.push("  {line}") }
-  lines += explain.stops(scenario, row)
+  var lines = explain.account(scenario, row) + explain.stops(scenario, row)
   if explain.partial_restart(scenario, placed) is some(line) { lines.push(line) }
   Detail { title: explain.title(scenario), lines }
 }

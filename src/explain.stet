@@ -1,9 +1,9 @@
 // Puts what happens to a service into words. The screen and the saved plan both use these.
-import ./advice { Arrivals }
+import ./advice { Advice, Rows }
 import ./memory
 import ./placement { Placement, Spot, copies_needed, ran_before }
 import ./replay { Scenario }
-import ./sheet { Slot, all_slots, is_attached, machine_count, per_machine }
+import ./sheet { Slot, all_slots, is_attached }
 
 // What a scenario does to a service, from worst to best.
 pub type Outcome = down | reduced | moves(to: Slot) | unaffected
@@ -54,8 +54,18 @@ pub fn free_memory(scenario: Scenario, slot: Slot) -> Text {
   "{machine.name} has {memory.text(scenario.free[slot])} free of {memory.text(machine.memory)}."
 }
 
+// What happens to a service, and below that its reasons and any advice. The screen and the plan
+// differ only in how far they indent it.
+pub fn account(scenario: Scenario, row: Size, indent: Str = "") -> List<Text> {
+  placed = scenario.placements[row]
+  var lines: List<Text> = ["{indent}{summary(scenario, placed)}"]
+  for why in reasons(scenario, placed) { lines.push("{indent}  - {why}") }
+  if scenario.advice(row) is some(given) { lines.push("{indent}  {advice_line(scenario, given)}") }
+  lines
+}
+
 // A sentence that begins with the service's name.
-pub fn summary(scenario: Scenario, placed: Placement) -> Text {
+fn summary(scenario: Scenario, placed: Placement) -> Text {
   service = placed.service
   hosts = names_where(scenario, placed, spot => spot.is_running())
   share = "{placed.running()} of {service.copies} copies"
@@ -88,7 +98,7 @@ fn meanwhile(scenario: Scenario, placed: Placement) -> Text {
 }
 
 // If the service is short of copies, says for each machine why it doesn't take another.
-pub fn reasons(scenario: Scenario, placed: Placement) -> List<Text> {
+fn reasons(scenario: Scenario, placed: Placement) -> List<Text> {
   proved require scenario.placements.has(placed)
   claim result.size == if placed.running() < placed.service.copies { 3 } else { 0 }
   claim every slot in 0..result.size { is_true_reason(result[slot], scenario, placed, slot) }
@@ -145,20 +155,18 @@ spec fn is_true_reason(said: Text, scenario: Scenario, placed: Placement, slot: 
       and placed.running() == ran_before(placed.spots))
 }
 
-// What would have brought the service up, had every lesser one been marked.
-pub fn remedy(scenario: Scenario, arrivals: Arrivals, row: Size) -> Text? {
-  at_turn = try scenario.placements[row].would_stop
-  late = per_machine(slot => advice.late_stops(scenario, arrivals, row, slot, at_turn[slot]))
-  var line = "Stopping {by_machine(scenario, at_turn)} would make room."
-  if late.any(rows => not rows.is_empty()) {
-    line.add(" After the restarts, {by_machine(scenario, late)} would have to stop too.")
+fn advice_line(scenario: Scenario, given: Advice) -> Text {
+  var line = "Stopping {by_machine(scenario, given.at_turn)} would make room."
+  if given.after_restarts.any(rows => not rows.is_empty()) {
+    late = by_machine(scenario, given.after_restarts)
+    line.add(" After the restarts, {late} would have to stop too.")
   }
 
   line
 }
 
 // Names some rows on each machine, as in "photos and films on pi, and games on nas".
-fn by_machine(scenario: Scenario, rows: [List<Size>; machine_count]) -> Text {
+fn by_machine(scenario: Scenario, rows: Rows) -> Text {
   parts = all_slots.filter(slot => not rows[slot].is_empty()).map(slot => {
     names = rows[slot].map(row => scenario.placements[row].service.name[..])
     "{listed(names)} on {scenario.machines[slot].name}"

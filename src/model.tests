@@ -118,7 +118,7 @@ pub data Played {
   // By service, what was running as its turn began.
   at_turn: Map<Int, List<Running>> = Map(),
   // What the services that are down would have stopped, had every lesser one been marked.
-  wishes: List<Stop> = [],
+  advice_at_turn: List<Stop> = [],
 }
 
 pub fn Drawn.running(self, lost: Slot?) -> List<Running> { @play(lost).running }
@@ -154,7 +154,7 @@ pub fn Drawn.play(self, lost: Slot?) -> Played {
     if @with_room_made(played, index, lost, most) is some(after) {
       played = after
     } else if all_marked.with_room_made(played, index, lost, most) is some(imagined) {
-      played.wishes += imagined.stops.filter(stop => stop.for_service == index)
+      played.advice_at_turn += imagined.stops.filter(stop => stop.for_service == index)
     }
   }
 
@@ -213,18 +213,19 @@ fn Drawn.victims(self, running: [Running], index: Int, slot: Slot) -> List<Runni
   stoppable.filter(one => not kept.has(one))
 }
 
-// The copies on a machine that would have to stop after the restarts, as well as the service's
-// wishes. Takes away all that came since its turn, and puts back each that still leaves enough
-// room.
-pub fn Drawn.late_wishes(self, played: Played, index: Int, slot: Slot) -> List<Running> {
-  wished = played.wishes.filter(stop => stop.for_service == index).map(stop => stop.stopped)
-  if not wished.any(one => one.slot == slot) { return [] }
+// The copies on a machine that would have to stop after the restarts, as well as those advised at
+// the service's turn. Takes away all that came since then, and puts back each that still leaves
+// enough room.
+pub fn Drawn.advice_after_restarts(self, played: Played, index: Int, slot: Slot) -> List<Running> {
+  advised =
+    played.advice_at_turn.filter(stop => stop.for_service == index).map(stop => stop.stopped)
+  if not advised.any(one => one.slot == slot) { return [] }
 
   at_turn = played.at_turn.get(index) else panic("every service has a turn")
   late = @order()
     .map(service => Running { service, slot })
     .filter(one => played.running.has(one) and not at_turn.has(one))
-  var kept = played.running.filter(one => not wished.has(one) and not late.has(one))
+  var kept = played.running.filter(one => not advised.has(one) and not late.has(one))
   for one in late {
     if @free(kept + [one], slot) >= @need(index) { kept.push(one) }
   }

@@ -27,12 +27,7 @@ pub fn Spot.is_displaced(self) -> Bool { self is :lost | :stopped(_) }
 // Whether only memory keeps a copy off the machine.
 pub fn Spot.lacks_room(self) -> Bool { self is :stopped(_) | :blocked(:no_room(_)) }
 
-pub data Placement {
-  service: Service,
-  spots: [Spot; machine_count],
-  // If it's down, the rows that it would have stopped on each machine had they all been marked.
-  would_stop: [List<Size>; machine_count]? = none,
-}
+pub data Placement { service: Service, spots: [Spot; machine_count] }
 
 // A service that's `reduced` is up, with fewer copies than it should have. The cases go from
 // best to worst.

@@ -1,6 +1,5 @@
 // The plan that the user saves: what to expect on a normal day and in each outage, as plain text.
 import unicode
-import ./advice { Arrivals }
 import ./explain { Outcome }
 import ./memory
 import ./placement { Placement }
@@ -48,9 +47,8 @@ fn at_a_glance(scenario: Scenario) -> Text {
 fn scenario_lines(scenario: Scenario) -> List<Text> {
   var out: List<Text> = [""]
   out += heading(explain.title(scenario), "-")
-  arrivals = Arrivals(scenario)
   for section in Section.all {
-    entries = section_lines(scenario, arrivals, section)
+    entries = section_lines(scenario, section)
     if not entries.is_empty() { out.push("{section.heading}:") }
     out += entries
   }
@@ -77,13 +75,11 @@ fn way_back_lines(scenario: Scenario) -> List<Text> {
   out
 }
 
-fn section_lines(scenario: Scenario, arrivals: Arrivals, section: Section) -> List<Text> {
+fn section_lines(scenario: Scenario, section: Section) -> List<Text> {
   var out = List<Text>()
   for row, placed in scenario.placements {
     if section_of(explain.outcome(placed)) == section {
-      out.push("  {explain.summary(scenario, placed)}")
-      for reason in explain.reasons(scenario, placed) { out.push("    - {reason}") }
-      if explain.remedy(scenario, arrivals, row) is some(line) { out.push("    {line}") }
+      out += explain.account(scenario, row, indent: "  ")
     } else if section is :stops {
       out += stop_lines(scenario, placed)
     } else if section is :moves and explain.partial_restart(scenario, placed) is some(line) {

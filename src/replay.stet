@@ -1,6 +1,7 @@
 // Starts the whole sheet on a normal day, and then replays the loss of each machine.
 part proofs/replay
 
+import ./advice { Advice, Adviser }
 import ./memory { Megabytes }
 import ./placement { Placement, Site, Spot, copies_needed, is_down, place, ran_before }
 import ./room { Guest, Guests, are_lesser, is_guest_of, is_top_down, total }
@@ -13,6 +14,7 @@ pub type Scenario {
   pub readonly lost: Slot?,
   pub readonly placements: List<Placement>,
   pub readonly free: [Int; machine_count],
+  adviser: Adviser,
 }
   // No machine is given more than its memory, and what's shown as free is the rest.
   claim every slot in 0..machine_count {
@@ -80,6 +82,9 @@ pub fn Scenario.down_count(self) -> Int {
 
   @placements.count(placed => placed.health() is :down)
 }
+
+// It's none unless the service is down, and stopping lesser ones could bring it up.
+pub fn Scenario.advice(self, row: Size) -> Advice? { @adviser.advise(row, @placements, @free) }
 
 // Unplugs a machine, if one is given, and lets each service in turn start the copies that it lacks.
 // One that would be down may stop copies in the rows below it.
@@ -160,7 +165,8 @@ fn replay(
     every turn in 0..before.size { released_before(turn, cluster.stopped[slot]) == 0 }
   }
 
-  Scenario { machines, lost, placements, free: cluster.free }
+  adviser = Adviser(placements, take cluster.advice)
+  Scenario { machines, lost, placements, free: cluster.free, adviser }
 }
 
 data Stop { for_row: Size, memory: Megabytes }
@@ -174,6 +180,7 @@ type Cluster {
   marked: Guests,
   // By machine and then by row, the stopped copies whose turn is still to come.
   stopped: [List<Stop?>; machine_count],
+  advice: Map<Size, advice.Rows> = Map(),  // by row, as at its turn
 }
 
 fn Cluster.new(before: [Placement], free: [Int; machine_count]) -> Cluster {
@@ -237,8 +244,8 @@ fn Cluster.take_turn(
     @make_room(stops, before, row, lost)
     placed = try_turn(before[row], own_stops, machines, lost, @free)
     proof comes_up(before[row], own_stops, machines, lost, first, free, stops, placed, @free)
-  } else if room.stops_for(placed, @free, @guests) is some(stops) {
-    placed.would_stop = per_machine(slot => stops[slot].map(guest => guest.row))
+  } else if advice.at_turn(placed, @free, @guests) is some(rows) {
+    @advice[row] = rows
   }
 
   take_memory(placed, edit @free)

@@ -123,9 +123,11 @@ fn check_against_model(drawn: Drawn) {
         expect found.spots[slot].is_running() == expected.has(one)
         stopped_for = if found.spots[slot] is :stopped(by) { some(drawn.order()[by]) } else { none }
         expect stopped_for == played.stops.first_where(stop => stop.stopped == one)?.for_service
-        wished = found.would_stop.map(rows => rows[slot].map(other => drawn.order()[other])) else []
-        expect wished
-          == played.wishes
+        advised = scenario.advice(row)
+            .map(given => given.at_turn[slot].map(other => drawn.order()[other]))
+          else []
+        expect advised
+          == played.advice_at_turn
             .filter(stop => stop.for_service == index and stop.stopped.slot == slot)
             .map(stop => stop.stopped.service)
       }

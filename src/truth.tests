@@ -155,11 +155,12 @@ fn Truth.story(self, index: Int) -> List<Text> {
     }
   }
 
-  wishes = @played.wishes.filter(stop => stop.for_service == index).map(stop => stop.stopped)
-  if wishes.is_empty() { return lines }
+  advised =
+    @played.advice_at_turn.filter(stop => stop.for_service == index).map(stop => stop.stopped)
+  if advised.is_empty() { return lines }
 
-  var advice = "  Stopping {by_machine(wishes)} would make room."
-  late = @late_wishes(index)
+  var advice = "  Stopping {by_machine(advised)} would make room."
+  late = @advice_after_restarts(index)
   if not late.is_empty() {
     advice.add(" After the restarts, {by_machine(late)} would have to stop too.")
   }
@@ -167,8 +168,8 @@ fn Truth.story(self, index: Int) -> List<Text> {
   lines + [advice]
 }
 
-pub fn Truth.late_wishes(self, index: Int) -> List<Running> {
-  all_slots.flat_map(slot => @drawn.late_wishes(@played, index, slot))
+pub fn Truth.advice_after_restarts(self, index: Int) -> List<Running> {
+  all_slots.flat_map(slot => @drawn.advice_after_restarts(@played, index, slot))
 }
 
 fn by_machine(copies: [Running]) -> Text {
