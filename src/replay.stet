@@ -21,6 +21,7 @@ pub type Scenario {
     used(@placements, slot) + @free[slot] == @machines[slot].memory and @free[slot] >= 0
   }
   claim every slot in 0..machine_count { used_before(@placements, slot) <= @machines[slot].memory }
+  // An outage starts a copy only in place of one that was on the lost machine or was stopped.
   claim if @lost is not none {
     every placed in @placements { restarts_only_what_it_lost(placed) }
   }
@@ -30,7 +31,7 @@ pub type Scenario {
   // the room that stops have made there.
   claim every slot in 0..machine_count {
     every placed in @placements {
-      finds_no_more_room(placed, slot, @free[slot] - given_up(@placements, slot))
+      finds_no_more_room(placed, slot, @free[slot] - left_stopped(@placements, slot))
     }
   }
   claim every placed in @placements {
@@ -56,11 +57,6 @@ pub fn forecast(sheet: Sheet) -> Forecast {
   claim every slot in 0..machine_count {
     result.outages[slot].lost == slot
       and is_replay_of(result.outages[slot], sheet.machines, result.normal.placements)
-  }
-
-  // An outage starts a copy only in place of one that was on the lost machine or was stopped.
-  claim every outage in result.outages {
-    every placed in outage.placements { restarts_only_what_it_lost(placed) }
   }
 
   machines = sheet.machines
@@ -102,9 +98,6 @@ fn replay(
   proved require is_by_importance(before)
   proved require if lost is none { is_idle(before) }
   claim result.lost == lost and is_replay_of(result, machines, before)
-  claim if lost is not none {
-    every placed in result.placements { restarts_only_what_it_lost(placed) }
-  }
 
   var placements = List<Placement>(), cluster = Cluster.new(before, free_before)
   placements.reserve(before.size)
@@ -127,18 +120,18 @@ fn replay(
 
     invariant every done in 0..row { keeps_survivors(before[done], placements[done]) }
     invariant every slot in 0..machine_count {
-      are_told_exactly(machines, before, placements, cluster.stopped[slot], slot)
+      quote_free_so_far(machines, before, placements, cluster.pending[slot], slot)
     }
 
     invariant every slot in 0..machine_count {
       every placed in placements {
-        finds_no_more_room(placed, slot, cluster.unclaimed(slot) - given_up(placements, slot))
+        finds_no_more_room(placed, slot, cluster.unclaimed(slot) - left_stopped(placements, slot))
       }
     }
 
     invariant every slot in 0..machine_count {
       every later in 0..before.size {
-        if cluster.stopped[slot][later] is some(stop) {
+        if cluster.pending[slot][later] is some(stop) {
           needed_room(machines, before, placements, stop.for_row, slot)
         }
       }
@@ -146,23 +139,23 @@ fn replay(
 
     invariant every done in 0..row { is_stopped_fairly(machines, before, placements, done) }
 
-    spec stopped = cluster.stopped
+    spec pending = cluster.pending
     placed = cluster.take_turn(before, row, machines, lost)
     prove every slot in 0..machine_count {
-      released(stopped[slot]) >= 0 and given_up(placements, slot) >= 0
+      pending_memory(pending[slot]) >= 0 and left_stopped(placements, slot) >= 0
     }
 
     prove every slot in 0..machine_count {
-      are_told_exactly(machines, before, placements + [placed], cluster.stopped[slot], slot)
+      quote_free_so_far(machines, before, placements + [placed], cluster.pending[slot], slot)
     } by {
-      stays_exact(machines, before, placements, placed, stopped[slot], cluster.stopped[slot], slot)
+      stays_exact(machines, before, placements, placed, pending[slot], cluster.pending[slot], slot)
     }
 
     placements.push(placed)
   }
 
   prove every slot in 0..machine_count {
-    every turn in 0..before.size { released_before(turn, cluster.stopped[slot]) == 0 }
+    every turn in 0..before.size { pending_freed_before(turn, cluster.pending[slot]) == 0 }
   }
 
   adviser = Adviser(placements, take cluster.advice)
@@ -179,7 +172,7 @@ type Cluster {
   guests: Guests,
   marked: Guests,
   // By machine and then by row, the stopped copies whose turn is still to come.
-  stopped: [List<Stop?>; machine_count],
+  pending: [List<Stop?>; machine_count],
   advice: Map<Size, advice.Rows> = Map(),  // by row, as at its turn
 }
 
@@ -190,7 +183,7 @@ fn Cluster.new(before: [Placement], free: [Int; machine_count]) -> Cluster {
 
   guests = per_machine(slot => room.guests_on(before, slot, spot => spot.is_running()))
   marked = per_machine(slot => room.marked_among(guests[slot]))
-  Cluster { free, guests, marked, stopped: per_machine(_ => List.filled(before.size, none)) }
+  Cluster { free, guests, marked, pending: per_machine(_ => List.filled(before.size, none)) }
 }
 
 // The service takes the free room that it can, and then makes room if it would still be down.
@@ -214,20 +207,20 @@ fn Cluster.take_turn(
 
   claim every slot in 0..machine_count {
     (if result.spots[slot] is :blocked(:no_room(offered)) { offered == (old @free)[slot] })
-      and gave_way_to(result.spots[slot]) == (old @stopped)[slot][row]?.for_row
+      and gave_way_to(result.spots[slot]) == (old @pending)[slot][row]?.for_row
   }
 
   // The stops that it makes change nothing that an earlier turn counted.
   claim every slot in 0..machine_count {
     every turn in 0..=row {
-      released_before(turn, @stopped[slot]) + given_before(turn, result, slot)
-        == released_before(turn, (old @stopped)[slot])
+      pending_freed_before(turn, @pending[slot]) + freed_before(turn, [result], slot)
+        == pending_freed_before(turn, (old @pending)[slot])
     }
   }
 
   claim every slot in 0..machine_count {
     every later in 0..before.size {
-      if @stopped[slot][later] is some(stop) and (old @stopped)[slot][later] != stop {
+      if @pending[slot][later] is some(stop) and (old @pending)[slot][later] != stop {
         stop.for_row == row
           and depends_on(result, slot)
           and (old @free)[slot] < result.service.memory
@@ -235,7 +228,7 @@ fn Cluster.take_turn(
     }
   }
 
-  own_stops = @take_stops(row)
+  own_stops = @remove_pending(row)
   prove @is_in_step(before, lost, row + 1)
   var placed = try_turn(before[row], own_stops, machines, lost, @free)
   if room.stops_for(placed, @free, @marked) is some(stops) {
@@ -252,16 +245,17 @@ fn Cluster.take_turn(
   placed
 }
 
-fn Cluster.take_stops(edit self, row: Size) -> [Stop?; machine_count] {
-  proved require every slot in 0..machine_count { row < @stopped[slot].size }
+// The row's turn has come, so its stopped copies are no longer pending. Returns their stops.
+fn Cluster.remove_pending(edit self, row: Size) -> [Stop?; machine_count] {
+  proved require every slot in 0..machine_count { row < @pending[slot].size }
   claim @free == old @free and @guests == old @guests and @marked == old @marked
   claim every slot in 0..machine_count {
-    result[slot] == (old @stopped)[slot][row]
-      and @stopped[slot] == (old @stopped)[slot].with_item_at(row, none)
-      and @unclaimed(slot) == (old self).unclaimed(slot) + freed_by(result[slot])
+    result[slot] == (old @pending)[slot][row]
+      and @pending[slot] == (old @pending)[slot].with_item_at(row, none)
+      and @unclaimed(slot) == (old self).unclaimed(slot) + pending_memory([result[slot]])
   }
 
-  per_machine(slot => @stopped[slot][row].take())
+  per_machine(slot => @pending[slot][row].take())
 }
 
 // What the service gets from the room that's free now.
@@ -303,12 +297,12 @@ fn Cluster.make_room(edit self, stops: Guests, before: [Placement], row: Size, l
   claim every slot in 0..machine_count {
     @free[slot] == (old @free)[slot] + total(stops[slot])
       and @unclaimed(slot) == (old self).unclaimed(slot)
-      and is_stopped_from((old @stopped)[slot], stops[slot], row, @stopped[slot])
+      and is_stopped_from((old @pending)[slot], stops[slot], row, @pending[slot])
   }
 
   claim every slot in 0..machine_count {
     every turn in 0..=row {
-      released_before(turn, @stopped[slot]) == released_before(turn, (old @stopped)[slot])
+      pending_freed_before(turn, @pending[slot]) == pending_freed_before(turn, (old @pending)[slot])
     }
   }
 
@@ -322,9 +316,9 @@ fn Cluster.stop(edit self, slot: Slot, stops: [Guest], for_row: Size) {
   claim every guest in @guests[slot] { (old @guests)[slot].has(guest) }
   claim @free[slot] == (old @free)[slot] + total(stops)
     and @unclaimed(slot) == (old self).unclaimed(slot)
-  claim is_stopped_from((old @stopped)[slot], stops, for_row, @stopped[slot])
+  claim is_stopped_from((old @pending)[slot], stops, for_row, @pending[slot])
   claim every turn in 0..=for_row {
-    released_before(turn, @stopped[slot]) == released_before(turn, (old @stopped)[slot])
+    pending_freed_before(turn, @pending[slot]) == pending_freed_before(turn, (old @pending)[slot])
   }
 
   claim every other in 0..machine_count { other == slot or @is_same_on(old self, other) }
@@ -336,7 +330,7 @@ fn Cluster.stop(edit self, slot: Slot, stops: [Guest], for_row: Size) {
     invariant @free[slot] == (old @free)[slot] + total(stops[..at])
       and @unclaimed(slot) == (old self).unclaimed(slot)
 
-    @stopped[slot][guest.row] = Stop { for_row, memory: guest.memory }
+    @pending[slot][guest.row] = Stop { for_row, memory: guest.memory }
     @free[slot] += guest.memory
     room.remove(edit @guests[slot], guest)
     room.remove(edit @marked[slot], guest)
@@ -410,15 +404,6 @@ spec fn is_explained(placed: Placement, machines: Machines, lost: Slot?) -> Bool
   }
 }
 
-// The memory of the copies that are stopped on a machine.
-spec fn given_up(placements: [Placement], slot: Slot) -> Int {
-  placements.sum(placed => if placed.spots[slot] is :stopped(_) {
-    Int(placed.service.memory)
-  } else {
-    0
-  })
-}
-
 spec fn finds_no_more_room(placed: Placement, slot: Slot, free: Int) -> Bool {
   if placed.spots[slot] is :blocked(:no_room(_)) { free < placed.service.memory }
 }
@@ -433,7 +418,9 @@ spec fn is_replay_of(after: Scenario, machines: Machines, before: [Placement]) -
   after.machines == machines
     and after.placements.size == before.size
     and (every row in 0..before.size { keeps_survivors(before[row], after.placements[row]) })
-    and (every row in 0..before.size { had_its_turn(machines, before, after.placements, row) })
+    and (every row in 0..before.size {
+      quotes_free_at_turn(machines, before, after.placements, row)
+    })
     and every row in 0..before.size { is_stopped_fairly(machines, before, after.placements, row) }
 }
 
@@ -459,7 +446,7 @@ spec fn room_without_stops(
 
 // A service that finds no room was offered all of that, so no row below it was started in room that
 // it could have had. It's told exactly that much, and what the stops before its turn had freed.
-spec fn had_its_turn(
+spec fn quotes_free_at_turn(
   machines: Machines,
   before: [Placement],
   after: [Placement],
@@ -469,7 +456,7 @@ spec fn had_its_turn(
     if after[row].spots[slot] is :blocked(:no_room(free)) {
       free
         == room_without_stops(machines, before, after, row, slot)
-          + stopped_before(row, after[row..], slot)
+          + freed_before(row, after[row..], slot)
     }
   }
 }
@@ -483,17 +470,18 @@ spec fn gave_way_to(spot: Spot) -> Size? {
   }
 }
 
-// The memory of those rows' copies on a machine that were stopped before this turn.
-spec fn stopped_before(turn: Int, rows: [Placement], slot: Slot) -> Int {
-  rows.sum(placed => given_before(turn, placed, slot))
+// The memory of those rows' copies that are stopped on a machine, and haven't gone back.
+spec fn left_stopped(rows: [Placement], slot: Slot) -> Int {
+  rows.sum(placed => if placed.spots[slot] is :stopped(_) { Int(placed.service.memory) } else { 0 })
 }
 
-spec fn given_before(turn: Int, placed: Placement, slot: Slot) -> Int {
-  if gave_way_to(placed.spots[slot]) is some(for_row) and for_row < turn {
-    placed.service.memory
+// The memory of those that were stopped before this turn, whether or not they went back.
+spec fn freed_before(turn: Int, rows: [Placement], slot: Slot) -> Int {
+  rows.sum(placed => if gave_way_to(placed.spots[slot]) is some(for_row) and for_row < turn {
+    Int(placed.service.memory)
   } else {
     0
-  }
+  })
 }
 
 // A copy is stopped only if it's marked, and only for a more important service that needed the

@@ -15,15 +15,15 @@ spec fn is_idle(rows: [Placement]) -> Bool {
   }
 }
 
-spec fn freed_by(entry: Stop?) -> Int {
-  if entry is some(stop) { stop.memory } else { 0 }
+// The memory of the stopped copies on a machine whose turn is still to come.
+spec fn pending_memory(pending: [Stop?]) -> Int {
+  pending.sum(entry => if entry is some(stop) { Int(stop.memory) } else { 0 })
 }
 
-spec fn released(stopped: [Stop?]) -> Int { stopped.sum(entry => freed_by(entry)) }
-
-// The part of that which was stopped before this turn.
-spec fn released_before(turn: Int, stopped: [Stop?]) -> Int {
-  stopped.sum(entry => if entry is some(stop) and stop.for_row < turn {
+// The part of that which was stopped before this turn. Once a copy has had its own turn, it counts
+// in `freed_before` instead.
+spec fn pending_freed_before(turn: Int, pending: [Stop?]) -> Int {
+  pending.sum(entry => if entry is some(stop) and stop.for_row < turn {
     Int(stop.memory)
   } else {
     0
@@ -31,15 +31,15 @@ spec fn released_before(turn: Int, stopped: [Stop?]) -> Int {
 }
 
 // What would be free if the stopped copies that are waiting for their turn still ran.
-spec fn Cluster.unclaimed(self, slot: Slot) -> Int { @free[slot] - released(@stopped[slot]) }
+spec fn Cluster.unclaimed(self, slot: Slot) -> Int { @free[slot] - pending_memory(@pending[slot]) }
 
 // A machine's lists agree with each other.
 spec fn Cluster.is_tidy(self, slot: Slot) -> Bool {
   is_top_down(@guests[slot]) and is_top_down(@marked[slot]) and every guest in @marked[slot] {
     guest.may_stop
       and @guests[slot].has(guest)
-      and guest.row < @stopped[slot].size
-      and @stopped[slot][guest.row] is none
+      and guest.row < @pending[slot].size
+      and @pending[slot][guest.row] is none
   }
 }
 
@@ -48,12 +48,12 @@ spec fn Cluster.is_in_step(self, before: [Placement], lost: Slot?, turn: Int) ->
   every slot in 0..machine_count {
     @is_tidy(slot)
       and @free[slot] >= 0
-      and @stopped[slot].size == before.size
+      and @pending[slot].size == before.size
       and (every guest in @guests[slot] {
         is_guest_of(guest, before) and before[guest.row].spots[slot] is :stays(_) | :starts
       })
       and every row in 0..before.size {
-        if @stopped[slot][row] is some(stop) {
+        if @pending[slot][row] is some(stop) {
           stop.for_row < turn <= row
             and lost != slot
             and before[row].spots[slot] is :stays(_) | :starts
@@ -68,7 +68,7 @@ spec fn Cluster.is_same_on(self, other: Cluster, slot: Slot) -> Bool {
   @free[slot] == other.free[slot]
     and @guests[slot] == other.guests[slot]
     and @marked[slot] == other.marked[slot]
-    and @stopped[slot] == other.stopped[slot]
+    and @pending[slot] == other.pending[slot]
 }
 
 // Any entry that's new is for one of these stops.
@@ -141,20 +141,21 @@ proof fn comes_up(
   claim every slot in 0..machine_count { stops[slot].is_empty() or depends_on(second, slot) }
 }
 
-// `had_its_turn` for the rows that are done, while some stopped copies still wait for their turn.
-spec fn are_told_exactly(
+// `quotes_free_at_turn` for the rows that are done, while some stopped copies still wait for their
+// turn.
+spec fn quote_free_so_far(
   machines: Machines,
   before: [Placement],
   done: [Placement],
-  stopped: [Stop?],
+  pending: [Stop?],
   slot: Slot,
 ) -> Bool {
   done.size <= before.size and every row in 0..done.size {
     if done[row].spots[slot] is :blocked(:no_room(free)) {
       free
         == room_without_stops(machines, before, done, row, slot)
-          + stopped_before(row, done[row..], slot)
-          + released_before(row, stopped)
+          + freed_before(row, done[row..], slot)
+          + pending_freed_before(row, pending)
     }
   }
 }
@@ -165,12 +166,12 @@ proof fn stays_exact(
   before: [Placement],
   done: [Placement],
   next: Placement,
-  stopped: [Stop?],
-  later_stopped: [Stop?],
+  pending: [Stop?],
+  later_pending: [Stop?],
   slot: Slot,
 ) {
-  require done.size < before.size, are_told_exactly(machines, before, done, stopped, slot)
-  require every entry in stopped {
+  require done.size < before.size, quote_free_so_far(machines, before, done, pending, slot)
+  require every entry in pending {
     if entry is some(stop) { stop.for_row < done.size }
   }
 
@@ -179,17 +180,17 @@ proof fn stays_exact(
       == machines[slot].memory
         - used(done, slot)
         - used(before[done.size..], slot)
-        + released(stopped)
+        + pending_memory(pending)
   }
 
   require every turn in 0..=done.size {
-    released_before(turn, later_stopped) + given_before(turn, next, slot)
-      == released_before(turn, stopped)
+    pending_freed_before(turn, later_pending) + freed_before(turn, [next], slot)
+      == pending_freed_before(turn, pending)
   }
 
-  claim are_told_exactly(machines, before, done + [next], later_stopped, slot)
+  claim quote_free_so_far(machines, before, done + [next], later_pending, slot)
 
-  prove released_before(done.size, stopped) == released(stopped)
+  prove pending_freed_before(done.size, pending) == pending_memory(pending)
 }
 
 // Nothing runs before the normal day, so only the rows above a service have taken memory.
@@ -212,6 +213,6 @@ proof fn starts_from_nothing(normal: Scenario, idle: [Placement]) {
   }
 
   prove every row in 0..idle.size {
-    every slot in 0..machine_count { stopped_before(row, normal.placements[row..], slot) == 0 }
+    every slot in 0..machine_count { freed_before(row, normal.placements[row..], slot) == 0 }
   }
 }
