@@ -7,52 +7,60 @@ import ./sheet { Name, NameTaken, Service, Sheet, is_put_among, machine_count }
 // A message in place of the hint, until the next key.
 pub type Notice = info(Text) | problem(Text)
 
-// A new service is asked for its name, and then for its memory.
-pub type Question = cell(Field) | new_name | new_memory(Name)
+// What a prompt asks for. A new service is asked for its name, and then for its memory.
+pub type Subject = cell(Field) | new_name | new_memory(Name)
 
-pub data Prompt { question: Question, title: Text, typed: Text = "", problem: Text? = none }
+pub data Prompt { subject: Subject, title: Text, typed: Text = "", problem: Text? = none }
+
+// It's asked before work is lost, and answered with one key.
+pub type Question = quit_unsaved | overwrite | drop_recovered
+
+pub type Dialog = prompt(Prompt) | question(Question)
 
 pub type Page = grid | plan | help
 
-// A yes-or-no question before work is lost.
-pub type Confirmation = quit_unsaved | overwrite | drop_recovered
+// A save is refused if something else has changed the sheet's file.
+pub type SaveResult = worked(message: Text) | failed(message: Text) | refused
 
-data Version { sheet: Frozen<Sheet>, cursor: Cursor }
+// The sheet from just before an edit. `is_recovery` says that the edit brought back an interrupted
+// run's changes.
+data Version { sheet: Frozen<Sheet>, cursor: Cursor, is_recovery: Bool }
 
 pub type App {
   pub readonly sheet: Sheet,
   pub readonly cursor: Cursor = Cursor {},
+  pub readonly dialog: Dialog? = none,
   pub page: Page = :grid,
   pub notice: Notice? = none,
-  pub prompt: Prompt? = none,
-  pub confirming: Confirmation? = none,
   history: List<Version> = [],
-  // The entry in `history` from just before recovered changes came back, until a save has worked.
-  before_recovery: Size? = none,
+  // Whether recovered changes have come back, and no save has worked since.
+  is_recovery_unsaved: Bool = false,
 }
   claim is_on_sheet(@cursor.row, @sheet.services.size)
   // No command harms a service that the cursor isn't on, including commands that are added later.
-  claim every pub method except [undo, recover] {
+  claim every pub method except [undo, drop_recovered, recover] {
     keeps_others(old @sheet.services, old @cursor.row, @sheet.services)
   }
   // Nor does one change a machine that the cursor isn't on.
-  claim every pub method except [undo, recover] {
+  claim every pub method except [undo, drop_recovered, recover] {
     every slot in 0..machine_count {
       old @cursor.row == :machine(slot) or @sheet.machines[slot] == (old @sheet.machines)[slot]
     }
   }
   // Each change to the sheet can be undone, in one step.
-  claim every pub method except [undo] {
+  claim every pub method except [undo, drop_recovered] {
     if @sheet == old @sheet {
       @history == old @history
     } else {
       is_remembered(old @sheet, old @history, @history)
     }
   }
-  // Recovered changes stay among the edits until they're saved, or an undo is told to drop them.
-  claim if @before_recovery is some(at) { at < @history.size }
-  claim every pub method except [undo, recover, mark_saved] {
-    @before_recovery == old @before_recovery
+  // Only a recovery makes an undo ask, and only a save stops it from asking.
+  claim every pub method except [recover] {
+    every at in (old @history).size..@history.size { not @history[at].is_recovery }
+  }
+  claim every pub method except [recover, report_save] {
+    @is_recovery_unsaved == old @is_recovery_unsaved
   }
 
 // The services are as they were, unless one was added, or the one in `row` was changed or deleted.
@@ -71,6 +79,19 @@ spec fn is_remembered(sheet: Sheet, before: [Version], after: [Version]) -> Bool
     and after[before.size].sheet == sheet
 }
 
+spec fn is_last_edit_unsaved_recovery(app: App) -> Bool {
+  app.is_recovery_unsaved and app.history.last() is some(version) and version.is_recovery
+}
+
+// The sheet from just before the last edit is back, if there was one.
+spec fn is_undone(before: App, after: App) -> Bool {
+  if before.history.last() is some(version) {
+    after.sheet == version.sheet and after.history == before.history[..before.history.size - 1]
+  } else {
+    after.sheet == before.sheet and after.history.is_empty()
+  }
+}
+
 pub fn App.new(take sheet: Sheet) -> App { App { sheet } }
 
 pub fn App.go_down(edit self, rows: i32) { @cursor = @cursor.down_by(rows, @sheet.services.size) }
@@ -79,48 +100,49 @@ pub fn App.go_right(edit self, steps: i32) { @cursor = @cursor.right_by(steps) }
 
 // Every edit comes through here, so that each can be undone. If `row` is gone, the cursor goes to
 // the last one.
-fn App.change(edit self, take changed: Sheet, row: Row) {
+fn App.change(edit self, take changed: Sheet, row: Row, is_recovery: Bool = false) {
   if changed == @sheet { return }
 
-  @history.push(Version { sheet: Frozen.of(@sheet), cursor: @cursor })
+  @history.push(Version { sheet: Frozen.of(@sheet), cursor: @cursor, is_recovery })
   @cursor = Cursor { ..@cursor, row }.down_by(0, changed.services.size)
   @sheet = changed
 }
 
 // Puts back an interrupted run's changes, as one edit.
 pub fn App.recover(edit self, take draft: Sheet) {
-  claim if draft != old @sheet { @before_recovery == (old @history).size }
+  claim if draft != old @sheet { is_last_edit_unsaved_recovery(self) }
 
   if draft == @sheet { return }
 
-  at = @history.size
-  @change(draft, @cursor.row)
-  @before_recovery = at
+  @change(draft, @cursor.row, is_recovery: true)
+  @is_recovery_unsaved = true
   @notice = :info("Your unsaved changes are back. Press s to save them, or u to drop them.")
 }
 
-pub fn App.mark_saved(edit self) { @before_recovery = none }
-
 // There's no redo, so it asks first if the last edit is changes that came back and aren't saved.
-pub fn App.undo(edit self, drops_recovered: Bool = false) {
-  claim drops_recovered or @before_recovery == old @before_recovery
-  claim if old @before_recovery == (old @history).size - 1 and not drops_recovered {
-    @sheet == old @sheet and @history == old @history and @confirming == :drop_recovered
-  } else if (old @history).last() is some(version) {
-    @sheet == version.sheet and @history == (old @history)[..(old @history).size - 1]
+pub fn App.undo(edit self) {
+  claim if is_last_edit_unsaved_recovery(old self) {
+    @sheet == old @sheet and @history == old @history and @dialog == :question(:drop_recovered)
   } else {
-    @sheet == old @sheet and @history.is_empty()
+    is_undone(old self, self)
   }
 
-  if @before_recovery == @history.size - 1 {
-    if not drops_recovered {
-      @confirming = :drop_recovered
-      return
-    }
-
-    @before_recovery = none
+  if @is_recovery_unsaved and @history.last()?.is_recovery == true {
+    @dialog = :question(:drop_recovered)
+  } else {
+    @step_back()
   }
+}
 
+// The answer yes to an undo's question.
+pub fn App.drop_recovered(edit self) {
+  claim is_undone(old self, self)
+
+  @dialog = none
+  @step_back()
+}
+
+fn App.step_back(edit self) {
   version = @history.pop() else {
     @notice = :problem("There's nothing to undo.")
     return
@@ -129,6 +151,26 @@ pub fn App.undo(edit self, drops_recovered: Bool = false) {
   @sheet = version.sheet
   @cursor = version.cursor.down_by(0, @sheet.services.size)
 }
+
+// Tells the user how a save went, and closes any question that led to it.
+pub fn App.report_save(edit self, save: SaveResult) {
+  claim @is_recovery_unsaved == (old @is_recovery_unsaved and save is not :worked(_))
+
+  @dialog = none
+  match save {
+    :worked(message) => {
+      @notice = :info(message)
+      @is_recovery_unsaved = false
+    }
+    :failed(message) => @notice = :problem(message)
+    :refused => @dialog = :question(:overwrite)
+  }
+}
+
+pub fn App.ask_before_quitting(edit self) { @dialog = :question(:quit_unsaved) }
+
+// Closes a prompt or a question, and does nothing else.
+pub fn App.cancel(edit self) { @dialog = none }
 
 // The cursor follows the service, which its importance may have moved.
 fn App.change_service(edit self, row: Size, service: Service) {
@@ -172,32 +214,40 @@ fn App.ask_for(edit self, field: Field, begun: Text?) {
 
   (title, current) = match field {
     :name => ("New name for {name}", "{name}")
-    :memory => ("Memory for {name}, such as 512M or 1.5G", memory.text(amount))
+    :memory => (memory_title(name), memory.text(amount))
     :hardware => ("Hardware for {name}, with commas between", hardware.join(", "))
   }
 
-  @prompt = Prompt { question: :cell(field), title, typed: begun else current }
+  @dialog = :prompt(Prompt { subject: :cell(field), title, typed: begun else current })
 }
 
+fn memory_title(name: Str) -> Text { "Memory for {name}, such as 512M or 1.5G" }
+
 pub fn App.add_service(edit self) {
-  @prompt = Prompt { question: :new_name, title: "Name of the new service" }
+  @dialog = :prompt(Prompt { subject: :new_name, title: "Name of the new service" })
+}
+
+// Keeps what the user has typed into the prompt so far.
+pub fn App.set_typed(edit self, take typed: Text) {
+  if edit @dialog is some(:prompt(open)) { open.typed = typed }
 }
 
 // If the answer is refused, the prompt stays open and says why.
 pub fn App.submit(edit self) {
-  asked = @prompt.take() else return
-  @answer(asked.question, asked.typed) catch e {
+  some(:prompt(asked)) = copy @dialog else return
+  @dialog = none
+  @answer(asked.subject, asked.typed) catch e {
     problem = match e {
       entry.Problem(why) => "{why.message}"
       NameTaken(_) => "That name is taken."
     }
 
-    @prompt = Prompt { ..asked, problem }
+    @dialog = :prompt(Prompt { ..asked, problem })
   }
 }
 
-fn App.answer(edit self, question: Question, typed: Str) {
-  match question {
+fn App.answer(edit self, subject: Subject, typed: Str) {
+  match subject {
     :cell(field) => match @cursor.row {
       :machine(slot) => {
         machine = entry.machine_with(@sheet.machines[slot], field, typed)
@@ -208,10 +258,7 @@ fn App.answer(edit self, question: Question, typed: Str) {
     :new_name => {
       name = entry.parse_name(typed)
       if @sheet.has_service(name) { fail NameTaken { name } }
-      @prompt = Prompt {
-        question: :new_memory(name),
-        title: "Memory for {name}, such as 512M or 1.5G",
-      }
+      @dialog = :prompt(Prompt { subject: :new_memory(name), title: memory_title(name) })
     }
     :new_memory(name) => {
       changed = @sheet.with_added(entry.new_service(name, typed))

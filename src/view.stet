@@ -2,7 +2,7 @@
 import io
 import extra/term_ui as ui
 import extra/tui { Run, Style }
-import ./app { App }
+import ./app { App, Prompt }
 import ./detail { Detail }
 import ./entry
 import ./folder { ChangedElsewhere, Folder, plan_file, sheet_file }
@@ -35,14 +35,14 @@ pub fn show(edit app: App, edit folder: Folder) {
   ui.key_help()
   if ui.is_pressed(:char('s'), help: "save") { _ = save(edit app, edit folder) }
   if ui.is_pressed(:char('q'), help: "quit") {
-    if folder.holds(app.sheet) { ui.quit() } else { app.confirming = :quit_unsaved }
+    if folder.holds(app.sheet) { ui.quit() } else { app.ask_before_quitting() }
   }
 
-  prompt_dialog(edit app)
-  match app.confirming {
-    some(:quit_unsaved) => quit_dialog(edit app, edit folder)
-    some(:overwrite) => overwrite_dialog(edit app, edit folder)
-    some(:drop_recovered) => drop_dialog(edit app)
+  match app.dialog {
+    some(:prompt(prompt)) => prompt_dialog(edit app, copy prompt)
+    some(:question(:quit_unsaved)) => quit_dialog(edit app, edit folder)
+    some(:question(:overwrite)) => overwrite_dialog(edit app, edit folder)
+    some(:question(:drop_recovered)) => drop_dialog(edit app)
     none => {}
   }
 }
@@ -58,18 +58,16 @@ fn title(app: App, folder: Folder) -> Run {
 
 // Returns whether both files were written, and tells the user either way.
 fn save(edit app: App, edit folder: Folder, overwrites: Bool = false) -> Bool {
-  app.confirming = none
   folder.save(app.sheet, overwrites) catch e {
-    match e {
-      ChangedElsewhere(_) => app.confirming = :overwrite
-      io.Error(problem) => app.notice = :problem("Not saved: {problem}")
-    }
+    app.report_save(match e {
+      ChangedElsewhere(_) => :refused
+      io.Error(problem) => :failed("Not saved: {problem}")
+    })
 
     return false
   }
 
-  app.mark_saved()
-  app.notice = :info("Saved {sheet_file} and {plan_file} in {folder.path.display()}.")
+  app.report_save(:worked("Saved {sheet_file} and {plan_file} in {folder.path.display()}."))
   true
 }
 
@@ -80,7 +78,7 @@ fn quit_dialog(edit app: App, edit folder: Folder) {
     }
 
     if ui.is_pressed(:char('n'), help: "discard") { ui.quit() }
-    if ui.is_pressed(:escape, help: "stay") { app.confirming = none }
+    if ui.is_pressed(:escape, help: "stay") { app.cancel() }
     ui.key_help()
   })
 }
@@ -93,7 +91,7 @@ fn overwrite_dialog(edit app: App, edit folder: Folder) {
       _ = save(edit app, edit folder, overwrites: true)
     }
 
-    if ui.is_pressed(:escape, help: "leave it") { app.confirming = none }
+    if ui.is_pressed(:escape, help: "leave it") { app.cancel() }
     ui.key_help()
   })
 }
@@ -101,15 +99,8 @@ fn overwrite_dialog(edit app: App, edit folder: Folder) {
 fn drop_dialog(edit app: App) {
   ui.dialog("drop", "Drop the changes that came back?", () => {
     ui.text("They haven't been saved, and no key can bring them back.")
-    if ui.is_pressed(:char('y'), help: "drop them") {
-      app.confirming = none
-      app.undo(drops_recovered: true)
-    }
-
-    if ui.is_pressed(:char('n'), help: "keep them") or ui.is_pressed(:escape) {
-      app.confirming = none
-    }
-
+    if ui.is_pressed(:char('y'), help: "drop them") { app.drop_recovered() }
+    if ui.is_pressed(:char('n'), help: "keep them") or ui.is_pressed(:escape) { app.cancel() }
     ui.key_help()
   })
 }
@@ -138,18 +129,18 @@ fn text_page(edit app: App, name: Str, lines: [Text]) {
   }
 }
 
-fn prompt_dialog(edit app: App) {
-  edit prompt = app.prompt else return
-  var is_submitted = false, is_canceled = false
+fn prompt_dialog(edit app: App, prompt: Prompt) {
+  var typed = prompt.typed, is_submitted = false, is_canceled = false
   ui.dialog("prompt {prompt.title}", prompt.title, width: :fixed(60), () => {
-    is_submitted = ui.text_input("answer", edit prompt.typed)
+    is_submitted = ui.text_input("answer", edit typed)
     if prompt.problem is some(problem) { ui.text(problem, style: Style { color: :red }) }
     ui.label("Enter accepts, Esc cancels, Ctrl-U clears", style: Style { dim: true })
     is_canceled = ui.is_pressed(:escape)
   })
 
+  app.set_typed(typed)
   if is_submitted { app.submit() }
-  if is_canceled { app.prompt = none }
+  if is_canceled { app.cancel() }
 }
 
 fn show_detail(about: Detail, most_rows: Size) {

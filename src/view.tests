@@ -220,7 +220,7 @@ test "an amount that begins with a comma or a minus is refused" {
   var desk = Desk(household())
   screen = desk.at("pi", :memory).press("{each(",", "-")}5G\r")
   expect screen.contains("Type an amount of 1M or more")
-  expect desk.app.prompt is not none and desk.app.sheet == household()
+  expect desk.app.dialog is some(:prompt(_)) and desk.app.sheet == household()
 }
 
 // Some keyboards have their own digits, points, commas and signs.
@@ -239,7 +239,7 @@ test "an amount typed straight on a cell is read or refused just as in the promp
 test "the commands still work on a memory cell" {
   var desk = Desk(household())
   _ = desk.at("dns", :memory).press("{each("hjkldups?[]".char_list())}")
-  expect desk.app.prompt is none
+  expect desk.app.dialog is not some(:prompt(_))
 }
 
 test "a point under Prefers clears the ranking" {
