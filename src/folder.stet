@@ -4,6 +4,7 @@ import file_changes { Snapshot }
 import io
 import json { Json }
 import sha256
+import ./on_disk { Contents, OnDisk }
 import ./plan
 import ./sheet { Machines, NameTaken, Service, Sheet }
 
@@ -30,21 +31,15 @@ SavedDraft is Json { is_saved = true }
 
 fn digest(contents: [u8]) -> Text { codec.hex(sha256.sha256(contents)) }
 
+// The changes that an interrupted run left, and the file's contents as this run found them.
+data Draft { sheet: Frozen<Sheet>, made_from: List<Text>, contents: Contents }
+
 pub type Folder {
   pub readonly path: Path,
-  // The sheet's file as this run last read or wrote it, or none if it was missing.
-  seen: Frozen<List<u8>?>,
-  // What this run may have written there since, in saves that failed.
-  unconfirmed: List<Frozen<List<u8>?>> = [],
-  // Whether a save has found that the file is no longer `seen`.
-  is_outdated: Bool = false,
-  pub readonly saved: Frozen<Sheet>,
-  // Whether the plan's file is the plan for `saved`.
+  on_disk: OnDisk,
+  // Whether the plan's file is the plan for the saved sheet.
   pub readonly has_plan: Bool,
-  // The changes that an interrupted run left, as this run found them.
-  draft: Frozen<List<u8>>?,
-  // Whether those were made from another sheet than `seen`, and nothing has been saved since.
-  is_draft_behind: Bool,
+  draft: Draft?,
 }
 
 pub data Damaged { file: Text, why: Text }
@@ -64,12 +59,10 @@ fn decode(contents: [u8]) -> Sheet {
   })
 }
 
-data Draft { sheet: Sheet, made_from: List<Text> }
-
-fn decode_draft(contents: [u8]) -> Draft {
+fn decode_draft(contents: Contents) -> Draft {
   reading(draft_file, () => {
     SavedDraft { machines, services, made_from } = json.decode_saved<SavedDraft>(contents)
-    Draft { sheet: Sheet.of(machines, services), made_from }
+    Draft { sheet: Frozen.of(Sheet.of(machines, services)), made_from, contents }
   })
 }
 
@@ -84,28 +77,35 @@ fn reading<T>(file: Str, parse: fn() -> T fails json.Error | NameTaken) -> T {
   }
 }
 
-fn read_if_there(path: Path) -> List<u8>? {
-  io.read(path) catch io.Error { reason: :missing, .. } { none }
+fn read_if_there(path: Path) -> Contents? {
+  contents = io.read(path) catch io.Error { reason: :missing, .. } { return none }
+  Frozen.of(contents)
 }
 
 // A folder that's missing, or has no sheet, starts a new one. Nothing is written until a save.
 pub fn Folder.open(path: Path) -> Folder {
   seen = read_if_there(sheet_path(path))
   saved = if seen is some(contents) { decode(contents) } else { Sheet.new() }
-  has_plan = read_if_there(plan_path(path)) is some(written) and written == plan.text(saved).bytes
-  draft = read_if_there(draft_path(path)).map(contents => Frozen.of(contents))
-  is_draft_behind = draft is some(left) and is_behind(decode_draft(left), seen, saved)
-  Folder { path, seen: Frozen.of(seen), saved: Frozen.of(saved), has_plan, draft, is_draft_behind }
+  has_plan =
+    read_if_there(plan_path(path)) is some(written) and written[..] == plan.text(saved).bytes
+  draft = read_if_there(draft_path(path)).map(contents => decode_draft(contents))
+  is_behind = draft is some(left) and seen is some(contents) and left.is_behind(saved, contents)
+  var on_disk = OnDisk(saved, seen)
+  if is_behind { on_disk.note_draft_is_behind() }
+  Folder { path, on_disk, has_plan, draft }
 }
 
-fn is_behind(draft: Draft, seen: List<u8>?, saved: Sheet) -> Bool {
-  draft.sheet != saved and seen is some(contents) and not draft.made_from.has(digest(contents))
+// Whether the sheet has been saved since, with these contents, and without the draft's changes.
+fn Draft.is_behind(self, saved: Sheet, contents: [u8]) -> Bool {
+  drafted: read Sheet = @sheet
+  drafted != saved and not @made_from.has(digest(contents))
 }
 
-pub fn Folder.holds(self, sheet: Sheet) -> Bool {
-  saved: read Sheet = @saved
-  @unconfirmed.is_empty() and not @is_outdated and sheet == saved
-}
+// The sheet as this run last read or wrote it.
+pub fn Folder.saved(self) -> read Sheet { @on_disk.sheet }
+
+// No sheet does while the file is known to have changed, or a failed save has left it in doubt.
+pub fn Folder.counts_as_saved(self, sheet: Sheet) -> Bool { @on_disk.counts_as_saved(sheet) }
 
 // Each file is replaced whole. The sheet goes first, since the plan can be made again from it.
 pub fn Folder.save(edit self, sheet: Sheet, overwrites: Bool = false) {
@@ -119,7 +119,7 @@ pub fn Folder.save(edit self, sheet: Sheet, overwrites: Bool = false) {
       and (any io.save(path, _, _) returned _ { path == plan_path(old @path) })
       and io.save.calls.size == 2
       and io.save never failed
-      and @holds(sheet)
+      and @counts_as_saved(sheet)
       and @has_plan
   }
 
@@ -136,20 +136,16 @@ pub fn Folder.save(edit self, sheet: Sheet, overwrites: Bool = false) {
   io.make_folders(@path)
   _lock = io.lock("{@path}/", wait: lock_wait)  // Another run mustn't come between the two files.
   now = read_if_there(sheet_path(@path))
-  @is_outdated = Frozen.of(now) != @seen
-  if not overwrites and @would_lose_work(now, sheet) { fail ChangedElsewhere {} }
+  @on_disk.note_found(now)
+  if not overwrites and @on_disk.would_lose_work(now, sheet) { fail ChangedElsewhere {} }
 
-  contents = encode(sheet).into_bytes()
+  contents = Frozen.of(encode(sheet).into_bytes())
   io.save(sheet_path(@path), contents) catch e {
-    if @may_have_replaced(now, e) { @unconfirmed.push(Frozen.of(some(contents))) }
+    if @may_have_replaced(now, e) { @on_disk.note_doubtful_write(contents) }
     fail e
   }
 
-  @seen = Frozen.of(some(contents))
-  @unconfirmed.clear()
-  @is_outdated = false
-  @is_draft_behind = false
-  @saved = Frozen.of(sheet)
+  @on_disk = OnDisk(sheet, contents)
   @has_plan = false
 
   io.save(plan_path(@path), plan.text(sheet))
@@ -159,20 +155,17 @@ pub fn Folder.save(edit self, sheet: Sheet, overwrites: Bool = false) {
   @discard_draft() catch io.Error(_) {}
 }
 
-// Whether the sheet's file now holds someone else's work, which `sheet` wasn't made from.
-fn Folder.would_lose_work(self, now: List<u8>?, sheet: Sheet) -> Bool {
-  if now is none or @unconfirmed.has(Frozen.of(now)) { return false }
-  Frozen.of(now) != @seen or (@is_draft_behind and not @holds(sheet))
-}
-
 // A write can fail after it has replaced the file, and one that timed out may do so yet.
-fn Folder.may_have_replaced(self, before: List<u8>?, failure: io.Error) -> Bool {
+fn Folder.may_have_replaced(self, before: Contents?, failure: io.Error) -> Bool {
   if failure.reason is :busy | :canceled { return true }
   after = read_if_there(sheet_path(@path)) catch _ { return true }
   after != before
 }
 
-pub fn Folder.recovered(self) -> Sheet? { decode_draft(try @draft).sheet }
+pub fn Folder.recovered(self) -> Sheet? {
+  sheet: read Sheet = (try @draft).sheet
+  sheet
+}
 
 // Keeps changes that the user had no chance to save or discard. It fails rather than replace a
 // draft that another run has left meanwhile.
@@ -181,14 +174,14 @@ pub fn Folder.keep_draft(self, sheet: Sheet) {
   claim never uses files except [files.read, io.make_folders, Snapshot.replace_if_unchanged]
 
   io.make_folders(@path)
-  found = if @draft is some(contents) and io.exists(draft_path(@path)) {
-    Snapshot { bytes: contents }
+  found = if @draft is some(left) and io.exists(draft_path(@path)) {
+    Snapshot { bytes: left.contents }
   } else {
     Snapshot { bytes: none }
   }
 
-  known = if @is_draft_behind { @unconfirmed } else { [@seen] + @unconfirmed }
-  made_from = known.filter_map(file => file.map(contents => digest(contents)))
+  // The next run goes on with these changes, so it may replace just what this one could have.
+  made_from = @on_disk.replaceable.map(contents => digest(contents))
   draft = SavedDraft { machines: sheet.machines, services: sheet.services, made_from }
   found.replace_if_unchanged(draft_path(@path), json.pretty(json.encode(draft)) + "\n")
 }
@@ -198,8 +191,8 @@ pub fn Folder.discard_draft(edit self) {
   claim before Snapshot.remove_if_unchanged(_, path) { path == draft_path(old @path) }
   claim never uses files except [Snapshot.remove_if_unchanged]
 
-  contents = @draft else return
-  Snapshot { bytes: contents }.remove_if_unchanged(
+  left = @draft else return
+  Snapshot { bytes: left.contents }.remove_if_unchanged(
     draft_path(@path)
   ) catch io.Error { reason: :changed, .. } {}
   @draft = none

@@ -16,11 +16,11 @@ fn saved_household() -> Folder {
 test "the example is the household's sheet" { expect decode(example_sheet) == household() }
 
 test "a new folder has a new sheet, and isn't made until it's saved" {
-  expect Folder.open("home").holds(Sheet.new()) and not io.exists("home")
+  expect Folder.open("home").counts_as_saved(Sheet.new()) and not io.exists("home")
 
   _ = saved_household()
   reopened = Folder.open("home")
-  expect reopened.holds(household()) and reopened.has_plan
+  expect reopened.counts_as_saved(household()) and reopened.has_plan
   expect io.read_text("home/outage-plan.txt") == plan.text(household())
 }
 
@@ -32,7 +32,10 @@ test "any sheet reads back as it was saved" (machines: Machines, services: List<
 test "a sheet or a draft from before May stop opens with it at no" {
   older = encode(household()).replace(`"may_stop": false,`, "")
   expect not older.contains("may_stop")
-  expect decode(older) == household() and decode_draft(older).sheet == household()
+  expect decode(older) == household()
+  io.make_folders("home")
+  io.save("home/unsaved-sheet.json", older)
+  expect Folder.open("home").recovered() == household()
   expect household().services.all(service => not service.may_stop)
 }
 
@@ -53,10 +56,10 @@ test "a save doesn't overwrite someone else's, unless it's told to" {
   var mine = Folder.open("home")
   _ = saved_household()
   expect mine.save(Sheet.new()) fails ChangedElsewhere {}
-  expect Folder.open("home").holds(household())
+  expect Folder.open("home").counts_as_saved(household())
 
   mine.save(Sheet.new(), overwrites: true)
-  expect Folder.open("home").holds(Sheet.new())
+  expect Folder.open("home").counts_as_saved(Sheet.new())
 }
 
 type Ending = saved | refused | disk_failed
@@ -86,11 +89,11 @@ fn check_race_under(faults: [FaultKind]) {
   reopened = Folder.open("home")
   expect endings != [:saved, :saved]
   if endings.find(:saved) is some(winner) {
-    expect reopened.has_plan and reopened.holds(household().without(winner))
+    expect reopened.has_plan and reopened.counts_as_saved(household().without(winner))
   } else {
     expect endings.has(:disk_failed)
     expect [household(), household().without(0), household().without(1)].any(
-      sheet => reopened.holds(sheet)
+      sheet => reopened.counts_as_saved(sheet)
     )
   }
 }
@@ -128,12 +131,13 @@ test "whatever fails in a save, the run doesn't take the wrong sheet or plan for
   changed = household().without(0)
   is_saved = simulate(only: [each(disk_faults)], () => tries_to_save(edit folder, changed))
   reopened = Folder.open("home")
-  expect reopened.holds(changed) or (not is_saved and reopened.holds(household()))
+  expect reopened.counts_as_saved(changed)
+    or (not is_saved and reopened.counts_as_saved(household()))
 
-  // The user may undo the edit. If the run holds that sheet, it lets them quit without asking.
+  // The user may undo the edit. If that sheet counts as saved, they can quit without being asked.
   for sheet in [changed, household()] {
-    if folder.holds(sheet) {
-      expect reopened.holds(sheet) and (reopened.has_plan or not folder.has_plan)
+    if folder.counts_as_saved(sheet) {
+      expect reopened.counts_as_saved(sheet) and (reopened.has_plan or not folder.has_plan)
     }
   }
 }
@@ -144,7 +148,9 @@ test "whatever fails in a save, the next one works, and blames nobody else" {
   _ = simulate(only: [each(disk_faults)], () => tries_to_save(edit folder, household().without(0)))
   next = household().without(1)
   expect folder.save(next) succeeds
-  expect folder.holds(next) and Folder.open("home").holds(next) and Folder.open("home").has_plan
+  expect folder.counts_as_saved(next)
+    and Folder.open("home").counts_as_saved(next)
+    and Folder.open("home").has_plan
 }
 
 test "a save that fails after replacing the sheet leaves it in doubt, until the next save" {
@@ -154,12 +160,12 @@ test "a save that fails after replacing the sheet leaves it in doubt, until the 
     replay: "error(Disk.close, 2, failed(other))",
     () => tries_to_save(edit folder, changed),
   )
-  expect not is_saved and Folder.open("home").holds(changed)
-  expect not folder.holds(household()) and not folder.holds(changed)
+  expect not is_saved and Folder.open("home").counts_as_saved(changed)
+  expect not folder.counts_as_saved(household()) and not folder.counts_as_saved(changed)
 
   if each(true, false) {
     folder.save(household())
-    expect folder.holds(household()) and Folder.open("home").holds(household())
+    expect folder.counts_as_saved(household()) and Folder.open("home").counts_as_saved(household())
   } else {
     var other = Folder.open("home")
     other.save(Sheet.new())
@@ -167,12 +173,24 @@ test "a save that fails after replacing the sheet leaves it in doubt, until the 
   }
 }
 
+test "a sheet that's found changed counts as saved again once a save finds it put back" {
+  var folder = saved_household()
+  io.save(sheet_path("home"), encode(Sheet.new()))
+  expect folder.save(household()) fails ChangedElsewhere {}
+  expect not folder.counts_as_saved(household())
+
+  io.save(sheet_path("home"), encode(household()))
+  Fs.free_bytes = 0
+  expect folder.save(household().without(0)) fails io.Error { reason: :full, .. }
+  expect folder.counts_as_saved(household())
+}
+
 test "a full disk leaves the old files, and the save can be tried again" {
   var folder = saved_household()
   room = Fs.free_bytes
   Fs.free_bytes = 0
   expect folder.save(Sheet.new()) fails io.Error { reason: :full, .. }
-  expect folder.holds(household()) and Folder.open("home").holds(household())
+  expect folder.counts_as_saved(household()) and Folder.open("home").counts_as_saved(household())
 
   Fs.free_bytes = room
   folder.save(Sheet.new())
@@ -193,10 +211,11 @@ test "a power cut leaves the old sheet or the new one, and a plan that's behind 
   Disk.restart(each(0..10))
 
   reopened = Folder.open("home")
-  expect reopened.holds(changed) or (not is_saved and reopened.holds(household()))
+  expect reopened.counts_as_saved(changed)
+    or (not is_saved and reopened.counts_as_saved(household()))
   written = io.read_text("home/outage-plan.txt")
   expect written == plan.text(changed) or (not is_saved and written == plan.text(household()))
-  expect reopened.has_plan == (written == plan.text(reopened.saved))
+  expect reopened.has_plan == (written == plan.text(reopened.saved()))
 }
 
 test "a run neither replaces nor removes a draft that another has left" {
@@ -236,7 +255,7 @@ test "a draft asks about a sheet that it wasn't made from, and only then" {
     expect folder.save(household().without(0)) succeeds
   } else {
     expect folder.save(household().without(0)) fails ChangedElsewhere {}
-    expect folder.save(Folder.open("home").saved) succeeds  // The user has undone the changes.
+    expect folder.save(Folder.open("home").saved()) succeeds  // The user has undone the changes.
   }
 }
 

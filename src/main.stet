@@ -45,14 +45,16 @@ fn run_on_screen(edit state: State) -> ui.Ending {
 
 fn open(path: Path) -> State {
   folder = Folder.open(path)
-  var app = App.new(folder.saved)
+  var app = App.new(folder.saved())
   if folder.recovered() is some(draft) { app.recover(draft) }
   State { app, folder }
 }
 
 // A user who quit has already been asked about any changes. One who was interrupted hasn't.
 fn close(edit state: State, ending: ui.Ending) {
-  if ending is :quit or state.folder.holds(state.app.sheet) { return state.folder.discard_draft() }
+  if ending is :quit or state.folder.counts_as_saved(state.app.sheet) {
+    return state.folder.discard_draft()
+  }
 
   state.folder.keep_draft(state.app.sheet) catch e {
     Console.print(encode(state.app.sheet))

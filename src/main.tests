@@ -46,7 +46,7 @@ test "a sheet is typed in and saved, and is there the next time" {
   Stdin.after(1s, "awiki\r512\rsq")
   expect main() == 0 and io.read_text("home/outage-plan.txt").contains("wiki restarts on two")
 
-  Stdin.after(1s, keys_to(Folder.open("home").saved, "wiki", :copies) + "3qy")
+  Stdin.after(1s, keys_to(Folder.open("home").saved(), "wiki", :copies) + "3qy")
   expect main() == 0 and io.read_text("home/outage-plan.txt").contains("wiki is up with 2 of 3")
 }
 
@@ -93,7 +93,7 @@ fn run_on_example(pieces: [Str]) -> u8 {
 test "Alt-D, Alt-B, Alt-F and Alt-Backspace leave a prompt open, and Esc cancels it" {
   alt = each("\x1bd", "\x1bb", "\x1bf", "\x1b\x7f")
   expect run_on_example(["{to_lights()}\r{home}", alt, "nodes", escape, "q"]) == 0
-  expect Folder.open("home").holds(household())
+  expect Folder.open("home").counts_as_saved(household())
   expect io.list_names("home") == ["failover-sheet.json"]
 }
 
@@ -105,7 +105,7 @@ test "in a prompt, Alt moves by a word or deletes one" {
     ("{home}\x1bf", "lightsnodes"),
   )
   expect run_on_example(["{to_lights()}\r", keys, "nodes\rs", "\x03"]) == 130
-  expect Folder.open("home").saved.services[2].name == name
+  expect Folder.open("home").saved().services[2].name == name
 }
 
 test "in the grid, Alt-D deletes nothing and Alt-Q doesn't quit" {
@@ -131,13 +131,14 @@ test "wherever Alt is pressed with any key, it closes nothing and runs no comman
   set_time_limit(120s)
   place = each(Place.all)
   _ = run_on_example([place.way_in, each(alt_keys()), place.way_out, "\x03"])
-  expect Folder.open("home").holds(household().with_added(Service { name: "wiki", memory: 1 }))
+  expect Folder.open("home")
+    .counts_as_saved(household().with_added(Service { name: "wiki", memory: 1 }))
 }
 
 test "wherever Alt is pressed with any key, it neither saves nor quits" {
   set_time_limit(120s)
   expect run_on_example([each(Place.all).way_in, each(alt_keys()), "\x03"]) == 130
-  expect Folder.open("home").holds(household()) and Stdin.scheduled.is_empty()
+  expect Folder.open("home").counts_as_saved(household()) and Stdin.scheduled.is_empty()
 }
 
 // Opens the folder as main does.
@@ -174,7 +175,7 @@ fn World.open_window(self) -> Window {
 
 // Ctrl-C, and then the program is started again in the same window.
 fn World.restart(edit self, edit window: Window) {
-  has_changes = not window.desk.folder.holds(window.desk.app.sheet)
+  has_changes = not window.desk.folder.counts_as_saved(window.desk.app.sheet)
   is_kept = {
     finish(window.desk, :interrupted)
     true
@@ -230,8 +231,8 @@ test "two windows don't replace each other's work unasked, or call a sheet saved
       :restart => world.restart(edit window)
     }
 
-    expect Folder.open("home").holds(world.on_disk())
-    if window.desk.folder.holds(window.desk.app.sheet) {
+    expect Folder.open("home").counts_as_saved(world.on_disk())
+    if window.desk.folder.counts_as_saved(window.desk.app.sheet) {
       expect window.desk.app.sheet == window.found
     }
   }
@@ -247,7 +248,8 @@ test "changes that come back don't replace a sheet that was saved without them, 
   Stdin.after(1s, "s")
   Stdin.after(2s, "\x03")
   _ = main()
-  expect Folder.open("home").holds(other) and Stdout.out.contains("Something else has changed")
+  expect Folder.open("home").counts_as_saved(other)
+    and Stdout.out.contains("Something else has changed")
 }
 
 // Adds wiki to the example, presses Ctrl-C, and opens the folder again.

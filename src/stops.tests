@@ -12,7 +12,7 @@ with Fs, Disk, FileInfo, FileControl = FakeDisk.new()
 test "a service that's marked on the screen is stopped, after a save and a new start" {
   var desk = Desk(lights_and_films())
   _ = desk.at("films", :may_stop).press("ys")
-  sheet: Sheet = Folder.open("home").saved
+  sheet: Sheet = Folder.open("home").saved()
   expect desk_on(sheet, "films").screen().contains("""
     C nas           4G                                     │ 1G    1G    1G    off
                                                 │ Prefers  │ If this is lost

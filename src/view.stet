@@ -35,7 +35,7 @@ pub fn show(edit app: App, edit folder: Folder) {
   ui.key_help()
   if ui.is_pressed(:char('s'), help: "save") { _ = save(edit app, edit folder) }
   if ui.is_pressed(:char('q'), help: "quit") {
-    if folder.holds(app.sheet) { ui.quit() } else { app.ask_before_quitting() }
+    if folder.counts_as_saved(app.sheet) { ui.quit() } else { app.ask_before_quitting() }
   }
 
   match app.dialog {
@@ -48,11 +48,11 @@ pub fn show(edit app: App, edit folder: Folder) {
 }
 
 fn title(app: App, folder: Folder) -> Run {
-  if folder.holds(app.sheet) and folder.has_plan {
+  if folder.counts_as_saved(app.sheet) and folder.has_plan {
     return Run { text: "Failover sheet (saved)", style: Style { bold: true } }
   }
 
-  unsaved = if folder.holds(app.sheet) { "plan" } else { "changes" }
+  unsaved = if folder.counts_as_saved(app.sheet) { "plan" } else { "changes" }
   Run { text: "Failover sheet ({unsaved} not saved)", style: Style { bold: true, color: :yellow } }
 }
 

@@ -132,7 +132,7 @@ test "May stop is typed or stepped through, listed in the plan, saved and undone
 
   _ = desk.press("s")
   expect io.read_text("home/outage-plan.txt").contains("films: low, 1 copy of 3G, may stop, nuc")
-  expect Folder.open("home").saved.services[7].may_stop
+  expect Folder.open("home").saved().services[7].may_stop
   expect desk.cell("u") == "no" and desk.app.sheet == household()
 }
 
@@ -334,7 +334,7 @@ test "whatever is typed, s saves the plan that p shows, and the sheet comes back
   desk.session = ui.Session.new((200, 400))  // The whole plan fits, but this is slow to draw.
   expect desk.press("s").contains("(saved)")
   expect desk.press("p").starts_with(io.read_text("home/outage-plan.txt"))
-  expect Folder.open("home").holds(desk.app.sheet) and Folder.open("home").has_plan
+  expect Folder.open("home").counts_as_saved(desk.app.sheet) and Folder.open("home").has_plan
 }
 
 test "quitting with changes asks first" {
@@ -344,7 +344,8 @@ test "quitting with changes asks first" {
 
   answer = each("y", "n")
   _ = desk.press("q{answer}")
-  expect desk.session.has_quit() and Folder.open("home").holds(household()) == (answer == "y")
+  expect desk.session.has_quit()
+    and Folder.open("home").counts_as_saved(household()) == (answer == "y")
 }
 
 test "a save that fails says so, and doesn't quit" {
@@ -357,8 +358,8 @@ test "a sheet that was saved from another window is overwritten only on request"
   var first = Desk(household()), second = Desk(Sheet.new())
   _ = first.press("s")
   expect second.press("syy").contains("Something else has changed")
-  expect Folder.open("home").holds(household())
-  expect second.press("o").contains("(saved)") and Folder.open("home").holds(Sheet.new())
+  expect Folder.open("home").counts_as_saved(household())
+  expect second.press("o").contains("(saved)") and Folder.open("home").counts_as_saved(Sheet.new())
 }
 
 test "Alt with a key neither answers nor closes the question before an overwrite" {
@@ -366,7 +367,7 @@ test "Alt with a key neither answers nor closes the question before an overwrite
   _ = first.press("s")
   asked = second.press("s")
   expect second.press("\x1b{each("o", "s", "q", "\r")}") == asked
-  expect Folder.open("home").holds(household())
+  expect Folder.open("home").counts_as_saved(household())
 }
 
 test "a sheet that's found to have been replaced no longer counts as saved" {
