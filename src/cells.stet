@@ -17,8 +17,8 @@ const good = Style { color: :green }
 // Narrow columns call the machines by these letters.
 const letters = ["A", "B", "C"]
 
-fn machine_label(machines: Machines, slot: Slot) -> Cell {
-  Cell { text: "{letters[slot]} {machines[slot].name}", brief: letters[slot] }
+pub fn machine_label(machines: Machines, slot: Slot) -> Text {
+  "{letters[slot]} {machines[slot].name}"
 }
 
 pub fn header(machines: Machines, first: Str, column: Column) -> Cell {
@@ -31,7 +31,10 @@ pub fn header(machines: Machines, first: Str, column: Column) -> Cell {
     :majority => Cell { text: "Majority", brief: "Maj" }
     :may_stop => Cell { text: "May stop", brief: "Stop" }
     :outcome(none) => Cell { text: "none" }
-    :preference(slot) | :outcome(some(slot)) => machine_label(machines, slot)
+    :preference(slot) | :outcome(some(slot)) => Cell {
+      text: machine_label(machines, slot),
+      brief: letters[slot],
+    }
   }
 
   Cell { ..cell, style: Style { bold: true } }
@@ -48,7 +51,7 @@ pub fn of_machine(forecast: Forecast, slot: Slot, column: Column) -> Cell {
 
   machine = forecast.normal.machines[slot]
   match column {
-    :name => Cell { text: "{letters[slot]} {machine.name}" }
+    :name => Cell { text: machine_label(forecast.normal.machines, slot) }
     :memory => Cell { text: memory.text(machine.memory) }
     :hardware => Cell { text: machine.hardware.join(", ") }
     :outcome(lost) if lost == slot => Cell { text: "off", style: muted }

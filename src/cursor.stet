@@ -15,10 +15,9 @@ pub type Column =
   | preference(Slot)
   | outcome(lost: Slot?)
 
-pub const service_columns: List<Column> = [
-  :name,
-  :memory,
-  :hardware,
+const shared_columns: List<Column> = [:name, :memory, :hardware]
+
+const service_only_columns: List<Column> = [
   :importance,
   :copies,
   :majority,
@@ -26,21 +25,11 @@ pub const service_columns: List<Column> = [
   :preference(0),
   :preference(1),
   :preference(2),
-  :outcome(none),
-  :outcome(0),
-  :outcome(1),
-  :outcome(2),
 ]
 
-pub const machine_columns: List<Column> = [
-  :name,
-  :memory,
-  :hardware,
-  :outcome(none),
-  :outcome(0),
-  :outcome(1),
-  :outcome(2),
-]
+pub const side_columns: List<Column> = [:outcome(none), :outcome(0), :outcome(1), :outcome(2)]
+pub const machine_columns: List<Column> = shared_columns + side_columns
+pub const service_columns: List<Column> = shared_columns + service_only_columns + side_columns
 
 pub data Cursor { row: Row = :machine(0), column: Column = :name }
 

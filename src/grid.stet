@@ -3,10 +3,32 @@ import unicode
 import extra/term_ui as ui
 import extra/tui { Frame, Run, Style }
 import ./cells { Cell }
-import ./cursor { Column, Cursor, Row, machine_columns, service_columns }
+import ./cursor { Column, Cursor, Row, machine_columns, service_columns, side_columns }
 import ./memory
 import ./replay { Forecast }
-import ./sheet { all_slots, machine_count }
+import ./sheet { Machines, all_slots, machine_count }
+
+// The grid's upper and lower parts, each with the heading of its names.
+table Part | name_heading: Str {
+  machines | "Machine"
+  services | "Service"
+}
+
+fn Part.columns(self) -> [Column] {
+  match self {
+    :machines => machine_columns
+    :services => service_columns
+  }
+}
+
+// The last column that a cell covers. A machine's hardware spans those that only services have.
+fn Part.reach_of(self, column: Column) -> Column {
+  if self is :machines and column is :hardware { :preference(2) } else { column }
+}
+
+fn Part.header(self, machines: Machines, column: Column) -> Cell {
+  cells.header(machines, @name_heading, column)
+}
 
 // The defaults fit in 80 columns.
 data Widths {
@@ -81,7 +103,7 @@ fn widths_for(forecast: Forecast, screen: Int) -> Widths {
   amounts = machines.map(machine => memory.text(machine.memory))
     + rows.map(row => memory.text(row.service.memory))
   widths.memory = max(widths.memory, widest(amounts))
-  for column in machine_columns[3..] {
+  for column in side_columns {
     free = all_slots.map(slot => cells.of_machine(forecast, slot, column).text)
     widths.outcome = max(widths.outcome, widest(free))
   }
@@ -89,17 +111,24 @@ fn widths_for(forecast: Forecast, screen: Int) -> Widths {
   squeezed = widths.hardware - max(widths.total() - screen, 0)
   if squeezed >= narrowest_hardware { widths.hardware = squeezed }
 
-  label = widest(machines.map(machine => "A {machine.name}"))
+  label = widest(all_slots.map(slot => cells.machine_label(machines, slot)))
   name = min(max(label, widest(rows.map(row => row.service.name))), widest_name)
   widths.name += max(min(name - widths.name, screen - widths.total()), 0)
   hardware = min(widest(rows.map(row => row.service.hardware.join(", "))), widest_name)
   widths.hardware += max(min(hardware - widths.hardware, screen - widths.total()), 0)
   widen(edit widths, Widths { ..widths, outcome: max(widths.outcome, label) }, screen)
-  widen(edit widths, Widths { ..widths, copies: 6 }, screen)
+  widen(edit widths, Widths { ..widths, copies: heading_width(machines, :copies) }, screen)
   widen(edit widths, Widths { ..widths, preference: label }, screen)
-  widen(edit widths, Widths { ..widths, importance: 10 }, screen)
-  widen(edit widths, Widths { ..widths, majority: 8, may_stop: 8 }, screen)
+  widen(edit widths, Widths { ..widths, importance: heading_width(machines, :importance) }, screen)
+  majority = heading_width(machines, :majority)
+  may_stop = heading_width(machines, :may_stop)
+  widen(edit widths, Widths { ..widths, majority, may_stop }, screen)
   widths
+}
+
+// The room that a service's column needs to have its heading in full.
+fn heading_width(machines: Machines, column: Column) -> Int {
+  unicode.display_width(Part.services.header(machines, column).text)
 }
 
 fn widen(edit widths: Widths, wider: Widths, screen: Int) {
@@ -125,28 +154,16 @@ fn fitted(cell: Cell, column: Column, width: Int) -> Text {
   unicode.fit(if column is :memory { unicode.pad_start(text, width) } else { text }, width)
 }
 
-// `row` is none for a heading or the totals.
-fn line(
-  widths: Widths,
-  columns: [Column],
-  row: Row?,
-  cursor: Cursor,
-  cell_at: fn(Column) -> Cell,
-) -> List<Run> {
+// `selected` is the cursor's cell, if it's on this line.
+fn line(widths: Widths, part: Part, selected: Column?, cell_at: fn(Column) -> Cell) -> List<Run> {
   var runs = List<Run>()
-  for column in columns {
-    // A machine's hardware spans the columns that only services have.
-    last: Column = if column is :hardware and not columns.has(:importance) {
-      :preference(2)
-    } else {
-      column
-    }
-
+  for column in part.columns() {
+    last = part.reach_of(column)
     if widths.hidden.has(last) { continue }
 
     width = widths.end_of(last) - widths.start_of(column) - gap_before(column).char_count()
     cell = cell_at(column)
-    style = Style { ..cell.style, reverse: row == cursor.row and column == cursor.cell() }
+    style = Style { ..cell.style, reverse: selected == column }
     runs.push(Run { text: gap_before(column), style: Style { dim: true } })
     runs.push(Run { text: fitted(cell, column, width), style })
   }
@@ -178,58 +195,61 @@ fn visible_rows(cursor: Cursor, count: Int, room: Int) -> (Int, Int) {
   (first, min(first + room, count))
 }
 
-fn lines(
-  forecast: Forecast,
-  cursor: Cursor,
-  title: Run,
+data Layout { lines: List<List<Run>> = [], cursor_line: Size = 0 }
+
+// Adds a machine's or a service's line, and notes whether it's the cursor's.
+fn Layout.add_row(
+  edit self,
   widths: Widths,
-  rows: Int,
-) -> List<List<Run>> {
+  row: Row,
+  cursor: Cursor,
+  cell_at: fn(Column) -> Cell,
+) {
+  part: Part = if row is :machine(_) { :machines } else { :services }
+  var selected: Column? = none
+  if row == cursor.row {
+    @cursor_line = @lines.size
+    selected = cursor.cell()
+  }
+
+  @lines.push(line(widths, part, selected, cell_at))
+}
+
+fn Layout.add_headings(edit self, widths: Widths, part: Part, machines: Machines) {
+  @lines.push(line(widths, part, none, column => part.header(machines, column)))
+}
+
+fn lay_out(forecast: Forecast, cursor: Cursor, title: Run, widths: Widths, rows: Int) -> Layout {
   machines = forecast.normal.machines
   count = forecast.normal.placements.size
   (first, end) = visible_rows(cursor, count, max(rows - fixed_rows, 1))
 
-  var out = List<List<Run>>()
-  out.push(groups(widths, title, none, "Free if this is lost"))
-  out.push(
-    line(widths, machine_columns, none, cursor, column => cells.header(machines, "Machine", column))
-  )
+  var out = Layout {}
+  out.lines.push(groups(widths, title, none, "Free if this is lost"))
+  out.add_headings(widths, :machines, machines)
   for slot in all_slots {
-    out.push(
-      line(
-        widths,
-        machine_columns,
-        :machine(slot),
-        cursor,
-        column => cells.of_machine(forecast, slot, column),
-      )
-    )
+    out.add_row(widths, :machine(slot), cursor, column => cells.of_machine(forecast, slot, column))
   }
 
   position = if end - first < count { "Rows {first + 1} to {end} of {count}" } else { "" }
-  out.push(
+  out.lines.push(
     groups(widths, Run { text: position, style: Style { dim: true } }, "Prefers", "If this is lost")
   )
-  out.push(
-    line(widths, service_columns, none, cursor, column => cells.header(machines, "Service", column))
-  )
+  out.add_headings(widths, :services, machines)
   if count == 0 {
-    out.push([Run { text: "No services yet. Press a to add one." }])
+    out.lines.push([Run { text: "No services yet. Press a to add one." }])
   }
 
   for row in first..end {
-    out.push(
-      line(
-        widths,
-        service_columns,
-        :service(row),
-        cursor,
-        column => cells.of_service(forecast, row, column, cursor.lost()),
-      )
+    out.add_row(
+      widths,
+      :service(row),
+      cursor,
+      column => cells.of_service(forecast, row, column, cursor.lost()),
     )
   }
 
-  out.push(line(widths, service_columns, none, cursor, column => cells.of_total(forecast, column)))
+  out.lines.push(line(widths, :services, none, column => cells.of_total(forecast, column)))
   out
 }
 
@@ -239,12 +259,10 @@ pub fn show(forecast: Forecast, cursor: Cursor, title: Run) {
   ui.with_size((columns, rows) => {
     var widths = widths_for(forecast, columns)
     widths.slide_to(cursor.cell(), columns)
-    drawn = lines(forecast, cursor, title, widths, rows)
-    cursor_line = drawn.find_where(runs => runs.any(run => run.style.reverse))
-      else panic("the cursor's row is always laid out")
-    top = max(cursor_line + 1 - rows, 0)
+    layout = lay_out(forecast, cursor, title, widths, rows)
+    top = max(layout.cursor_line + 1 - rows, 0)
     ui.canvas((edit frame) => {
-      for row, runs in drawn { frame.put_row(0, row - top, clipped(runs, columns)) }
+      for row, runs in layout.lines { frame.put_row(0, row - top, clipped(runs, columns)) }
     })
   })
 }
