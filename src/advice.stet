@@ -1,6 +1,6 @@
 // What a service that's down is advised to stop, so that it could come up.
 import ./placement { Placement, Spot }
-import ./room { Guest, Guests, has_lesser_last, is_top_down }
+import ./room { Guest, Guests, is_top_down }
 import ./sheet { Slot, machine_count, per_machine }
 
 // Some rows for each machine, from the top down.
@@ -18,7 +18,6 @@ pub data Advice {
 pub fn at_turn(placed: Placement, free: [Int; machine_count], guests: Guests) -> Rows? {
   proved require every slot in 0..machine_count {
     is_top_down(guests[slot])
-      and has_lesser_last(guests[slot])
       and if placed.spots[slot].lacks_room() { 0 <= free[slot] < placed.service.memory }
   }
 
@@ -46,20 +45,19 @@ pub fn Adviser.new(rows: [Placement], take at_turns: Map<Size, Rows>) -> Adviser
 // `rows` and `free` are as the outage ends.
 pub fn Adviser.advise(self, row: Size, rows: [Placement], free: [Int; machine_count]) -> Advice? {
   named = try @at_turns.get(row)
-  after_restarts = per_machine(slot => if named[slot].is_empty() {
-    List<Size>()
-  } else {
-    // One that a later row has stopped already has no more room to give.
-    freed = named[slot].sum(at => if rows[at].spots[slot].is_running() {
-      rows[at].service.memory
-    } else {
-      0
-    })
+  after_restarts = per_machine(slot => {
+    if named[slot].is_empty() { return List<Size>() }
 
-    @after_restarts(row, rows, slot, shortfall: rows[row].service.memory - free[slot] - freed)
+    shortfall = rows[row].service.memory - free[slot] - still_held(named[slot], rows, slot)
+    @after_restarts(row, rows, slot, shortfall)
   })
 
   Advice { at_turn: named, after_restarts }
+}
+
+// A named copy that a later row has stopped already has no more room to give.
+fn still_held(named: [Size], rows: [Placement], slot: Slot) -> Int {
+  named.sum(at => if rows[at].spots[slot].is_running() { rows[at].service.memory } else { 0 })
 }
 
 // Chooses stops among the copies that came to a machine after this row's turn.

@@ -30,7 +30,9 @@ fn worst_loss(forecast: Forecast, row: Size) -> Slot? {
 
 fn of_service(scenario: Scenario, row: Size) -> Detail {
   placed = scenario.placements[row]
-  var lines = explain.account(scenario, row) + explain.stops(scenario, row)
+  var lines = List<Text>()
+  explain.add_account(edit lines, scenario, row)
+  lines += explain.stops(scenario, row)
   if explain.partial_restart(scenario, placed) is some(line) { lines.push(line) }
   Detail { title: explain.title(scenario), lines }
 }

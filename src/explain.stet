@@ -54,14 +54,13 @@ pub fn free_memory(scenario: Scenario, slot: Slot) -> Text {
   "{machine.name} has {memory.text(scenario.free[slot])} free of {memory.text(machine.memory)}."
 }
 
-// What happens to a service, and below that its reasons and any advice. The screen and the plan
-// differ only in how far they indent it.
-pub fn account(scenario: Scenario, row: Size, indent: Str = "") -> List<Text> {
+// Adds what happens to a service, and below that its reasons and any advice. The screen and the
+// plan differ only in how far they indent it.
+pub fn add_account(edit lines: List<Text>, scenario: Scenario, row: Size, indent: Str = "") {
   placed = scenario.placements[row]
-  var lines: List<Text> = ["{indent}{summary(scenario, placed)}"]
+  lines.push("{indent}{summary(scenario, placed)}")
   for why in reasons(scenario, placed) { lines.push("{indent}  - {why}") }
   if scenario.advice(row) is some(given) { lines.push("{indent}  {advice_line(scenario, given)}") }
-  lines
 }
 
 // A sentence that begins with the service's name.

@@ -79,7 +79,7 @@ fn section_lines(scenario: Scenario, section: Section) -> List<Text> {
   var out = List<Text>()
   for row, placed in scenario.placements {
     if section_of(explain.outcome(placed)) == section {
-      out += explain.account(scenario, row, indent: "  ")
+      explain.add_account(edit out, scenario, row, indent: "  ")
     } else if section is :stops {
       out += stop_lines(scenario, placed)
     } else if section is :moves and explain.partial_restart(scenario, placed) is some(line) {

@@ -39,10 +39,7 @@ pub fn guests_on(rows: [Placement], slot: Slot, is_wanted: fn(Spot) -> Bool) -> 
 // `placed` has taken the free room that it can. Returns which of the guests it would stop, or none
 // if it's up already or can't come up that way.
 pub fn stops_for(placed: Placement, free: [Int; machine_count], guests: Guests) -> Guests? {
-  proved require every slot in 0..machine_count {
-    is_top_down(guests[slot]) and has_lesser_last(guests[slot])
-  }
-
+  proved require every slot in 0..machine_count { is_top_down(guests[slot]) }
   proved require every slot in 0..machine_count {
     if placed.spots[slot].lacks_room() { 0 <= free[slot] < placed.service.memory }
   }
@@ -69,7 +66,7 @@ pub fn stops_for(placed: Placement, free: [Int; machine_count], guests: Guests) 
   if missing <= 0 or placed.copies_before() < copies_needed(service) { return none }
 
   var stops = per_machine(slot => if placed.spots[slot].lacks_room() {
-    stops_on(guests[slot], service.importance, service.memory - free[slot])
+    stops_to_free(guests[slot], service.memory - free[slot], lesser_than: service.importance)
   } else {
     List<Guest>()
   })
@@ -85,34 +82,40 @@ pub fn stops_for(placed: Placement, free: [Int; machine_count], guests: Guests) 
   stops
 }
 
-// Only the lesser guests may stop.
-fn stops_on(guests: [Guest], importance: Importance, shortfall: Int) -> List<Guest> {
-  proved require is_top_down(guests) and has_lesser_last(guests) and shortfall > 0
-  claim are_lesser(result, guests, importance)
-  claim result.is_empty() or total(result) >= shortfall
-
-  first_lesser = guests.partition_point(guest => guest.importance.rank <= importance.rank)
-  stops_to_free(guests[first_lesser..], shortfall)
-}
-
-// Chooses stops that free `shortfall`, or no guests if stopping them all wouldn't be enough.
-pub fn stops_to_free(guests: [Guest], shortfall: Int) -> List<Guest> {
+// Chooses stops that free `shortfall`, or no guests if stopping all that may isn't enough. With
+// `lesser_than`, only those of a lower level may, and the rows' order makes them the last ones.
+pub fn stops_to_free(
+  guests: [Guest],
+  shortfall: Int,
+  lesser_than: Importance? = none,
+) -> List<Guest> {
   proved require is_top_down(guests) and shortfall > 0
   claim is_top_down(result) and every stop in result { guests.has(stop) }
-  claim if result.is_empty() { total(guests) < shortfall } else { total(result) >= shortfall }
+  claim result.is_empty() or total(result) >= shortfall
+  claim if lesser_than is some(level) { are_lesser(result, guests, level) }
+  claim if result.is_empty() {
+    total(guests) < shortfall
+      or (lesser_than is some(level)
+        and any guest in guests { guest.importance.rank <= level.rank })
+  }
 
   // A guest is sure to be kept if those below it can free enough. So start at the last that isn't,
   // or each turn would have to go through a long sheet.
   var first = guests.size, slack = -shortfall
   while slack < 0 {
     invariant 0 <= first <= guests.size and slack == total(guests[first..]) - shortfall
+    invariant every at in first..guests.size { guests[at].is_below(lesser_than) }
 
-    if first == 0 { return [] }
+    if first == 0 or not guests[first - 1].is_below(lesser_than) { return [] }
     first -= 1
     slack += guests[first].memory
   }
 
   choose_stops(guests[first..], slack)
+}
+
+fn Guest.is_below(self, level: Importance?) -> Bool {
+  if level is some(other) { @importance.rank > other.rank } else { true }
 }
 
 // Goes down the guests, and keeps each that fits in `slack` beside those already kept. Returns the
@@ -175,14 +178,6 @@ pub spec fn is_guest_of(guest: Guest, rows: [Placement]) -> Bool {
 pub spec fn is_top_down(guests: [Guest]) -> Bool {
   every later in 0..guests.size {
     every earlier in 0..later { guests[earlier].row < guests[later].row }
-  }
-}
-
-pub spec fn has_lesser_last(guests: [Guest]) -> Bool {
-  every later in 0..guests.size {
-    every earlier in 0..later {
-      guests[earlier].importance.rank <= guests[later].importance.rank
-    }
   }
 }
 

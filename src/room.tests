@@ -14,16 +14,17 @@ fn rows(stops: [Guest]) -> List<Size> { stops.map(guest => guest.row) }
 
 test "each guest is kept if it still leaves enough room, from the top down" {
   three = guests([(:normal, 1), (:low, 2), (:low, 1)])
-  expect rows(stops_on(three, :critical, 1)) == [2]
-  expect rows(stops_on(three, :critical, 2)) == [1]
-  expect rows(stops_on(three, :critical, 3)) == [1, 2]
-  expect rows(stops_on(three, :critical, 4)) == [0, 1, 2]
-  expect stops_on(three, :critical, 5).is_empty()
+  expect rows(stops_to_free(three, 1, lesser_than: :critical)) == [2]
+  expect rows(stops_to_free(three, 2, lesser_than: :critical)) == [1]
+  expect rows(stops_to_free(three, 3, lesser_than: :critical)) == [1, 2]
+  expect rows(stops_to_free(three, 4, lesser_than: :critical)) == [0, 1, 2]
+  expect stops_to_free(three, 5, lesser_than: :critical).is_empty()
 }
 
 test "a guest of the same importance isn't stopped" {
   two = guests([(:normal, 1), (:low, 1)])
-  expect rows(stops_on(two, :normal, 1)) == [1] and stops_on(two, :normal, 2).is_empty()
+  expect rows(stops_to_free(two, 1, lesser_than: :normal)) == [1]
+    and stops_to_free(two, 2, lesser_than: :normal).is_empty()
 }
 
 const lights = Service { name: "lights", memory: 3, importance: :critical }

@@ -160,7 +160,6 @@ fn Cluster.stop(edit self, slot: Slot, stops: [Guest], for_row: Size) {
   proved require @is_tidy(slot) and is_top_down(stops)
   proved require every guest in stops { @marked[slot].has(guest) }
   claim @is_tidy(slot) and every guest in @marked[slot] { (old @marked)[slot].has(guest) }
-  claim every guest in @guests[slot] { (old @guests)[slot].has(guest) }
   claim @free[slot] == (old @free)[slot] + total(stops)
     and @unclaimed(slot) == (old self).unclaimed(slot)
   claim is_stopped_from((old @pending)[slot], stops, for_row, @pending[slot])
@@ -172,7 +171,6 @@ fn Cluster.stop(edit self, slot: Slot, stops: [Guest], for_row: Size) {
 
   for at, guest in stops {
     invariant @is_tidy(slot) and every kept in @marked[slot] { (old @marked)[slot].has(kept) }
-    invariant every kept in @guests[slot] { (old @guests)[slot].has(kept) }
     invariant every later in at..stops.size { @marked[slot].has(stops[later]) }
     invariant @free[slot] == (old @free)[slot] + total(stops[..at])
       and @unclaimed(slot) == (old self).unclaimed(slot)

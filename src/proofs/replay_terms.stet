@@ -223,7 +223,7 @@ spec fn Cluster.is_in_step(self, before: [Placement], lost: Slot?, turn: Int) ->
     @is_tidy(slot)
       and @free[slot] >= 0
       and @pending[slot].size == before.size
-      and (every guest in @guests[slot] {
+      and (every guest in @marked[slot] {
         is_guest_of(guest, before) and before[guest.row].spots[slot] is :stays(_) | :starts
       })
       and every row in 0..before.size {
