@@ -3,7 +3,7 @@ import json
 import sockets { FakeSignals }
 import system { FakeDisk, FakeEnv, FakeLog, FakeStdin, FakeStdout }
 import unix { FakeTerminal }
-import ./desk { Desk, escape, home, keys_to }
+import ./desk { Desk, end, escape, home, keys_to }
 import ./household { household }
 import ./sheet { Service, Sheet }
 
@@ -353,4 +353,18 @@ test "services that are reordered in the file open by importance, and then in th
   var desk = start()
   expect desk.names() == "etcd dns database passwords lights photos backups films"
   expect desk.screen().contains("(plan not saved)")
+}
+
+const readme: [u8] = embed "../README.md"
+const example_sheet: [u8] = embed "../example/failover-sheet.json"
+const example_plan: [u8] = embed "../example/outage-plan.txt"
+
+test "README.md's keys reach the screen that it shows, and save the example's plan" {
+  io.make_folders("home")
+  io.save("home/failover-sheet.json", example_sheet)
+  var desk = start()
+  shown = readme.utf8_lossy().split_text("```\n").list()[1]
+  expect desk.press("j".repeat(7) + end + "hh").starts_with(shown)
+  _ = desk.press("sq")
+  expect desk.session.has_quit() and io.read("home/outage-plan.txt") == example_plan
 }
