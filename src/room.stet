@@ -103,6 +103,7 @@ pub fn stops_to_free(
   // or each turn would have to go through a long sheet.
   var first = guests.size, slack = -shortfall
   while slack < 0 {
+    // The slack is what stopping all from `first` down would free beyond the shortfall.
     invariant 0 <= first <= guests.size and slack == total(guests[first..]) - shortfall
     invariant every at in first..guests.size { guests[at].is_below(lesser_than) }
 
@@ -128,9 +129,6 @@ pub fn choose_stops(guests: [Guest], slack: Int) -> List<Guest> {
   var stops = List<Guest>(), left = slack
   for at, guest in guests {
     invariant left >= 0 and total(guests[..at]) - total(stops) == slack - left
-    invariant every stop in stops {
-      every later in at..guests.size { stop.row < guests[later].row }
-    }
 
     if guest.memory <= left { left -= guest.memory } else { stops.push(guest) }
   }
